@@ -5,7 +5,7 @@ import ./hull { Hull, meter, millimeter }
 // A square meter of sea water, one millimeter deep, weighs this many grams.
 const grams_per_liter = 1025.0
 
-const measured_levels = 60
+const measured_levels = 100
 const strips_per_level = 100
 
 pub type Flotation = afloat(draft_mm: Size) | swamped
@@ -17,11 +17,15 @@ pub data Buoyancy { slabs: List<u32> }
 pub fn Buoyancy.new(hull: Hull) -> Buoyancy {
   claim result.slabs.size == hull.depth() / millimeter
 
+  // The levels are spaced as the squares are, since the area changes fastest just above the keel.
   depth = hull.depth()
-  areas =
-    List.filled_by(measured_levels + 1, level => area_at(hull, depth * level / measured_levels))
+  areas = List.filled_by(measured_levels + 1, level => {
+    area_at(hull, depth * level * level / (measured_levels * measured_levels))
+  })
+
   slabs = List.filled_by(depth / millimeter, slab => {
-    level = (F64(slab) + 0.5) * F64(millimeter * measured_levels) / F64(depth)
+    middle = F64(slab * millimeter + millimeter / 2)
+    level = (middle / F64(depth)).sqrt() * F64(measured_levels)
     below = level.to_int_clamped(0, measured_levels - 1)
     grams = mix(areas[below], areas[below + 1], level - F64(below)) * grams_per_liter
     u32(grams.round().to_int() else panic("an area is a finite number"))

@@ -30,13 +30,23 @@ fn kilograms_below(hull: Hull, height: Int) -> F64 {
   cubic_meters * 1025.0
 }
 
+// A draft is in whole millimeters, so the weight should lie between it and the one before.
+fn expect_balance(hull: Hull, weight: Kilograms) {
+  :afloat(draft) = Buoyancy(hull).float(weight) else panic("she should carry that")
+  expect kilograms_below(hull, draft * millimeter) >= 0.99 * F64(weight)
+  expect kilograms_below(hull, (draft - 1) * millimeter) <= 1.01 * F64(weight)
+}
+
 test "the water below the waterline weighs what the boat does" (design: Design, load: Setting) {
-  set_time_limit(120s)
   hull = Hull(design)
-  buoyancy = Buoyancy(hull)
-  weight = 1_000 + (buoyancy.capacity() - 1_000) * load / 100
-  :afloat(draft) = buoyancy.float(weight) else panic("she should carry that")
-  expect (kilograms_below(hull, draft * millimeter) / F64(weight)).is_near(1.0, 0.01)
+  expect_balance(hull, 1_000 + (Buoyancy(hull).capacity() - 1_000) * load / 100)
+}
+
+test "so it does for a large, light boat that floats on little more than her keel" {
+  settings: [Setting; 10] =
+    each([78, 100, 0, 0, 87, 0, 0, 0, 0, 0], [100, 0, 100, 100, 0, 0, 100, 100, 100, 0])
+  weight = each(1..=12) * 1_000
+  expect_balance(Hull(Design { settings, weight }), weight)
 }
 
 test "the boats from tug to yacht all float, with a fair side above the water" {
