@@ -31,11 +31,23 @@ pub fn Hull.lowest_deck_x(self) -> Int { @full_size(surface.lowest_deck_at) }
 
 pub fn Hull.deck_height(self, x: Int) -> Int { @full_size(@surface.deck_height(@share(x))) }
 
-// This is negative where there's no hull at all.
+// This is negative where there's no hull at all. It goes on above the deck, which trims it later.
 pub fn Hull.half_breadth(self, x: Int, z: Int) -> Int {
-  if x < 0 or x > @length or z < 0 or z > @deck_height(x) { return -1 }
+  if x < 0 or x > @length or z < 0 { return -1 }
   breadth = @surface.half_breadth(@share(x), @share(z))
   if breadth < 0.0 { -1 } else { @full_size(breadth) }
+}
+
+pub fn Hull.holds(self, point: Point) -> Bool { 0 <= point.y <= @half_breadth(point.x, point.z) }
+
+// A point is on the skin if it's in the hull, and one step out, down, forward or aft is not.
+pub spec fn Hull.has_on_skin(self, point: Point) -> Bool {
+  (x, y, z) = (point.x, point.y, point.z)
+  @holds(point)
+    and (y == @half_breadth(x, z)
+      or y > @half_breadth(x, z - 1)
+      or y > @half_breadth(x - 1, z)
+      or y > @half_breadth(x + 1, z))
 }
 
 fn Hull.share(self, length: Int) -> F64 { F64(length) / F64(@length) }

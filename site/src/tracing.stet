@@ -1,0 +1,145 @@
+// Finds points on a hull's skin, and follows curves along it.
+import ./hull { Hull, Point }
+
+// A curve is followed until it strays from its chords by no more than this share of the hull's
+// length. That's a hundredth of a millimeter on a drawing of A4 size.
+const tolerance = 1.0 / 20_000.0
+
+// A longer chord could pass through the middle of an S bend, and so seem to fit it.
+const longest_chord = 1.0 / 40.0
+
+// A station cuts across the boat, a level lies flat, and a buttock stands along her length.
+pub type Plane = station(x: Int) | level(z: Int) | buttock(y: Int)
+
+pub fn Plane.has(self, point: Point) -> Bool {
+  match self {
+    :station(x) => point.x == x
+    :level(z) => point.z == z
+    :buttock(y) => point.y == y
+  }
+}
+
+// Enough points to draw the curve in which a plane meets the hull, in no special order.
+pub fn samples(hull: Hull, plane: Plane) -> List<Point> {
+  match plane {
+    :station(x) => {
+      bottom = underside(hull, x, 0)
+      [bottom] + follow(hull, bottom.z, hull.deck_height(x), z => side(hull, x, z))
+    }
+    :level(z) => level_pieces(hull, z).flat_map(piece => piece)
+    :buttock(y) => {
+      follow(
+        hull,
+        deck_end(hull, y, -1),
+        deck_end(hull, y, hull.length + 1),
+        x => underside(hull, x, y),
+      )
+    }
+  }
+}
+
+// The points of the hull that lie in both planes. Each pair is answered in one order only.
+pub fn meeting_points(hull: Hull, first: Plane, second: Plane) -> List<Point> {
+  points: List<Point> = match (first, second) {
+    (:station(x), :level(z)) => [side(hull, x, z)]
+    (:station(x), :buttock(y)) => [underside(hull, x, y)]
+    (:level(z), :buttock(y)) => [end(hull, y, z, -1), end(hull, y, z, hull.length + 1)]
+    else => []
+  }
+
+  points.filter(point => hull.holds(point) and point.z <= hull.deck_height(point.x))
+}
+
+// The hull's outline at one height, from aft forward. Where the deck dips below that height, the
+// stern and the bow are separate pieces.
+pub fn level_pieces(hull: Hull, z: Int) -> List<List<Point>> {
+  (stern, bow) = (end(hull, 0, z, -1), end(hull, 0, z, hull.length + 1))
+  if z <= hull.depth() {
+    return [[stern] + along_side(hull, z, stern.x, bow.x) + [bow]]
+  }
+
+  var pieces = List<List<Point>>()
+  if z <= hull.deck_height(stern.x) {
+    pieces.push([stern] + along_side(hull, z, stern.x, deck_falls_to(hull, z, stern.x)))
+  }
+
+  if z <= hull.deck_height(bow.x) {
+    pieces.push(along_side(hull, z, deck_falls_to(hull, z, bow.x), bow.x) + [bow])
+  }
+
+  pieces
+}
+
+// The top edge of the hull, from the center of the stern round to the tip of the bow.
+pub fn deck_edge(hull: Hull) -> List<Point> {
+  (stern, bow) = (deck_end(hull, 0, -1), deck_end(hull, 0, hull.length + 1))
+  edge = follow(hull, stern, bow, x => side(hull, x, hull.deck_height(x)))
+  [underside(hull, stern, 0)] + edge + [underside(hull, bow, 0)]
+}
+
+fn along_side(hull: Hull, z: Int, from: Int, to: Int) -> List<Point> {
+  follow(hull, from, to, x => side(hull, x, z))
+}
+
+// These three each fix two of a point's coordinates, and find the third.
+fn side(hull: Hull, x: Int, z: Int) -> Point { Point { x, y: hull.half_breadth(x, z), z } }
+
+fn underside(hull: Hull, x: Int, y: Int) -> Point {
+  Point { x, y, z: last_inside(hull.deck_height(x), -1, z => hull.holds(Point { x, y, z })) }
+}
+
+fn end(hull: Hull, y: Int, z: Int, beyond: Int) -> Point {
+  Point { x: last_inside(hull.widest_x(), beyond, x => hull.holds(Point { x, y, z })), y, z }
+}
+
+// How far toward `beyond` the deck is still `y` wide.
+fn deck_end(hull: Hull, y: Int, beyond: Int) -> Int {
+  last_inside(hull.widest_x(), beyond, x => hull.holds(Point { x, y, z: hull.deck_height(x) }))
+}
+
+fn deck_falls_to(hull: Hull, z: Int, from: Int) -> Int {
+  last_inside(from, hull.lowest_deck_x(), x => hull.deck_height(x) >= z)
+}
+
+// Halves the gap between a place that's inside and one that isn't, until they're neighbors.
+fn last_inside(from: Int, toward: Int, is_inside: fn(Int) -> Bool) -> Int {
+  var inside = from, outside = toward
+  while (outside - inside).abs() > 1 {
+    middle = inside + (outside - inside) / 2
+    if is_inside(middle) { inside = middle } else { outside = middle }
+  }
+
+  inside
+}
+
+// Takes points along a curve, closer together where it bends more.
+fn follow(hull: Hull, from: Int, to: Int, point_at: fn(Int) -> Point) -> List<Point> {
+  var points: List<Point> = [point_at(from)], reached = from
+  var ahead: List<(Int, Point)> = [(to, point_at(to))]
+  while ahead.pop() is some((next, point)) {
+    halfway = (reached + next) / 2
+    middle = point_at(halfway)
+    if halfway > reached and not is_straight(hull, points[points.size - 1], middle, point) {
+      ahead.extend([(next, point), (halfway, middle)])
+    } else {
+      points.push(point)
+      reached = next
+    }
+  }
+
+  points
+}
+
+fn is_straight(hull: Hull, from: Point, middle: Point, to: Point) -> Bool {
+  (chord, before, after) = (distance(from, to), distance(from, middle), distance(middle, to))
+  if chord > longest_chord * F64(hull.length) { return false }
+  if chord == 0.0 { return true }
+
+  // The law of cosines gives how far along the chord the middle is, and Pythagoras how far off it.
+  along = (before.powi(2) + chord.powi(2) - after.powi(2)) / (2.0 * chord)
+  before.powi(2) - along.powi(2) <= (tolerance * F64(hull.length)).powi(2)
+}
+
+pub fn distance(a: Point, b: Point) -> F64 {
+  (F64(a.x - b.x).powi(2) + F64(a.y - b.y).powi(2) + F64(a.z - b.z).powi(2)).sqrt()
+}
