@@ -41,7 +41,7 @@ pub fn Hull.half_breadth(self, x: Int, z: Int) -> Int {
 pub fn Hull.holds(self, point: Point) -> Bool { 0 <= point.y <= @half_breadth(point.x, point.z) }
 
 // A point is on the skin if it's in the hull, and one step out, down, forward or aft is not.
-pub spec fn Hull.has_on_skin(self, point: Point) -> Bool {
+pub fn Hull.has_on_skin(self, point: Point) -> Bool {
   (x, y, z) = (point.x, point.y, point.z)
   @holds(point)
     and (y == @half_breadth(x, z)
