@@ -79,3 +79,19 @@ fn grid(hull: Hull) -> List<Cut> {
   cuts.push(Cut { name: :centerline, plane: :buttock(0) })
   cuts
 }
+
+pub fn Name.label(self) -> Text {
+  match self {
+    :station(number) => "station {number}"
+    :level(number) => "level {number}"
+    :buttock(number) => "buttock {number}"
+    :centerline => "the centerline"
+    :waterline => "the waterline"
+  }
+}
+
+// This is empty for a slice that the plan doesn't have, such as a swamped boat's waterline.
+pub fn Plan.points_of(self, name: Name) -> [Point] {
+  index = @names.find(name) else return []
+  @lines.slices[index].points
+}

@@ -1,0 +1,40 @@
+// Helpers that read a drawing back from the page, as someone with a ruler would.
+import test_tabs { BrowserTab, css }
+import ./outline { Spot }
+
+// The separate curves of an SVG path that has only straight segments.
+pub fn curves_in(path: Str) -> List<List<Spot>> {
+  var curves = List<List<Spot>>()
+  for curve in path.replace("Z", "").split('M') {
+    if not curve.is_empty() { curves.push(curve.split('L').list().map(spot_in)) }
+  }
+
+  curves
+}
+
+fn spot_in(pair: Str) -> Spot {
+  (x, y) = pair.cut(' ')
+  Spot { x: number_in(x), y: number_in(y) }
+}
+
+pub fn number_in(text: Str?) -> F64 { text?.to_float() else panic("that isn't a number") }
+
+pub fn drawn(tab: BrowserTab, selector: Str) -> List<Spot> {
+  curves_in(tab.attribute(css(selector), "d") else "").flat_map(curve => curve)
+}
+
+pub fn slice(tab: BrowserTab, aspect: Str, name: Str) -> List<Spot> {
+  drawn(tab, "[data-view={aspect}] [data-slice='{name}']")
+}
+
+pub data Bounds { left: F64, right: F64, top: F64, bottom: F64 }
+
+pub fn bounds(spots: [Spot]) -> Bounds {
+  (across, down) = (spots.sorted_by(spot => spot.x), spots.sorted_by(spot => spot.y))
+  last = spots.size - 1
+  Bounds { left: across[0].x, right: across[last].x, top: down[0].y, bottom: down[last].y }
+}
+
+pub fn Bounds.width(self) -> F64 { @right - @left }
+
+pub fn Bounds.height(self) -> F64 { @bottom - @top }
