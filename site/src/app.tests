@@ -1,6 +1,6 @@
-import test_tabs { BrowserTab, open_tab }
+import test_tabs { BrowserTab, css, open_tab }
 import ./outline { Spot }
-import ./reading { bounds, slice }
+import ./reading { bounds, number_in, slice }
 
 with test_tabs
 
@@ -87,4 +87,16 @@ test "the three views draw the tug to one scale" {
     2.055,
     0.002,
   )
+}
+
+test "the particulars and the scale bar match the drawing" {
+  tab = open_tab("/")
+  tab.type("Tug to yacht", "0")
+  meter = number_in(tab.attribute(css(".scale-bar rect:first-of-type"), "width"))
+  expect (bounds(slice(tab, "profile", "the centerline")).width() / meter).is_near(18.0, 0.002)
+
+  on_water = (bounds(slice(tab, "profile", "the waterline")).width() / meter).to_fixed(2)
+  expect tab.texts(css(".particulars text")).join(" ")
+    == "LENGTH 18.00 m WATERLINE {on_water} m BEAM 6.01 m DRAFT 2.06 m FREEBOARD 0.92 m WEIGHT 105 t"
+  expect tab.texts(css(".boat-kind")) == ["THE LINES OF A TUG"]
 }

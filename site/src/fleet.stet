@@ -40,6 +40,26 @@ pub fn design_at(position: Position) -> Design {
   blend
 }
 
+// The place on the slider whose boat is shaped most like this one, at any length or weight.
+pub fn nearest_position(design: Design) -> Position {
+  positions = List.filled_by(last_position + 1, position => position)
+  positions.min_by(position => unlikeness(design, design_at(position))) else 0
+}
+
+pub fn nearest_boat(design: Design) -> Boat {
+  Boat.all[(nearest_position(design) + steps_between_boats / 2) / steps_between_boats]
+}
+
+fn unlikeness(a: Design, b: Design) -> Int {
+  Dial.all.sum(dial => if dial is :length { 0 } else { (a.setting(dial) - b.setting(dial)).pow(2) })
+}
+
+test "the slider stays where it's put" {
+  for position in 0..=last_position { expect nearest_position(design_at(position)) == position }
+}
+
+expect nearest_boat(design_at(19)) == :tug and nearest_boat(design_at(21)) == :trawler
+
 test "the slider passes through each boat" {
   for boat in Boat.all { expect design_at(boat.position()) == design_of(boat) }
 }
