@@ -23,10 +23,16 @@ fn expect_alike(first: [F64], second: [F64]) -> Int {
 // A slice's curve, and where it's ruled as a straight line in each of the other two views.
 data Drawn { curve: List<Spot>, ruled: (Spot, Spot) }
 
+fn ruled_at(tab: BrowserTab, aspect: Str, name: Str) -> Spot {
+  ends = slice(tab, aspect, name)
+  for pair in ends.chunks(2) { expect pair[0].x == pair[1].x or pair[0].y == pair[1].y }
+  ends[0]
+}
+
 fn read_slice(tab: BrowserTab, name: Str, curved_in: Str, others: (Str, Str)) -> Drawn {
   Drawn {
     curve: slice(tab, curved_in, name),
-    ruled: (slice(tab, others.0, name)[0], slice(tab, others.1, name)[0]),
+    ruled: (ruled_at(tab, others.0, name), ruled_at(tab, others.1, name)),
   }
 }
 

@@ -67,27 +67,27 @@ pub table shows_curve(aspect: Aspect, plane: Plane) -> Bool {
 }
 
 pub fn Layout.slice_path(self, aspect: Aspect, slice: Slice) -> Text {
-  var path = ""
-  for curve in slice.curves(@hull) {
-    spots = curve.map(point => @spot(aspect, point))
-    path.add(if shows_curve(aspect, slice.plane) { outline.open(spots) } else { edge_on(spots) })
-  }
+  strokes = slice.curves(@hull).flat_map(curve => @strokes(aspect, curve))
+  is_curve = shows_curve(aspect, slice.plane)
+  strokes.map(spots => if is_curve { outline.open(spots) } else { edge_on(spots) }).join("")
+}
 
-  path
+pub fn Layout.deck_path(self, aspect: Aspect, edge: [Point]) -> Text {
+  @strokes(aspect, edge).map(spots => outline.open(spots)).join("")
+}
+
+// A curve that runs from stern to bow takes two strokes in the body plan, one on each side.
+fn Layout.strokes(self, aspect: Aspect, curve: [Point]) -> List<List<Spot>> {
+  spots = curve.map(point => @spot(aspect, point))
+  if aspect is not :body { return [spots] }
+  split = curve.partition_point(point => point.x < @hull.widest_x())
+  [spots[..split], spots[split..]]
 }
 
 fn edge_on(spots: [Spot]) -> Text {
   first = spots.min_by(spot => spot.x + spot.y) else return ""
   last = spots.max_by(spot => spot.x + spot.y) else return ""
   outline.open([first, last])
-}
-
-// The body plan's two halves are separate curves, which mustn't be joined across the middle.
-pub fn Layout.deck_path(self, aspect: Aspect, edge: [Point]) -> Text {
-  spots = edge.map(point => @spot(aspect, point))
-  if aspect is not :body { return outline.open(spots) }
-  split = edge.partition_point(point => point.x < @hull.widest_x())
-  outline.open(spots[..split]) + outline.open(spots[split..])
 }
 
 pub fn Layout.shape(self, aspect: Aspect, points: [Point]) -> Text {
