@@ -1,14 +1,11 @@
-import ./fleet { Position }
-import ./plan { Plan }
+import ./controls { Controls }
+import ./office
 import ./sheet { Sheet }
 
-var position: Position = 0
-
-live plan = Plan(fleet.design_at(@position))
-
 view Page() {
-  <main>
-    <input type="range" aria-label="Tug to yacht" max={fleet.last_position} value={edit @position}/>
-    <Sheet plan={@plan} name="Marigold" finish={:parchment}/>
-  </main>
+  <div class="office">
+    <header class="masthead"><h1>"Half Hull " <small>"Drawing Office"</small></h1></header>
+    <main class="wall"><Sheet plan={office.plan} name="Marigold" finish={:parchment}/></main>
+    <aside class="desk" aria-label="The boat"><Controls/></aside>
+  </div>
 }

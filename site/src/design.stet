@@ -6,17 +6,17 @@ pub const heaviest_kg = 2_000_000
 pub type Setting = Int where 0 <= it <= 100
 pub type Kilograms = Int where lightest_kg <= it <= heaviest_kg
 
-pub table Dial | label: Str    | low: Str  | high: Str {
-  length       | "Length"      | "short"   | "long"
-  width        | "Width"       | "slender" | "stout"
-  depth        | "Depth"       | "shallow" | "deep"
-  fullness     | "Fullness"    | "lean"    | "boxy"
-  keel         | "Keel"        | "shallow" | "deep"
-  sheer        | "Deck curve"  | "flat"    | "jaunty"
-  bow_rake     | "Bow rake"    | "upright" | "sweeping"
-  bow_shape    | "Bow shape"   | "sharp"   | "bluff"
-  stern_rake   | "Stern rake"  | "upright" | "sweeping"
-  stern_shape  | "Stern shape" | "pointed" | "square"
+pub table Dial | label: Str {
+  length       | "Length"
+  width        | "Width"
+  depth        | "Depth"
+  fullness     | "Fullness"
+  keel         | "Keel"
+  sheer        | "Deck curve"
+  bow_rake     | "Bow rake"
+  bow_shape    | "Bow shape"
+  stern_rake   | "Stern rake"
+  stern_shape  | "Stern shape"
 }
 
 pub data Design { settings: [Setting; 10], weight: Kilograms }

@@ -1,4 +1,5 @@
 // A plan's measurements, in the words that the page prints.
+import ./design { Dial }
 import ./hull { meter, millimeter }
 import ./plan { Plan }
 
@@ -38,4 +39,30 @@ pub fn particulars(plan: Plan) -> List<Figure> {
 fn waterline_length(plan: Plan) -> Int {
   points = plan.points_of(:waterline)
   points[points.size - 1].x - points[0].x
+}
+
+// What stands beside a slider: a measurement, or else a word for each third of its travel.
+pub fn reading(plan: Plan, dial: Dial) -> Text {
+  hull = plan.lines.hull
+  words = match dial {
+    :length => return meters(hull.length)
+    :width => return meters(2 * hull.half_beam())
+    :depth => return meters(hull.depth())
+    :fullness => ["lean", "rounded", "boxy"]
+    :keel => ["shallow", "middling", "deep"]
+    :sheer => ["gentle", "lively", "jaunty"]
+    :bow_rake | :stern_rake => ["upright", "raked", "sweeping"]
+    :bow_shape => ["sharp", "easy", "bluff"]
+    :stern_shape => ["pointed", "round", "square"]
+  }
+
+  words[plan.design.setting(dial) * 3 / 101]
+}
+
+pub fn verdict(plan: Plan) -> Text {
+  capacity = tonnes(plan.buoyancy.capacity())
+  match plan.flotation {
+    :afloat(draft) => "Afloat, {meters(draft * millimeter)} deep. She can weigh up to {capacity}."
+    :swamped => "Swamped. Lighten her to {capacity}, or give her more hull."
+  }
 }

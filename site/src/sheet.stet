@@ -164,7 +164,7 @@ view SwampedStamp(plan: Plan, layout: Layout, finish: Finish) {
     />
     <text y="8" font-size="58" font-weight="bold" letter-spacing="8">"SWAMPED"</text>
     <text y="39" font-size="20">
-      "She can carry no more than {tonnes(plan.buoyancy.capacity())}"
+      "She can weigh no more than {tonnes(plan.buoyancy.capacity())}"
     </text>
   </g>
 }

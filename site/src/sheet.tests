@@ -84,12 +84,12 @@ test "the three views draw the tug to one scale" {
   tab = open_tab("/")
   tab.type("Tug to yacht", "0")
   profile = bounds(slice(tab, "profile", "the centerline"))
-  meter = profile.width() / 18.0
-  expect (profile.height() / meter).is_near(4.086, 0.002)
-  expect (bounds(slice(tab, "half_breadth", "level 7")).height() / meter).is_near(3.006, 0.002)
-  expect (bounds(slice(tab, "body", "level 7")).width() / meter).is_near(6.012, 0.004)
+  one_meter = profile.width() / 18.0
+  expect (profile.height() / one_meter).is_near(4.086, 0.002)
+  expect (bounds(slice(tab, "half_breadth", "level 7")).height() / one_meter).is_near(3.006, 0.002)
+  expect (bounds(slice(tab, "body", "level 7")).width() / one_meter).is_near(6.012, 0.004)
   expect slice(tab, "body", "level 7")[0].y == slice(tab, "profile", "level 7")[0].y
-  expect ((profile.bottom - slice(tab, "profile", "the waterline")[0].y) / meter).is_near(
+  expect ((profile.bottom - slice(tab, "profile", "the waterline")[0].y) / one_meter).is_near(
     2.055,
     0.002,
   )
@@ -98,10 +98,10 @@ test "the three views draw the tug to one scale" {
 test "the particulars and the scale bar match the drawing" {
   tab = open_tab("/")
   tab.type("Tug to yacht", "0")
-  meter = number_in(tab.attribute(css(".scale-bar rect:first-of-type"), "width"))
-  expect (bounds(slice(tab, "profile", "the centerline")).width() / meter).is_near(18.0, 0.002)
+  one_meter = number_in(tab.attribute(css(".scale-bar rect:first-of-type"), "width"))
+  expect (bounds(slice(tab, "profile", "the centerline")).width() / one_meter).is_near(18.0, 0.002)
 
-  on_water = (bounds(slice(tab, "profile", "the waterline")).width() / meter).to_fixed(2)
+  on_water = (bounds(slice(tab, "profile", "the waterline")).width() / one_meter).to_fixed(2)
   expect tab.texts(css(".particulars text")).join(" ")
     == "LENGTH 18.00 m WATERLINE {on_water} m BEAM 6.01 m DRAFT 2.06 m FREEBOARD 0.92 m WEIGHT 105 t"
   expect tab.texts(css(".boat-kind")) == ["THE LINES OF A TUG"]
