@@ -53,6 +53,10 @@ pub fn meeting_points(hull: Hull, first: Plane, second: Plane) -> List<Point> {
 // The hull's outline at one height, from aft forward. Where the deck dips below that height, the
 // stern and the bow are separate pieces.
 pub fn level_pieces(hull: Hull, z: Int) -> List<List<Point>> {
+  claim every piece in result {
+    every point in piece { point.z == z }
+  }
+
   (stern, bow) = (end(hull, 0, z, -1), end(hull, 0, z, hull.length + 1))
   if z <= hull.depth() {
     return [[stern] + along_side(hull, z, stern.x, bow.x) + [bow]]
@@ -78,6 +82,8 @@ pub fn deck_edge(hull: Hull) -> List<Point> {
 }
 
 fn along_side(hull: Hull, z: Int, from: Int, to: Int) -> List<Point> {
+  claim every point in result { point.z == z }
+
   follow(hull, from, to, x => side(hull, x, z))
 }
 
@@ -114,9 +120,15 @@ fn last_inside(from: Int, toward: Int, is_inside: fn(Int) -> Bool) -> Int {
 
 // Takes points along a curve, closer together where it bends more.
 fn follow(hull: Hull, from: Int, to: Int, point_at: fn(Int) -> Point) -> List<Point> {
+  claim every point in result {
+    any at: Int { point == point_at(at) }
+  }
+
   var points: List<Point> = [point_at(from)], reached = from
   var ahead: List<(Int, Point)> = [(to, point_at(to))]
   while ahead.pop() is some((next, point)) {
+    invariant every waiting in ahead { waiting.1 == point_at(waiting.0) }
+
     halfway = (reached + next) / 2
     middle = point_at(halfway)
     if halfway > reached and not is_straight(hull, points[points.size - 1], middle, point) {

@@ -1,0 +1,91 @@
+// A cardboard model of half the hull, as a stack of layers that each have one template.
+import ./hull { Hull, Point, millimeter }
+import ./tracing
+
+// A piece needs to rest on this much of the layer below, or it couldn't be glued on.
+const least_overlap_mm = 4
+
+pub type Centimeters = Int where 15 <= it <= 38
+pub type TenthsOfMm = Int where 10 <= it <= 60
+
+// How long the model is, and how thick its cardboard.
+pub data Stock { length: Centimeters = 24, thickness: TenthsOfMm = 30 }
+
+// A template is the hull's outline halfway up its layer. Above the dip in the deck, it may have one
+// piece for the stern and another for the bow.
+pub data Template { key number: Int, pieces: List<List<Point>> }
+
+// Its lengths are all at the boat's own size, and `on_model` scales them down.
+pub type Model {
+  pub readonly hull: Hull,
+  pub readonly stock: Stock,
+  pub readonly layer_height: Int,
+  pub readonly templates: List<Template>,
+}
+  // A layer is to the hull's length as the cardboard is to the model's.
+  claim @layer_height == @hull.length * @stock.thickness / (@stock.length * 100)
+  // There's a template for each layer that fits between the keel and the top of the bow.
+  claim @templates.size * @layer_height <= @hull.height() < (@templates.size + 1) * @layer_height
+  // They're numbered 1, 2, 3 and so on, with none skipped or repeated.
+  claim every index in 0..@templates.size { @templates[index].number == index + 1 }
+  // Each is cut from the layer that its number names, counting up from the keel.
+  claim every template in @templates { template.is_within_layer(@layer_height) }
+
+spec fn Template.is_within_layer(self, layer_height: Int) -> Bool {
+  every piece in @pieces {
+    every point in piece {
+      (@number - 1) * layer_height <= point.z < @number * layer_height
+    }
+  }
+}
+
+pub fn Model.new(hull: Hull, stock: Stock) -> Model {
+  claim identical(result.hull, hull) and result.stock == stock
+
+  layer_height = hull.length * stock.thickness / (stock.length * 100)
+  least_overlap = hull.length * least_overlap_mm / (stock.length * 10)
+  var templates = List<Template>()
+  for index in 0..hull.height() / layer_height {
+    var template = cut(hull, index + 1, layer_height)
+    if templates.last() is some(below) and template.has_loose_stern(below, least_overlap) {
+      _ = template.pieces.remove(0)
+    }
+
+    templates.push(template)
+  }
+
+  Model { hull, stock, layer_height, templates }
+}
+
+fn cut(hull: Hull, number: Int, layer_height: Int) -> Template {
+  require layer_height > 0
+  claim result.number == number and result.is_within_layer(layer_height)
+
+  Template {
+    number,
+    pieces: tracing.level_pieces(hull, (number - 1) * layer_height + layer_height / 2),
+  }
+}
+
+fn Template.has_loose_stern(self, below: Template, least_overlap: Int) -> Bool {
+  [stern, _] = @pieces else return false
+  stern[stern.size - 1].x - below.pieces[0][0].x < least_overlap
+}
+
+// The millimeters that a length on the boat comes to on the model.
+pub fn Model.on_model(self, length: Int) -> F64 {
+  F64(length) * F64(@stock.length * 10) / F64(@hull.length)
+}
+
+pub fn widest_point(piece: [Point]) -> Point {
+  piece.max_by(point => point.y) else panic("a piece has points")
+}
+
+pub fn Template.breadth(self) -> Int {
+  @pieces.map(piece => widest_point(piece).y).max() else panic("a template has a piece")
+}
+
+// Where the deck cuts this template's pieces off square. The layer below is marked there.
+pub fn Template.square_ends(self) -> List<Point> {
+  @pieces.flat_map(piece => [piece[0], piece[piece.size - 1]]).filter(point => point.y > 0)
+}

@@ -1,0 +1,48 @@
+import ./design { Design, Dial }
+import ./fleet
+
+test "the tug is 54.48 mm high at 24 cm, so it takes 18 layers of 3 mm or 9 of 6 mm" {
+  hull = Hull(fleet.design_of(:tug))
+  model = Model(hull, Stock { length: 24, thickness: 30 })
+  expect model.templates.size == 18 and model.on_model(model.layer_height) == 3.0
+  expect model.on_model(model.templates[0].pieces[0][0].z) == 1.5
+  expect Model(hull, Stock { length: 24, thickness: 60 }).templates.size == 9
+}
+
+test "the tug's fourteenth layer is in two pieces, and those above it are just the bow" {
+  model = Model(Hull(fleet.design_of(:tug)), Stock {})
+  expect model.templates[12..].map(template => template.pieces.size) == [1, 2, 1, 1, 1, 1]
+  expect model.templates[12..].map(template => template.square_ends().size) == [0, 2, 1, 1, 1, 1]
+}
+
+fn spans(piece: [Point], x: Int) -> Bool { piece[0].x < x < piece[piece.size - 1].x }
+
+// Every layer has something to cut out, in the hull's own shape, and a mark to line it up by.
+fn expect_buildable(model: Model) {
+  for index, template in model.templates {
+    expect template.breadth() > 0
+    for piece in template.pieces {
+      expect piece.all(
+        point => model.hull.has_on_skin(point) and point.z <= model.hull.deck_height(point.x)
+      )
+    }
+
+    if template.square_ends().is_empty() { expect spans(template.pieces[0], model.hull.length / 2) }
+    for end in template.square_ends() {
+      expect model.templates[index - 1].pieces.any(piece => spans(piece, end.x))
+    }
+  }
+}
+
+test "any model can be built" (design: Design, stock: Stock) {
+  expect_buildable(Model(Hull(design), stock))
+}
+
+test "so can the coarsest, with every slider at either of its ends" {
+  set_time_limit(120s)
+  for ends in 0..1 << Dial.all.size {
+    var design = fleet.design_of(:cutter)
+    for index, dial in Dial.all { design.set(dial, ((ends >> index) & 1) * 100) }
+    expect_buildable(Model(Hull(design), Stock { length: 15, thickness: 60 }))
+  }
+}
