@@ -38,7 +38,9 @@
   box-shadow: inset 6px 0 10px -8px #0008;
 }
 
+.toolbar { display: flex; flex-wrap: wrap; gap: 0.5rem 1rem; justify-content: space-between; align-items: center }
+
 /* A slider, between its label and its reading. */
-.dial { display: grid; grid-template-columns: 5.5rem 1fr 4rem; gap: 0.5rem; align-items: center; min-height: 2rem }
+.dial { display: grid; grid-template-columns: 6rem 1fr 4rem; gap: 0.5rem; align-items: center; min-height: 2rem }
 .dial input { width: 100%; min-width: 0 }
 .dial .reading { text-align: end; color: var(--muted-foreground); font-variant-numeric: tabular-nums }

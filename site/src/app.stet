@@ -1,11 +1,38 @@
+import widgets/tabs
 import ./controls { Controls }
 import ./office
 import ./sheet { Sheet }
+import ./workshop { Workshop }
+
+table Output | label: Str {
+  plan       | "Framed plan"
+  model      | "Cardboard model"
+}
 
 view Page() {
+  var output = Output.plan
+
   <div class="office">
     <header class="masthead"><h1>"Half Hull " <small>"Drawing Office"</small></h1></header>
-    <main class="wall"><Sheet plan={office.plan} name="Marigold" finish={:parchment}/></main>
     <aside class="desk" aria-label="The boat"><Controls/></aside>
+    <main class="wall">
+      <div class="toolbar">
+        <tabs.Tabs
+          id="output"
+          aria-label="What to make"
+          items={Output.all}
+          selected={@output}
+          on.select={@output = value}
+        >
+          view label(choice) { {choice.label} }
+        </tabs.Tabs>
+      </div>
+      <tabs.Panel id="output">
+        match @output {
+          :plan => <Sheet plan={office.plan} name="Marigold" finish={:parchment}/>
+          :model => <Workshop/>
+        }
+      </tabs.Panel>
+    </main>
   </div>
 }

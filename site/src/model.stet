@@ -77,6 +77,11 @@ pub fn Model.on_model(self, length: Int) -> F64 {
   F64(length) * F64(@stock.length * 10) / F64(@hull.length)
 }
 
+// The line to cut along, which goes round a piece from one end of its straight edge to the other.
+pub fn border(piece: [Point]) -> List<Point> {
+  [Point { ..piece[0], y: 0 }] + piece + [Point { ..piece[piece.size - 1], y: 0 }]
+}
+
 pub fn widest_point(piece: [Point]) -> Point {
   piece.max_by(point => point.y) else panic("a piece has points")
 }

@@ -1,0 +1,18 @@
+.workshop { display: grid; gap: 1.25rem }
+
+.bench {
+  display: grid;
+  grid-template-columns: repeat(auto-fit, minmax(min(19rem, 100%), 1fr));
+  gap: 1rem 2.5rem;
+  padding: 1rem 1.25rem;
+  border-radius: var(--radius);
+  background: var(--desk);
+}
+
+h2 { margin-bottom: 0.375rem }
+ol { margin: 0; padding-inline-start: 1.25rem }
+.bill { margin-top: 0.375rem }
+
+.sheets { display: grid; grid-template-columns: repeat(auto-fill, minmax(min(26rem, 100%), 1fr)); gap: 1.25rem }
+.paper { padding: 3.5%; background: white; box-shadow: 0 2px 8px #0003 }
+.paper :global(svg) { display: block; width: 100%; height: auto }

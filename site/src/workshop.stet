@@ -1,0 +1,81 @@
+// The tab for the cardboard model.
+import ./model { Model }
+import ./office
+import ./paging
+import ./template_sheet { TemplateSheet }
+
+pub view Workshop() {
+  live model = Model(office.plan.lines.hull, office.stock)
+  live places = paging.places(@model)
+
+  <div class="workshop">
+    <div class="bench">
+      <Materials model={@model} sheets={paging.sheet_count(@places)}/>
+      <Instructions/>
+    </div>
+    <div class="sheets paper-{paging.paper_for(office.stock).name}">
+      for sheet in 1..=paging.sheet_count(@places) {
+        <div class="paper">
+          <TemplateSheet model={@model} places={@places} sheet={sheet} name="Marigold"/>
+        </div>
+      }
+    </div>
+  </div>
+}
+
+view Materials(model: Model, sheets: Int) {
+  stock = model.stock
+  thickness = "{F64(stock.thickness) / 10.0} mm"
+  layers = model.templates.size
+  scale = F64(model.hull.length) / F64(stock.length * 10_000)
+
+  <section>
+    <h2>"Materials"</h2>
+    <div class="dial">
+      <label for="model-length">"Model length"</label>
+      <input
+        type="range"
+        id="model-length"
+        min="15"
+        max="38"
+        value={stock.length}
+        aria-valuetext="{stock.length} cm"
+        on.input={office.set_model_length(value)}
+      />
+      <span class="reading">"{stock.length} cm"</span>
+    </div>
+    <div class="dial">
+      <label for="cardboard">"Cardboard"</label>
+      <input
+        type="range"
+        id="cardboard"
+        min="10"
+        max="60"
+        value={stock.thickness}
+        aria-valuetext={thickness}
+        on.input={office.set_thickness(value)}
+      />
+      <span class="reading">{thickness}</span>
+    </div>
+    <p class="bill">
+      "{layers} layers make a stack {F64(layers * stock.thickness) / 10.0} mm high, at a scale of 1:{scale.round_to(1)}. "
+      "The templates take {sheets.with_noun("sheet", "sheets")} of {paging.paper_for(stock).label}."
+    </p>
+  </section>
+}
+
+view Instructions() {
+  <section>
+    <h2>"To build her"</h2>
+    <ol>
+      <li>"Print the templates at 100%, paste them on cardboard and cut them out."</li>
+      <li>
+        "Glue them face up, starting with 1 at the keel. Keep the straight edges and the red lines together."
+      </li>
+      <li>
+        "The top layers are just bow and stern. Set each square end on the dashed line below it."
+      </li>
+      <li>"Glue the flat back to a board, and hang her up."</li>
+    </ol>
+  </section>
+}
