@@ -44,3 +44,5 @@
 .dial { display: grid; grid-template-columns: 6rem 1fr 4rem; gap: 0.5rem; align-items: center; min-height: 2rem }
 .dial input { width: 100%; min-width: 0 }
 .dial .reading { text-align: end; color: var(--muted-foreground); font-variant-numeric: tabular-nums }
+
+.hint { margin-top: 0.5rem; text-align: center; color: var(--muted-foreground) }

@@ -12,6 +12,7 @@ table Output | label: Str {
 view Page() {
   var output = Output.plan
 
+  <title>"{office.title} · Half Hull Drawing Office"</title>
   <div class="office">
     <header class="masthead"><h1>"Half Hull " <small>"Drawing Office"</small></h1></header>
     <aside class="desk" aria-label="The boat"><Controls/></aside>
@@ -29,7 +30,7 @@ view Page() {
       </div>
       <tabs.Panel id="output">
         match @output {
-          :plan => <Sheet plan={office.plan} name="Marigold" finish={:parchment}/>
+          :plan => <Sheet plan={office.plan} name={office.title} finish={office.commission.finish}/>
           :model => <Workshop/>
         }
       </tabs.Panel>

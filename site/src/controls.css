@@ -20,3 +20,7 @@ input[type="range"] { width: 100% }
 /* It keeps room for two lines, so that the sliders below don't jump when she goes under. */
 .verdict { min-height: 2lh; color: var(--sea) }
 .verdict.swamped { color: var(--alarm); font-weight: 600 }
+
+.lettering { grid-template-columns: auto minmax(0, 1fr); gap: 0.5rem 0.75rem; align-items: center }
+.lettering .segmented { width: 100% }
+.lettering button { flex: 1; padding-inline: 0.25rem }

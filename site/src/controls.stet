@@ -1,6 +1,8 @@
 // The sliders that shape and load the boat.
+import ./commission { longest_name }
 import ./design { Dial, Kilograms, heaviest_kg, lightest_kg }
 import ./figures
+import ./finish { Finish }
 import ./fleet { Boat }
 import ./office
 import ./weight
@@ -13,6 +15,7 @@ pub view Controls() {
       <h2>"Shape"</h2>
       for dial in Dial.all { <DialSlider dial={dial}/> }
     </section>
+    <Lettering/>
   </div>
 }
 
@@ -112,4 +115,29 @@ view DialSlider(dial: Dial) {
     />
     <span class="reading">{reading}</span>
   </div>
+}
+
+view Lettering() {
+  <section class="lettering">
+    <label for="name">"Name"</label>
+    <input
+      id="name"
+      maxlength={longest_name}
+      autocomplete="off"
+      value={office.commission.name}
+      on.input={office.set_name(value)}
+    />
+    <span aria-hidden="true">"Paper"</span>
+    <div class="segmented" role="group" aria-label="Paper">
+      for finish in Finish.all {
+        <button
+          class="small"
+          aria-pressed={office.commission.finish == finish}
+          on.click={office.set_finish(finish)}
+        >
+          {finish.label}
+        </button>
+      }
+    </div>
+  </section>
 }

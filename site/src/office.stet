@@ -1,20 +1,37 @@
-// The page's state, which is the boat on the drawing board.
+// The page's state, which is the boat on the drawing board. The address is its only home.
+import router
+import ./commission { Commission }
 import ./design { Dial, Kilograms, Setting }
+import ./finish { Finish }
 import ./fleet { Position }
-import ./model { Centimeters, Stock, TenthsOfMm }
+import ./model { Centimeters, TenthsOfMm }
 import ./plan { Plan }
 
-pub var design = fleet.design_of(:cutter)
-pub var stock = Stock {}
-
+pub live commission = Commission.from_query(name => router.query(name))
+pub live design = @commission.design
+pub live stock = @commission.stock
+pub live title = @commission.title()
 pub live plan = Plan(@design)
 
-pub fn slide_to(position: Position) { @design = fleet.design_at(position) }
+// The changes that one control makes in a row, as in a drag, are a single step for Back to undo.
+fn change(control: Str, make_change: fn(edit Commission)) {
+  var changed = copy @commission
+  make_change(edit changed)
+  if changed != @commission { router.step(changed.address(), name: control) }
+}
 
-pub fn set_dial(dial: Dial, setting: Setting) { @design.set(dial, setting) }
+pub fn slide_to(position: Position) { change("fleet", it => it.design = fleet.design_at(position)) }
 
-pub fn set_weight(weight: Kilograms) { @design.weight = weight }
+pub fn set_dial(dial: Dial, setting: Setting) {
+  change(dial.name, it => it.design.set(dial, setting))
+}
 
-pub fn set_model_length(length: Centimeters) { @stock.length = length }
+pub fn set_weight(weight: Kilograms) { change("weight", it => it.design.weight = weight) }
 
-pub fn set_thickness(thickness: TenthsOfMm) { @stock.thickness = thickness }
+pub fn set_name(name: Str) { change("name", it => it.name = name) }
+
+pub fn set_finish(finish: Finish) { change("paper", it => it.finish = finish) }
+
+pub fn set_model_length(length: Centimeters) { change("model", it => it.stock.length = length) }
+
+pub fn set_thickness(thickness: TenthsOfMm) { change("card", it => it.stock.thickness = thickness) }

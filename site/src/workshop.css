@@ -1,4 +1,8 @@
-.workshop { display: grid; gap: 1.25rem }
+.workshop { display: grid; gap: 1.25rem; align-items: center; padding-top: 1rem }
+
+@media (width >= 75rem) {
+  .workshop { grid-template-columns: minmax(0, 1fr) 22rem }
+}
 
 .bench {
   display: grid;
@@ -13,6 +17,12 @@ h2 { margin-bottom: 0.375rem }
 ol { margin: 0; padding-inline-start: 1.25rem }
 .bill { margin-top: 0.375rem }
 
-.sheets { display: grid; grid-template-columns: repeat(auto-fill, minmax(min(26rem, 100%), 1fr)); gap: 1.25rem }
+.sheets {
+  grid-column: 1 / -1;
+  display: grid;
+  grid-template-columns: repeat(auto-fill, minmax(min(26rem, 100%), 1fr));
+  gap: 1.25rem;
+}
+
 .paper { padding: 3.5%; background: white; box-shadow: 0 2px 8px #0003 }
 .paper :global(svg) { display: block; width: 100%; height: auto }

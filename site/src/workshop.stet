@@ -2,6 +2,7 @@
 import ./model { Model }
 import ./office
 import ./paging
+import ./stack { Stack }
 import ./template_sheet { TemplateSheet }
 
 pub view Workshop() {
@@ -9,6 +10,7 @@ pub view Workshop() {
   live places = paging.places(@model)
 
   <div class="workshop">
+    <Stack model={@model}/>
     <div class="bench">
       <Materials model={@model} sheets={paging.sheet_count(@places)}/>
       <Instructions/>
@@ -16,7 +18,7 @@ pub view Workshop() {
     <div class="sheets paper-{paging.paper_for(office.stock).name}">
       for sheet in 1..=paging.sheet_count(@places) {
         <div class="paper">
-          <TemplateSheet model={@model} places={@places} sheet={sheet} name="Marigold"/>
+          <TemplateSheet model={@model} places={@places} sheet={sheet} name={office.title}/>
         </div>
       }
     </div>

@@ -1,0 +1,64 @@
+// Everything that someone has asked the office for. It's kept in the page's address, so a boat
+// lasts through a reload, can be shared as a link, and is undone by Back.
+import ./design { Design, Dial, Kilograms, Setting }
+import ./finish { Finish }
+import ./fleet
+import ./model { Centimeters, Stock, TenthsOfMm }
+
+// This many of the widest letters just fit across the plan.
+pub const longest_name = 24
+
+pub data Commission {
+  design: Design = fleet.design_of(:cutter),
+  name: Text = "Marigold",
+  finish: Finish = :parchment,
+  stock: Stock = Stock {},
+}
+
+pub fn Commission.title(self) -> Text {
+  if @name.is_blank() { "Unnamed" } else { @name.trim() }
+}
+
+pub fn Commission.address(self) -> Href {
+  shape = @design.settings.map(setting => "{setting}").join("-")
+  (weight, length, card) = (@design.weight, @stock.length, @stock.thickness)
+  "?name={@name}&shape={shape}&kg={weight}&paper={@finish.name}&cm={length}&card={card}"
+}
+
+// Anyone can edit an address, so each part that's missing or makes no sense keeps its default.
+pub fn Commission.from_query(query: fn(Str) -> Text?) -> Commission {
+  usual = Commission {}
+  Commission {
+    design: read_design(query("shape") else "", number_in(query("kg")), usual.design),
+    name: shortened(query("name") else usual.name),
+    finish: Finish.from_name(query("paper") else "") else usual.finish,
+    stock: Stock {
+      length: Centimeters.of(number_in(query("cm"))) else usual.stock.length,
+      thickness: TenthsOfMm.of(number_in(query("card"))) else usual.stock.thickness,
+    },
+  }
+}
+
+fn read_design(shape: Str, kilograms: Int, usual: Design) -> Design {
+  // The page shows weights to ten kilograms, so a finer one could seem to swamp a boat for nothing.
+  var design = Design { ..usual, weight: Kilograms.of(kilograms / 10 * 10) else usual.weight }
+  parts = shape.split('-').list()
+  for index, dial in Dial.all {
+    if Setting.of(number_in(parts.get(index))) is some(setting) { design.set(dial, setting) }
+  }
+
+  design
+}
+
+// What isn't a number gives -1, which is outside the range of every part.
+fn number_in(text: Str?) -> Int { text?.to_int() else -1 }
+
+fn shortened(name: Str) -> Text {
+  var short = ""
+  for letter in name.chars {
+    if short.char_count() == longest_name { break }
+    short.push_char(letter)
+  }
+
+  short
+}

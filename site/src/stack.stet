@@ -1,0 +1,104 @@
+// A picture of the model on its board, which can be turned and built up a layer at a time.
+import ./camera { Camera }
+import ./hull { Point }
+import ./model { Model, Template, border }
+import ./outline
+
+const degrees_per_pixel = 0.25
+const degrees_per_key = 5.0
+
+pub view Stack(model: Model) {
+  // This is none for the finished model, so that it stays whole if it gains layers.
+  var stop_at: Int? = none
+  live count = model.templates.size
+  live glued = min(@stop_at else @count, @count)
+
+  <div class="stack-picture">
+    <Turntable model={model} glued={@glued}/>
+    <div class="dial">
+      <label for="glued">"Layers glued"</label>
+      <input
+        type="range"
+        id="glued"
+        min="1"
+        max={@count}
+        value={@glued}
+        on.input={@stop_at = if value < @count { value } else { none }}
+      />
+      <span class="reading">"{@glued} of {@count}"</span>
+    </div>
+    <p class="hint">"Drag the model to turn it."</p>
+  </div>
+}
+
+view Turntable(model: Model, glued: Int) {
+  var camera = Camera {}
+  var is_held = false
+  live length = model.on_model(model.hull.length)
+
+  <svg
+    class="turntable"
+    viewBox="{-0.62 * @length} {-0.33 * @length} {1.24 * @length} {0.66 * @length}"
+    role="img"
+    aria-label="The cardboard model, which the arrow keys turn"
+    tabindex="0"
+    stroke-linejoin="round"
+    on.pointerdown={@is_held = event.button == 0}
+    on.pointermove={
+      if @is_held {
+        @camera.swing(event.dx * degrees_per_pixel, event.dy * degrees_per_pixel)
+      }
+    }
+    on.pointerup={@is_held = false}
+    on.pointercancel={@is_held = false}
+    on.keydown.left.prevent={@camera.swing(-degrees_per_key, 0.0)}
+    on.keydown.right.prevent={@camera.swing(degrees_per_key, 0.0)}
+    on.keydown.up.prevent={@camera.swing(0.0, -degrees_per_key)}
+    on.keydown.down.prevent={@camera.swing(0.0, degrees_per_key)}
+  >
+    <Board model={model} camera={@camera}/>
+
+    // The layers that are farther from the eye are painted first.
+    layers = model.templates.filter(template => template.number <= glued)
+    for template in (if @camera.tilt >= 0.0 { layers } else { layers.reversed() }) {
+      <Layer model={model} template={template} camera={@camera}/>
+    }
+  </svg>
+}
+
+view Board(model: Model, camera: Camera) {
+  margin = model.hull.length / 16
+  (right, top) = (model.hull.length + margin, model.hull.height() + margin)
+  corners = [(-margin, -margin), (right, -margin), (right, top), (-margin, top)]
+  front = corners.map(((x, z)) => camera.spot(model, Point { x, y: 0, z }))
+  back = corners.map(((x, z)) => camera.spot(model, Point { x, y: -margin / 4, z }))
+
+  for from in 0..4 {
+    to = (from + 1) % 4
+    <path d={outline.closed([front[from], front[to], back[to], back[from]])} fill="#162622"/>
+  }
+  <path d={outline.closed(front)} fill="#2c4a43"/>
+}
+
+view Layer(model: Model, template: Template, camera: Camera) {
+  <g class="layer" data-layer={template.number} stroke-width={F64(model.stock.length) / 80.0}>
+    for part, piece in template.pieces key part {
+      slab = camera.slab(model, border(piece))
+      <path
+        d={slab.seam}
+        fill="none"
+        stroke="#4a3218"
+        stroke-width={F64(model.stock.length) / 28.0}
+      />
+      for shade, edge in slab.edges if not edge.is_empty() key shade {
+        <path d={edge} fill="hsl(33 44% {33 + 3 * shade}%)" stroke="hsl(33 44% {33 + 3 * shade}%)"/>
+      }
+      <path
+        class="face"
+        d={slab.face}
+        fill={if camera.tilt >= 0.0 { "#e6c99b" } else { "#7a5730" }}
+        stroke="#6b4c27"
+      />
+    }
+  </g>
+}
