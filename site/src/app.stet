@@ -1,7 +1,7 @@
 import widgets/tabs
 import ./controls { Controls }
+import ./gallery { Gallery }
 import ./office
-import ./sheet { Sheet }
 import ./workshop { Workshop }
 
 table Output | label: Str {
@@ -30,7 +30,7 @@ view Page() {
       </div>
       <tabs.Panel id="output">
         match @output {
-          :plan => <Sheet plan={office.plan} name={office.title} finish={office.commission.finish}/>
+          :plan => <Gallery/>
           :model => <Workshop/>
         }
       </tabs.Panel>

@@ -1,0 +1,46 @@
+import test_tabs { BrowserTab, css, open_tab, wait }
+import ./reading { number_in, slice }
+
+with test_tabs
+
+// Returns where station 8 meets level 7 in the profile.
+fn amidships(tab: BrowserTab) -> Spot {
+  Spot { x: slice(tab, "profile", "station 8")[0].x, y: slice(tab, "profile", "level 7")[0].y }
+}
+
+const amidships_words = "Where station 8 meets level 7: 9.00 m from the bow, 3.00 m from the center, 2.77 m above the keel."
+
+test "a crossing is marked on both of its slices, in the views that show their curves" {
+  tab = open_tab("/")
+  tab.click("Tug")
+  spot = amidships(tab)
+  tab.point_at(css(".glass"), spot.x + 3.0, spot.y - 2.0)
+  expect tab.texts(css(".hint")) == [amidships_words] and tab.count(css(".glass circle")) == 3
+  for (nth, aspect, name) in [(1, "half_breadth", "level 7"), (3, "body", "station 8")] {
+    dot = css(".glass circle:nth-of-type({nth})")
+    (x, y) = (number_in(tab.attribute(dot, "cx")), number_in(tab.attribute(dot, "cy")))
+    expect slice(tab, aspect, name).any(on => (on.x - x).hypot(on.y - y) < 0.01)
+  }
+
+  tab.hover("Yacht")
+  expect tab.count(css(".glass circle")) == 0
+}
+
+test "pointing still finds the right crossing when the plan is enlarged" {
+  tab = open_tab("/")
+  tab.click("Tug")
+  tab.click("Zoom in")
+  wait(1s)
+  spot = amidships(tab)
+  tab.point_at(css(".glass"), spot.x, spot.y)
+  expect tab.texts(css(".hint")) == [amidships_words]
+}
+
+test "a touch leaves its mark, which doesn't outlive the waterline that it was on" {
+  tab = open_tab("/")
+  tab.finger_down(css(".glass"), amidships(tab).x, slice(tab, "profile", "the waterline")[0].y)
+  tab.finger_up()
+  expect tab.has_text(css(".hint"), "station 8 meets the waterline")
+  tab.type("Weight", "330")
+  expect not tab.has_text(css(".hint"), "waterline")
+}
