@@ -7,7 +7,12 @@
   box-shadow: 0 14px 28px -10px #000a, 0 2px 5px #0005;
 }
 
+.gallery :global(.zoomable-fit) { width: 100% }
+
+/* The buttons stand beside the hint, so that nothing covers the picture. */
+.gallery :global(.zoomable-buttons) { inset: calc(100% + 0.75rem) 0 auto auto }
+
 .picture { position: relative; width: 100% }
 .picture :global(.sheet) { display: block; width: 100% }
 .glass { position: absolute; inset: 0; width: 100%; cursor: crosshair }
-.hint { margin-top: 1rem }
+.hint { display: grid; align-items: center; min-height: 2rem; margin: 0.75rem 8.5rem 0 0; text-align: start }

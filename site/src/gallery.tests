@@ -44,3 +44,10 @@ test "a touch leaves its mark, which doesn't outlive the waterline that it was o
   tab.type("Weight", "330")
   expect not tab.has_text(css(".hint"), "waterline")
 }
+
+test "the plan fills the wall, and is all in the window" {
+  tab = open_tab("/")
+  tab.resize(1440, 850)
+  sheet = tab.bounding_box(css(".sheet"))
+  expect sheet.width > 1000.0 and sheet.y + sheet.height < 850.0
+}
