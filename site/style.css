@@ -39,6 +39,7 @@
 }
 
 .toolbar { display: flex; flex-wrap: wrap; gap: 0.5rem 1rem; justify-content: space-between; align-items: center }
+.take-away { display: flex; gap: 0.25rem }
 
 /* A slider, between its label and its reading. */
 .dial { display: grid; grid-template-columns: 6rem 1fr 4rem; gap: 0.5rem; align-items: center; min-height: 2rem }
@@ -46,3 +47,13 @@
 .dial .reading { text-align: end; color: var(--muted-foreground); font-variant-numeric: tabular-nums }
 
 .hint { margin-top: 0.5rem; text-align: center; color: var(--muted-foreground) }
+
+@page { size: landscape; margin: 10mm }
+@page large { size: A3 landscape }
+
+@media print {
+  :root, body { background: none }
+  .masthead, .desk, .toolbar, .toasts { display: none }
+  .office, .wall { display: block; height: auto; padding: 0; overflow: visible; background: none; box-shadow: none }
+  body:has(.paper-large) { page: large }
+}

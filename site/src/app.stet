@@ -1,13 +1,10 @@
 import widgets/tabs
+import widgets/toasts
 import ./controls { Controls }
 import ./gallery { Gallery }
 import ./office
+import ./outputs { Output, TakeAway }
 import ./workshop { Workshop }
-
-table Output | label: Str {
-  plan       | "Framed plan"
-  model      | "Cardboard model"
-}
 
 view Page() {
   var output = Output.plan
@@ -27,6 +24,7 @@ view Page() {
         >
           view label(choice) { {choice.label} }
         </tabs.Tabs>
+        <TakeAway output={@output}/>
       </div>
       <tabs.Panel id="output">
         match @output {
@@ -35,5 +33,6 @@ view Page() {
         }
       </tabs.Panel>
     </main>
+    <toasts.ToastList/>
   </div>
 }

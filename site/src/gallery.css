@@ -16,3 +16,12 @@
 .picture :global(.sheet) { display: block; width: 100% }
 .glass { position: absolute; inset: 0; width: 100%; cursor: crosshair }
 .hint { display: grid; align-items: center; min-height: 2rem; margin: 0.75rem 8.5rem 0 0; text-align: start }
+
+@media print {
+  .gallery { max-width: none; margin: 0 }
+  .gallery :global(.zoomable-frame) { box-shadow: none; outline: none }
+
+  /* The whole plan is printed, however far in the screen is zoomed. */
+  .gallery :global(.zoomable-picture) { scale: 1 !important; translate: none !important; transition: none }
+  .glass, .hint, .gallery :global(.zoomable-buttons) { display: none }
+}

@@ -26,3 +26,13 @@ ol { margin: 0; padding-inline-start: 1.25rem }
 
 .paper { padding: 3.5%; background: white; box-shadow: 0 2px 8px #0003 }
 .paper :global(svg) { display: block; width: 100%; height: auto }
+
+/* These widths are those of paging.stet, which makes a unit of the drawing one millimeter. */
+@media print {
+  .workshop, .sheets { display: block; padding: 0 }
+  .bench, .workshop :global(.stack-picture) { display: none }
+  .paper { padding: 0; box-shadow: none; break-inside: avoid }
+  .paper + .paper { break-before: page }
+  .paper-small .paper { width: 258mm }
+  .paper-large .paper { width: 398mm }
+}

@@ -1,0 +1,69 @@
+// The two things that the office makes, and the buttons that take them away.
+import browser
+import icons { Icon }
+import widgets/toasts
+import ./office
+import ./paging
+
+pub table Output | label: Str {
+  plan           | "Framed plan"
+  model          | "Cardboard model"
+}
+
+pub view TakeAway(output: Output) {
+  <div class="take-away">
+    <button class="ghost" on.click={copy_link()}>
+      <Icon name={icons.link}/><span>"Copy link"</span>
+    </button>
+    <button class="ghost" on.click={Window.print()}>
+      <Icon name={icons.printer}/><span>"Print"</span>
+    </button>
+    <button class="primary" on.click={download(output)}>
+      <Icon name={icons.download}/><span>"Download SVG"</span>
+    </button>
+  </div>
+}
+
+fn download(output: Output) {
+  (picture, kind) = match output {
+    :plan => (drawings(".sheet").join(""), "plan")
+    :model => (one_under_another(drawings(".template-sheet")), "templates")
+  }
+
+  Files.download(Files.from_bytes("{office.title} {kind}.svg", "image/svg+xml", picture))
+}
+
+// A file is copied from what's on the screen, so the two can't differ.
+fn drawings(selector: Str) -> List<Text> {
+  var found = List<Text>()
+  for svg in document.query_selector_all(selector) {
+    found.push(XMLSerializer().serialize_to_string(svg))
+  }
+
+  found
+}
+
+// The size is in millimeters, so that a drawing program or a cutter opens it at true scale.
+fn one_under_another(sheets: [Text]) -> Text {
+  paper = paging.paper_for(office.stock)
+  (width, height) = (paper.width, paper.height * sheets.size)
+  var file: Text = `<svg xmlns="http://www.w3.org/2000/svg" `
+  file.add("viewBox='0 0 {width} {height}' width='{width}mm' height='{height}mm'>")
+  for index, sheet in sheets {
+    file.add("<g transform='translate(0 {index * paper.height})'>{sheet}</g>")
+  }
+
+  file + "</svg>"
+}
+
+action copy_link() {
+  skip if running
+
+  if await Clipboard.write(
+    "{window.origin}{window.location.pathname}{office.commission.address()}"
+  ) {
+    toasts.show("Copied a link to {office.title}.", kind: :success)
+  } else {
+    toasts.show("This browser wouldn't copy it. The link is in your address bar.", kind: :error)
+  }
+}

@@ -1,0 +1,65 @@
+import test_tabs { css, open_tab, wait }
+
+with test_tabs
+
+test "the plan's file has the drawing that's on the screen" {
+  tab = open_tab("/")
+  tab.type("Name", "Salt & <Pepper>")
+  tab.type("Bow rake", "80")
+  tab.click("Download SVG")
+  waterline = tab.attribute(css("[data-view=half_breadth] [data-slice='the waterline']"), "d")
+    else panic("she floats")
+  tab.type("Weight", "330")
+  tab.click("Download SVG")
+
+  [afloat, swamped] = tab.downloads() else panic("there should be two files")
+  expect afloat.name.ends_with(" plan.svg") and afloat.text().starts_with("<svg xmlns=")
+  expect afloat.text().contains(waterline) and afloat.text().contains("Salt &amp; &lt;Pepper&gt;")
+  expect afloat.text().contains("the waterline") and not afloat.text().contains("SWAMPED")
+  expect swamped.text().contains("SWAMPED") and not swamped.text().contains("the waterline")
+}
+
+test "the templates' file is in millimeters, and has each layer once" {
+  tab = open_tab("/")
+  tab.click("Tug")
+  tab.click("Cardboard model")
+  tab.click("Download SVG")
+  [file] = tab.downloads() else panic("there should be one file")
+  text = file.text()
+  expect file.name == "Marigold templates.svg"
+  expect text.contains("viewBox='0 0 258 940' width='258mm' height='940mm'")
+  expect text.contains("translate(0 752)")
+  numbers =
+    text.split_text(`data-number="`).list()[1..].filter_map(rest => rest.cut('"').0.to_int())
+  expect numbers == List.filled_by(18, index => index + 1)
+}
+
+test "templates are printed at their true size, without the controls" {
+  tab = open_tab("/")
+  tab.click("Cardboard model")
+  tab.type("Model length", each("24", "38"))
+  expect tab.is_visible("Print")
+  tab.set_printing(true)
+  expect not tab.is_visible("Print") and not tab.is_visible("Width")
+
+  // CSS has 96 pixels to the inch.
+  ruler = tab.bounding_box(css(".paper:first-child .ruler"))
+  expect (ruler.width * 25.4 / 96.0).is_near(50.0, 0.05)
+}
+
+test "all of the plan is printed, even when it's enlarged on the screen" {
+  tab = open_tab("/")
+  tab.click("Zoom in")
+  wait(1s)
+  tab.set_printing(true)
+  expect tab.bounding_box(css(".sheet")).width == tab.bounding_box(css(".gallery")).width
+}
+
+test "the copied link opens the same boat" {
+  tab = open_tab("/")
+  tab.type("Width", "77")
+  tab.click("Copy link")
+  expect tab.is_visible("Copied a link to Marigold.")
+  link = tab.copied() else ""
+  expect link.starts_with("http") and link.ends_with(tab.address()) and link.contains("-77-")
+}
