@@ -28,9 +28,10 @@
   color: var(--muted-foreground);
 }
 
-.desk { grid-area: desk; padding: 0 1.25rem; overflow-y: auto }
+.desk { grid-area: desk; padding: 0 1.25rem 0.75rem; overflow-y: auto }
 
 .wall {
+  --muted-foreground: light-dark(#554f44, #c4c1b8);
   grid-area: wall;
   padding: 1rem 2rem;
   overflow-y: auto;
@@ -47,6 +48,24 @@
 .dial .reading { text-align: end; color: var(--muted-foreground); font-variant-numeric: tabular-nums }
 
 .hint { margin-top: 0.5rem; text-align: center; color: var(--muted-foreground) }
+
+/* On a phone the wall comes first, and the buttons on it are just icons. */
+@media screen and (width < 52rem) {
+  .office { grid-template: "masthead" "wall" "desk" / minmax(0, 1fr); height: auto }
+  .wall { padding: 0.25rem 0.75rem 0.5rem; overflow: visible; box-shadow: 0 2px 6px #0003 }
+  .desk { overflow: visible }
+  .toolbar { column-gap: 0 }
+  .take-away { gap: 0 }
+  .take-away button { padding-inline: 0.5rem }
+  .take-away span { position: absolute; width: 1px; height: 1px; overflow: hidden; clip-path: inset(50%) }
+  .dial { min-height: 2.5rem }
+}
+
+/* If there's room, the plan stays in sight while the sliders scroll under it. */
+@media screen and (width < 52rem) and (aspect-ratio < 3 / 4) {
+  .wall:has(.gallery) { position: sticky; top: 0; z-index: 1 }
+  .desk :is(input, button) { scroll-margin-top: calc(67vw + 9rem) }
+}
 
 @page { size: landscape; margin: 10mm }
 @page large { size: A3 landscape }

@@ -11,7 +11,10 @@ view Page() {
 
   <title>"{office.title} · Half Hull Drawing Office"</title>
   <div class="office">
-    <header class="masthead"><h1>"Half Hull " <small>"Drawing Office"</small></h1></header>
+    <header class="masthead">
+      <h1>"Half Hull " <small>"Drawing Office"</small></h1>
+      <p class="muted">"Shape a boat, float her, hang her on the wall."</p>
+    </header>
     <aside class="desk" aria-label="The boat"><Controls/></aside>
     <main class="wall">
       <div class="toolbar">

@@ -16,6 +16,7 @@ pub view Controls() {
       for dial in Dial.all { <DialSlider dial={dial}/> }
     </section>
     <Lettering/>
+    <p class="muted"><small>"Your browser’s Back button undoes a change."</small></p>
   </div>
 }
 

@@ -17,6 +17,12 @@
 .glass { position: absolute; inset: 0; width: 100%; cursor: crosshair }
 .hint { display: grid; align-items: center; min-height: 2rem; margin: 0.75rem 8.5rem 0 0; text-align: start }
 
+/* The hint keeps room for its longest words, so that the sliders under it don't jump. */
+@media (width < 52rem) {
+  .gallery { margin-top: 0.5rem }
+  .hint { min-height: 3lh; margin-top: 0.5rem; font-size: 0.75rem }
+}
+
 @media print {
   .gallery { max-width: none; margin: 0 }
   .gallery :global(.zoomable-frame) { box-shadow: none; outline: none }
