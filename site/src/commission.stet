@@ -30,7 +30,7 @@ pub fn Commission.from_query(query: fn(Str) -> Text?) -> Commission {
   usual = Commission {}
   Commission {
     design: read_design(query("shape") else "", number_in(query("kg")), usual.design),
-    name: shortened(query("name") else usual.name),
+    name: printable(query("name") else usual.name),
     finish: Finish.from_name(query("paper") else "") else usual.finish,
     stock: Stock {
       length: Centimeters.of(number_in(query("cm"))) else usual.stock.length,
@@ -53,11 +53,12 @@ fn read_design(shape: Str, kilograms: Int, usual: Design) -> Design {
 // What isn't a number gives -1, which is outside the range of every part.
 fn number_in(text: Str?) -> Int { text?.to_int() else -1 }
 
-fn shortened(name: Str) -> Text {
+// A control character would make a downloaded SVG unreadable, since XML forbids them.
+fn printable(name: Str) -> Text {
   var short = ""
   for letter in name.chars {
     if short.char_count() == longest_name { break }
-    short.push_char(letter)
+    if letter >= ' ' { short.push_char(letter) }
   }
 
   short

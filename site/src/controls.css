@@ -21,6 +21,10 @@ input[type="range"] { width: 100% }
 .verdict { min-height: 2lh; color: var(--sea) }
 .verdict.swamped { color: var(--alarm); font-weight: 600 }
 
+/* A complaint about the typed weight takes the verdict's place, for the same reason. */
+.load [role="alert"] { all: unset; grid-column: 1 / -1; order: 1; min-height: 2lh; color: var(--alarm) }
+.load:has([role="alert"]) .verdict { display: none }
+
 .lettering { grid-template-columns: auto minmax(0, 1fr); gap: 0.5rem 0.75rem; align-items: center }
 .lettering .segmented { width: 100% }
 .lettering button { flex: 1; padding-inline: 0.25rem }

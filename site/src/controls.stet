@@ -96,9 +96,7 @@ view WeightField() {
     <span>"tonnes"</span>
   </div>
   if @refused is not none {
-    <p class="danger" role="alert">
-      "Type a number from {lightest_kg / 1000} to {heaviest_kg / 1000}."
-    </p>
+    <p role="alert">"Type a number from {lightest_kg / 1000} to {heaviest_kg / 1000}."</p>
   }
 }
 

@@ -1,4 +1,4 @@
-import test_tabs { BrowserTab, css, open_tab, role }
+import test_tabs { BrowserTab, css, open_tab }
 import ./reading { bounds, drawn, slice }
 
 with test_tabs
@@ -76,4 +76,17 @@ test "a weight that can't be used is pointed out, until it's corrected or the bo
   weigh(tab, "heavy")
   tab.type("Weight", "100")
   expect tab.count(css(".load [role=alert]")) == 0 and tab.value("Weight in tonnes") == "10"
+}
+
+test "the field shows the weight that was used, even if rounding leaves the boat as she was" {
+  tab = open_tab("/")
+  weigh(tab, "24.004")
+  expect tab.value("Weight in tonnes") == "24"
+}
+
+test "leaving a bad weight doesn't move the sliders out from under the pointer" {
+  tab = open_tab("/")
+  before = tab.bounding_box(css("#dial-width"))
+  weigh(tab, "heavy")
+  expect tab.bounding_box(css("#dial-width")) == before
 }

@@ -39,7 +39,7 @@ test "Back undoes a whole slide, and brings back the boat that it replaced" {
 }
 
 test "a mangled address keeps the parts that make sense" {
-  tab = open_tab("/?shape=100-101-x-7&kg=5&paper=vellum&cm=99&card=0&name={"W".repeat(50)}")
+  tab = open_tab("/?shape=100-101-x-7&kg=5&paper=vellum&cm=99&card=0&name=%07{"W".repeat(50)}")
   expect Dial.all[..5].map(dial => tab.value(dial.label)) == ["100", "40", "70", "7", "65"]
   expect tab.value("Weight in tonnes") == "24" and tab.value("Name") == "W".repeat(24)
   tab.click("Cardboard model")
