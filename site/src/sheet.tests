@@ -106,3 +106,14 @@ test "the particulars and the scale bar match the drawing" {
     == "LENGTH 18.00 m WATERLINE {on_water} m BEAM 6.01 m DRAFT 2.06 m FREEBOARD 0.92 m WEIGHT 105 t"
   expect tab.texts(css(".boat-kind")) == ["THE LINES OF A TUG"]
 }
+
+test "each slice's number stands at its own line" {
+  tab = open_tab("/")
+  color = inks(:parchment)
+  station = tab.attribute(css("text[fill='{color.station}']", text: "9"), "x")
+  expect number_in(station).is_near(slice(tab, "profile", "station 9")[0].x, 0.01)
+  level = tab.attribute(css("text[fill='{color.level}']", text: "3"), "y")
+  expect number_in(level).is_near(slice(tab, "profile", "level 3")[0].y, 5.0)
+  buttock = tab.attribute(css("text[fill='{color.buttock}']", text: "2"), "y")
+  expect number_in(buttock).is_near(slice(tab, "half_breadth", "buttock 2")[0].y, 5.0)
+}

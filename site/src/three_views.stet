@@ -51,14 +51,14 @@ view Sea(layout: Layout, surface_y: F64, finish: Finish) {
       height={layout.keel_y + 24.0 - surface_y}
       fill="url(#sea)"
     />
-    <path d="M{left} {surface_y}h{width}" stroke={water}/>
+
+    // The surface has a gap where it would strike through a level's number.
+    <path d="M{left} {surface_y}H{past_bow(layout) - 12.0}m24 0H{left + width}" stroke={water}/>
   </g>
 }
 
 // Each slice has its number in the gap between the two views in which it's a straight line.
 view Numbers(plan: Plan, layout: Layout, finish: Finish) {
-  past_bow = layout.stern_x + layout.size(layout.hull.length) + 35.0
-
   <g font-size="13" text-anchor="middle">
     for index, slice in plan.lines.slices key index {
       color = finish.color_of(plan.names[index])
@@ -71,14 +71,14 @@ view Numbers(plan: Plan, layout: Layout, finish: Finish) {
           "{number}"
         </text>
         (:level(number), :level(z)) => <text
-          x={past_bow}
+          x={past_bow(layout)}
           y={layout.keel_y - layout.size(z) + 4.0}
           fill={color}
         >
           "{number}"
         </text>
         (:buttock(number), :buttock(y)) => <text
-          x={past_bow}
+          x={past_bow(layout)}
           y={layout.center_y - layout.size(y) + 4.0}
           fill={color}
         >
@@ -89,6 +89,8 @@ view Numbers(plan: Plan, layout: Layout, finish: Finish) {
     }
   </g>
 }
+
+fn past_bow(layout: Layout) -> F64 { layout.stern_x + layout.size(layout.hull.length) + 35.0 }
 
 // The stations on either side of the widest point, which give the body plan its outline.
 const fore_station = station_spaces / 2
