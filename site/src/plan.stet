@@ -24,6 +24,8 @@ pub type Plan {
 }
   claim @names.size == @lines.slices.size
   claim @flotation == @buoyancy.float(@design.weight)
+  // A boat is never shown afloat with the sea above the lowest point of her deck.
+  claim if @flotation is :afloat(draft) { draft * millimeter <= @lines.hull.depth() }
   // A swamped hull gets no waterline, and one that floats has it at its draft.
   claim @names.has(:waterline) == (@flotation is not :swamped)
   claim every index in 0..@names.size {
