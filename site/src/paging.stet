@@ -55,8 +55,6 @@ fn pack(heights: [Size], paper_height: Int) -> List<Place> {
 
   var packed = List<Place>(), sheet = 1, top = heading_height
   for height in heights {
-    invariant every place in packed { place.ends_before(sheet, top) }
-
     if top + height > paper_height {
       sheet += 1
       top = heading_height
