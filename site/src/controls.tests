@@ -38,6 +38,20 @@ test "more weight sinks her deeper" {
   after = bounds(drawn(tab, "[data-view=profile] .wetted"))
   expect after.top < before.top and after.bottom == before.bottom
   expect after.top == slice(tab, "profile", "the waterline")[0].y
+  expect bounds(drawn(tab, "[data-view=body] .wetted")).top == after.top
+  expect drawn(tab, "[data-view=half_breadth] .wetted")
+    == slice(tab, "half_breadth", "the waterline")
+}
+
+test "the hatching under the weight's slider starts where she's swamped" {
+  tab = open_tab("/")
+  tab.click("Tug")
+  safe = tab.bounding_box(css(".limit div")).width / tab.bounding_box(css(".limit")).width
+  expect (safe * 330.0).is_near(226.5, 0.6)
+  tab.type("Weight", "226")
+  expect tab.count(css(".stamp")) == 0
+  tab.type("Weight", "227")
+  expect tab.count(css(".stamp")) == 1
 }
 
 test "she floats at the capacity that's quoted, and past it is swamped and has no waterline" {

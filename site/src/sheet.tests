@@ -117,3 +117,12 @@ test "each slice's number stands at its own line" {
   buttock = tab.attribute(css("text[fill='{color.buttock}']", text: "2"), "y")
   expect number_in(buttock).is_near(slice(tab, "half_breadth", "buttock 2")[0].y, 5.0)
 }
+
+test "the body plan has the bow's stations on the right, and the stern's on the left" {
+  tab = open_tab("/")
+  center = slice(tab, "body", "the centerline")[0].x
+  for number in 1..=15 {
+    station = bounds(slice(tab, "body", "station {number}"))
+    expect center == if number <= 8 { station.left } else { station.right }
+  }
+}

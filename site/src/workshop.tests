@@ -28,6 +28,10 @@ test "there's one template for each layer, as the boat and the materials change"
   expect_layers(tab, 12)
 }
 
+test "both pieces of a split layer carry its number" {
+  expect open_tug().texts(css("[data-number='14'] text")) == ["14", "14", "14"]
+}
+
 test "the bill of materials matches the sheets" {
   tab = open_tug()
   sheets = tab.count(css(".template-sheet"))
