@@ -23,6 +23,10 @@ pub type Plan {
   pub readonly deck_edge: List<Point>,
 }
   claim @names.size == @lines.slices.size
+  // There's just one hull. It's the design's, and it's the one that's sliced, decked and floated.
+  claim identical(@lines.hull, Hull(@design))
+  claim @deck_edge == tracing.deck_edge(@lines.hull)
+  claim @buoyancy == Buoyancy(@lines.hull)
   claim @flotation == @buoyancy.float(@design.weight)
   // A boat is never shown afloat with the sea above the lowest point of her deck.
   claim if @flotation is :afloat(draft) { draft * millimeter <= @lines.hull.depth() }
