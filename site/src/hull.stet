@@ -17,13 +17,25 @@ pub fn Hull.new(design: Design) -> Hull {
   Hull { length: 8 * meter + design.setting(:length) * meter / 5, surface: Surface(design) }
 }
 
-pub fn Hull.half_beam(self) -> Int { @full_size(@surface.half_beam) }
+pub fn Hull.half_beam(self) -> Int {
+  claim 8 * @length <= 100 * result <= 21 * @length
+
+  @full_size(@surface.half_beam)
+}
 
 // The height of the deck where it's lowest, which is where the sea would first come in.
-pub fn Hull.depth(self) -> Int { @full_size(@surface.depth) }
+pub fn Hull.depth(self) -> Int {
+  claim 11 * @length <= 100 * result <= 23 * @length
+
+  @full_size(@surface.depth)
+}
 
 // The height of the bow, which is the highest point.
-pub fn Hull.height(self) -> Int { @full_size(@surface.bow_height) }
+pub fn Hull.height(self) -> Int {
+  claim @depth() < result and 100 * result <= 31 * @length
+
+  @full_size(@surface.bow_height)
+}
 
 pub fn Hull.widest_x(self) -> Int { @full_size(surface.widest_at) }
 

@@ -20,6 +20,9 @@ pub type Surface {
   bow: Bow,
   stern: Stern,
 }
+  // However the sliders stand, she has a boat's proportions.
+  claim 0.089 <= @half_beam <= 0.201
+  claim 0.119 <= @depth <= 0.221 and @depth + 0.019 <= @bow_height <= 0.301
 
 // `thickness` and `fillet` are shares of the half beam.
 data Keel { height: F64, thickness: F64, fillet: F64 }
