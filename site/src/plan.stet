@@ -23,6 +23,14 @@ pub type Plan {
   pub readonly deck_edge: List<Point>,
 }
   claim @names.size == @lines.slices.size
+  // Each slice is cut where its name says, no name is used twice, and none is missing.
+  claim every index, name in @names { name.is_true_of(@lines.slices[index].plane, @lines.hull) }
+  claim every later in 0..@names.size {
+    every earlier in 0..later { @names[earlier] != @names[later] }
+  }
+  claim every name: Name {
+    if name is not :waterline { @names.has(name) == name.is_in_grid(@lines.hull) }
+  }
   // There's just one hull. It's the design's, and it's the one that's sliced, decked and floated.
   claim identical(@lines.hull, Hull(@design))
   claim @deck_edge == tracing.deck_edge(@lines.hull)
@@ -39,6 +47,29 @@ pub type Plan {
         and z == draft * millimeter
     }
   }
+
+// Stations count from the bow, levels from the keel and buttocks from the center.
+spec fn Name.is_true_of(self, plane: Plane, hull: Hull) -> Bool {
+  match self {
+    :station(number) => plane is :station(x) and hull.length - x == hull.length * number / 16
+    :level(number) => plane is :level(z) and z == number * (2 * hull.depth() / 15)
+    :buttock(number) => plane is :buttock(y) and y == hull.half_beam() * number / 5
+    :centerline => plane is :buttock(0)
+    :waterline => plane is :level(_)
+  }
+}
+
+// The levels go on up for as long as half a space is left below the tip of the bow.
+spec fn Name.is_in_grid(self, hull: Hull) -> Bool {
+  space = 2 * hull.depth() / 15
+  match self {
+    :station(number) => 1 <= number <= 15
+    :level(number) => number >= 1 and number * space + space / 2 <= hull.height()
+    :buttock(number) => 1 <= number <= 4
+    :centerline => true
+    :waterline => false
+  }
+}
 
 pub fn Plan.new(design: Design) -> Plan {
   claim result.design == design
@@ -61,29 +92,53 @@ pub fn Plan.new(design: Design) -> Plan {
   }
 }
 
-// Stations count from the bow, levels from the keel and buttocks from the center.
 fn grid(hull: Hull) -> List<Cut> {
-  claim every cut in result { cut.name is not :waterline }
-
-  var cuts = List<Cut>()
-  for number in 1..station_spaces {
-    x = hull.length - hull.length * number / station_spaces
-    cuts.push(Cut { name: :station(number), plane: :station(x) })
+  claim every cut in result {
+    cut.name.is_in_grid(hull) and cut.name.is_true_of(cut.plane, hull)
   }
+
+  claim every later in 0..result.size {
+    every earlier in 0..later { result[earlier].name != result[later].name }
+  }
+
+  claim every name: Name {
+    if name.is_in_grid(hull) {
+      any cut in result { cut.name == name }
+    }
+  }
+
+  stations = List.filled_by(station_spaces - 1, index => {
+    x = hull.length - hull.length * (index + 1) / station_spaces
+    Cut { name: :station(index + 1), plane: :station(x) }
+  })
 
   // The dip in the deck falls halfway between two levels, so that neither of them grazes it.
   spacing = hull.depth() * 2 / 15
-  for number in 1..=(hull.height() - spacing / 2) / spacing {
-    cuts.push(Cut { name: :level(number), plane: :level(spacing * number) })
+  levels = List.filled_by((hull.height() - spacing / 2) / spacing, index => {
+    Cut { name: :level(index + 1), plane: :level(spacing * (index + 1)) }
+  })
+
+  buttocks = List.filled_by(buttock_spaces - 1, index => {
+    y = hull.half_beam() * (index + 1) / buttock_spaces
+    Cut { name: :buttock(index + 1), plane: :buttock(y) }
+  })
+
+  cuts = stations + levels + buttocks + [Cut { name: :centerline, plane: :buttock(0) }]
+  prove every name: Name {
+    if name.is_in_grid(hull) { cuts[name.position(cuts.size)].name == name }
   }
 
-  for number in 1..buttock_spaces {
-    y = hull.half_beam() * number / buttock_spaces
-    cuts.push(Cut { name: :buttock(number), plane: :buttock(y) })
-  }
-
-  cuts.push(Cut { name: :centerline, plane: :buttock(0) })
   cuts
+}
+
+// Where a name stands in a grid of this many cuts.
+spec fn Name.position(self, count: Int) -> Int {
+  match self {
+    :station(number) => number - 1
+    :level(number) => 15 + number - 1
+    :buttock(number) => count - 5 + number - 1
+    else => count - 1
+  }
 }
 
 pub fn Name.label(self) -> Text {
