@@ -62,6 +62,23 @@ pub fn Hull.has_on_skin(self, point: Point) -> Bool {
       or y > @half_breadth(x + 1, z))
 }
 
+// These are the four parts of the skin.
+pub spec fn Hull.has_on_side(self, point: Point) -> Bool {
+  @holds(point) and point.y == @half_breadth(point.x, point.z)
+}
+
+pub spec fn Hull.has_on_bottom(self, point: Point) -> Bool {
+  @holds(point) and not @holds(Point { ..point, z: point.z - 1 })
+}
+
+pub spec fn Hull.has_on_stern(self, point: Point) -> Bool {
+  @holds(point) and not @holds(Point { ..point, x: point.x - 1 })
+}
+
+pub spec fn Hull.has_on_bow(self, point: Point) -> Bool {
+  @holds(point) and not @holds(Point { ..point, x: point.x + 1 })
+}
+
 fn Hull.share(self, length: Int) -> F64 { F64(length) / F64(@length) }
 
 fn Hull.full_size(self, share: F64) -> Int {

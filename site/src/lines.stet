@@ -3,7 +3,7 @@
 // No slice is worked out alone. Every traced point, and every crossing of two planes, goes into one
 // cloud, and each slice is just the part of that cloud which lies in its plane.
 import ./hull { Hull, Point }
-import ./tracing { Plane }
+import ./tracing { Plane, has_crossings }
 
 // The points are in order along the curve.
 pub data Slice { plane: Plane, points: List<Point> }
@@ -21,6 +21,18 @@ pub type Lines { pub readonly hull: Hull, pub readonly slices: List<Slice> }
       }
     }
   }
+  // Slices can't agree just by being empty. Where two planes cross on the hull, there's a point.
+  claim every first in @slices {
+    every second in @slices {
+      has_crossings(first.points, @hull, first.plane, second.plane)
+    }
+  }
+  // Nor does a slice lose any point of the skin that was traced for it.
+  claim every slice in @slices {
+    every point in tracing.samples(@hull, slice.plane) {
+      if slice.plane.has(point) and @hull.has_on_skin(point) { slice.points.has(point) }
+    }
+  }
 
 pub fn Lines.new(hull: Hull, planes: [Plane]) -> Lines {
   claim identical(result.hull, hull) and result.slices.size == planes.size
@@ -28,21 +40,79 @@ pub fn Lines.new(hull: Hull, planes: [Plane]) -> Lines {
 
   cloud = cloud_for(hull, planes)
   var slices = List<Slice>()
-  for plane in planes { slices.push(slice_of(cloud, plane, hull.widest_x())) }
+  for done, plane in planes {
+    invariant slices.size == done
+    invariant every index in 0..done { slices[index].plane == planes[index] }
+    invariant every slice in slices {
+      every point in cloud {
+        if slice.plane.has(point) { slice.points.has(point) }
+      }
+    }
+
+    slices.push(slice_of(cloud, plane, hull.widest_x()))
+  }
+
   Lines { hull, slices }
 }
 
 // The tracing only proposes points, and this keeps those that really are on the skin.
 fn cloud_for(hull: Hull, planes: [Plane]) -> List<Point> {
   claim every point in result { hull.has_on_skin(point) }
+  claim every first in planes {
+    every second in planes { has_crossings(result, hull, first, second) }
+  }
 
-  proposed = planes.flat_map(plane => tracing.samples(hull, plane)) + crossings(hull, planes)
-  proposed.filter(point => hull.has_on_skin(point))
+  claim every plane in planes {
+    every point in tracing.samples(hull, plane) {
+      if hull.has_on_skin(point) { result.has(point) }
+    }
+  }
+
+  traced = planes.flat_map(plane => tracing.samples(hull, plane))
+  prove every plane in planes {
+    every point in tracing.samples(hull, plane) { traced.has(point) }
+  }
+
+  crossed = crossings(hull, planes)
+  spec all_crossings = crossed
+  cloud = (traced + crossed).filter(point => hull.has_on_skin(point))
+  proof keeps_crossings(all_crossings, cloud, hull)
+  cloud
 }
 
 // Every point of the hull at which two of the planes cross.
 pub fn crossings(hull: Hull, planes: [Plane]) -> List<Point> {
-  planes.flat_map(first => planes.flat_map(second => tracing.meeting_points(hull, first, second)))
+  claim every first in planes {
+    every second in planes { has_crossings(result, hull, first, second) }
+  }
+
+  planes.flat_map(first => crossings_of(first, hull, planes))
+}
+
+fn crossings_of(first: Plane, hull: Hull, planes: [Plane]) -> List<Point> {
+  claim every second in planes { has_crossings(result, hull, first, second) }
+
+  planes.flat_map(second => tracing.meeting_points(hull, first, second))
+}
+
+spec fn is_way_out(hull: Hull, point: Point) -> Bool {
+  hull.has_on_side(point)
+    or hull.has_on_bottom(point)
+    or hull.has_on_stern(point)
+    or hull.has_on_bow(point)
+}
+
+// Dropping points that are off a plane, or off the skin, loses none of that plane's crossings.
+proof fn keeps_crossings(all: [Point], kept: [Point], hull: Hull) {
+  claim every first: Plane {
+    if every point in all {
+      if first.has(point) and is_way_out(hull, point) { kept.has(point) }
+    } {
+      every second: Plane {
+        if has_crossings(all, hull, first, second) { has_crossings(kept, hull, first, second) }
+      }
+    }
+  }
 }
 
 fn slice_of(cloud: [Point], plane: Plane, widest_x: Int) -> Slice {

@@ -10,12 +10,15 @@ fn offset(plane: Plane, point: Point) -> Int {
   }
 }
 
-// It's proved that slices share any point that's in both planes. That leaves a curve which steps
-// over a plane without a point there, or which has a stretch missing.
+// It's proved that slices share a point where their planes cross on the hull. That leaves a plane
+// which misses the hull, and a curve which crosses a plane once more without a point there, runs on
+// above the deck, or has a stretch missing.
 fn expect_sound(plan: Plan) {
   hull = plan.lines.hull
   for slice in plan.lines.slices {
     expect slice.points.size >= 2
+    expect slice.points.all(point => point.z <= hull.deck_height(point.x))
+    expect slice.curves(hull).flat_map(curve => curve) == slice.points
     for curve in slice.curves(hull) {
       for index in 1..curve.size {
         (from, to) = (curve[index - 1], curve[index])

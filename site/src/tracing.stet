@@ -38,8 +38,39 @@ pub fn samples(hull: Hull, plane: Plane) -> List<Point> {
   }
 }
 
+// Two planes share a line. If that runs through the hull, it comes out at the side, at the bottom,
+// or at both stern and bow, and `points` has each of those places that isn't above the deck.
+pub spec fn has_crossings(points: [Point], hull: Hull, first: Plane, second: Plane) -> Bool {
+  match (first, second) {
+    (:station(x), :level(z)) => if hull.holds(Point { x, y: 0, z }) and z <= hull.deck_height(x) {
+      points.has(Point { x, y: hull.half_breadth(x, z), z })
+    }
+    (:station(x), :buttock(y)) => if hull.holds(Point { x, y, z: hull.deck_height(x) }) {
+      any point in points { point.x == x and point.y == y and hull.has_on_bottom(point) }
+    }
+    (:level(z), :buttock(y)) => if hull.holds(Point { x: hull.widest_x(), y, z }) {
+      (any x: Int {
+        hull.has_on_stern(Point { x, y, z })
+          and has_unless_above_deck(points, hull, Point { x, y, z })
+      })
+        and (any x: Int {
+          hull.has_on_bow(Point { x, y, z })
+            and has_unless_above_deck(points, hull, Point { x, y, z })
+        })
+    }
+    else => true
+  }
+}
+
+spec fn has_unless_above_deck(points: [Point], hull: Hull, point: Point) -> Bool {
+  point.z > hull.deck_height(point.x) or points.has(point)
+}
+
 // The points of the hull that lie in both planes. Each pair is answered in one order only.
 pub fn meeting_points(hull: Hull, first: Plane, second: Plane) -> List<Point> {
+  claim has_crossings(result, hull, first, second)
+  claim every point in result { first.has(point) and second.has(point) }
+
   points: List<Point> = match (first, second) {
     (:station(x), :level(z)) => [side(hull, x, z)]
     (:station(x), :buttock(y)) => [underside(hull, x, y)]
@@ -91,10 +122,19 @@ fn along_side(hull: Hull, z: Int, from: Int, to: Int) -> List<Point> {
 fn side(hull: Hull, x: Int, z: Int) -> Point { Point { x, y: hull.half_breadth(x, z), z } }
 
 fn underside(hull: Hull, x: Int, y: Int) -> Point {
+  claim result.x == x and result.y == y and result.z <= hull.deck_height(x)
+  claim if hull.holds(Point { x, y, z: hull.deck_height(x) }) { hull.has_on_bottom(result) }
+
   Point { x, y, z: last_inside(hull.deck_height(x), -1, z => hull.holds(Point { x, y, z })) }
 }
 
 fn end(hull: Hull, y: Int, z: Int, beyond: Int) -> Point {
+  claim result.y == y and result.z == z
+  claim if hull.holds(Point { x: hull.widest_x(), y, z }) {
+    (if beyond < 0 { hull.has_on_stern(result) })
+      and (if beyond > hull.length { hull.has_on_bow(result) })
+  }
+
   Point { x: last_inside(hull.widest_x(), beyond, x => hull.holds(Point { x, y, z })), y, z }
 }
 
@@ -111,6 +151,12 @@ fn deck_falls_to(hull: Hull, z: Int, from: Int) -> Int {
 fn last_inside(from: Int, toward: Int, is_inside: fn(Int) -> Bool) -> Int {
   var inside = from, outside = toward
   while (outside - inside).abs() > 1 {
+    invariant from <= inside < outside <= toward
+      or toward <= outside < inside <= from
+      or from == inside == outside == toward
+    invariant inside == from or is_inside(inside)
+    invariant outside == toward or not is_inside(outside)
+
     middle = inside + (outside - inside) / 2
     if is_inside(middle) { inside = middle } else { outside = middle }
   }
