@@ -1,6 +1,6 @@
 // A cardboard model of half the hull, as a stack of layers that each have one template.
 import ./hull { Hull, Point, millimeter }
-import ./tracing
+import ./tracing { is_outline }
 
 // A piece needs to rest on this much of the layer below, or it couldn't be glued on.
 const least_overlap_mm = 4
@@ -28,16 +28,12 @@ pub type Model {
   claim @templates.size * @layer_height <= @hull.height() < (@templates.size + 1) * @layer_height
   // They're numbered 1, 2, 3 and so on, with none skipped or repeated.
   claim every index in 0..@templates.size { @templates[index].number == index + 1 }
-  // Each is cut from the layer that its number names, counting up from the keel.
-  claim every template in @templates { template.is_within_layer(@layer_height) }
-
-spec fn Template.is_within_layer(self, layer_height: Int) -> Bool {
-  every piece in @pieces {
-    every point in piece {
-      (@number - 1) * layer_height <= point.z < @number * layer_height
-    }
+  // Each has something to cut out, taken halfway up the layer that its number names.
+  claim every template in @templates {
+    is_outline(template.pieces, @hull, halfway_up(template.number, @layer_height))
   }
-}
+
+spec fn halfway_up(number: Int, layer_height: Int) -> Int { (2 * number - 1) * layer_height / 2 }
 
 pub fn Model.new(hull: Hull, stock: Stock) -> Model {
   claim identical(result.hull, hull) and result.stock == stock
@@ -58,13 +54,13 @@ pub fn Model.new(hull: Hull, stock: Stock) -> Model {
 }
 
 fn cut(hull: Hull, number: Int, layer_height: Int) -> Template {
-  require layer_height > 0
-  claim result.number == number and result.is_within_layer(layer_height)
+  require number > 0 and layer_height > 0
+  claim result.number == number
+  claim is_outline(result.pieces, hull, halfway_up(number, layer_height))
 
-  Template {
-    number,
-    pieces: tracing.level_pieces(hull, (number - 1) * layer_height + layer_height / 2),
-  }
+  pieces = tracing.level_pieces(hull, (number - 1) * layer_height + layer_height / 2)
+  if pieces.is_empty() { panic("the middle of a layer is below the tip of the bow") }
+  Template { number, pieces }
 }
 
 fn Template.has_loose_stern(self, below: Template, least_overlap: Int) -> Bool {

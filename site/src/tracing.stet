@@ -84,9 +84,7 @@ pub fn meeting_points(hull: Hull, first: Plane, second: Plane) -> List<Point> {
 // The hull's outline at one height, from aft forward. Where the deck dips below that height, the
 // stern and the bow are separate pieces.
 pub fn level_pieces(hull: Hull, z: Int) -> List<List<Point>> {
-  claim every piece in result {
-    every point in piece { point.z == z }
-  }
+  claim is_outline(result, hull, z) or (result.is_empty() and z > hull.depth())
 
   (stern, bow) = (end(hull, 0, z, -1), end(hull, 0, z, hull.length + 1))
   if z <= hull.depth() {
@@ -105,6 +103,22 @@ pub fn level_pieces(hull: Hull, z: Int) -> List<List<Point>> {
   pieces
 }
 
+// Below the dip in the deck an outline is one piece, from stern to bow. Above it there may be two.
+pub spec fn is_outline(pieces: [List<Point>], hull: Hull, z: Int) -> Bool {
+  1 <= pieces.size <= 2
+    and (every piece in pieces {
+      piece.size >= 3 and every point in piece { point.z == z }
+    })
+    and (if z <= hull.depth() { pieces.size == 1 and runs_from_stern_to_bow(pieces[0], hull) })
+}
+
+spec fn runs_from_stern_to_bow(piece: [Point], hull: Hull) -> Bool {
+  piece.size >= 2
+    and (if hull.holds(Point { x: hull.widest_x(), y: 0, z: piece[0].z }) {
+      hull.has_on_stern(piece[0]) and hull.has_on_bow(piece[piece.size - 1])
+    })
+}
+
 // The top edge of the hull, from the center of the stern round to the tip of the bow.
 pub fn deck_edge(hull: Hull) -> List<Point> {
   (stern, bow) = (deck_end(hull, 0, -1), deck_end(hull, 0, hull.length + 1))
@@ -113,6 +127,7 @@ pub fn deck_edge(hull: Hull) -> List<Point> {
 }
 
 fn along_side(hull: Hull, z: Int, from: Int, to: Int) -> List<Point> {
+  claim result.size >= 2
   claim every point in result { point.z == z }
 
   follow(hull, from, to, x => side(hull, x, z))
@@ -166,6 +181,7 @@ fn last_inside(from: Int, toward: Int, is_inside: fn(Int) -> Bool) -> Int {
 
 // Takes points along a curve, closer together where it bends more.
 fn follow(hull: Hull, from: Int, to: Int, point_at: fn(Int) -> Point) -> List<Point> {
+  claim result.size >= 2
   claim every point in result {
     any at: Int { point == point_at(at) }
   }
@@ -173,6 +189,7 @@ fn follow(hull: Hull, from: Int, to: Int, point_at: fn(Int) -> Point) -> List<Po
   var points: List<Point> = [point_at(from)], reached = from
   var ahead: List<(Int, Point)> = [(to, point_at(to))]
   while ahead.pop() is some((next, point)) {
+    invariant points.size >= 1 and points.size + ahead.size >= 2
     invariant every waiting in ahead { waiting.1 == point_at(waiting.0) }
 
     halfway = (reached + next) / 2
