@@ -2,7 +2,7 @@
 import ./hull { Hull, Point, millimeter }
 import ./tracing { is_outline }
 
-// A piece needs to rest on this much of the layer below, or it couldn't be glued on.
+// A stern piece needs to rest on this much of the layer below, or it couldn't be glued on.
 const least_overlap_mm = 4
 
 pub type Centimeters = Int where 15 <= it <= 38
@@ -32,6 +32,24 @@ pub type Model {
   claim every template in @templates {
     is_outline(template.pieces, @hull, halfway_up(template.number, @layer_height))
   }
+  // It has all of the hull's outline there, but for a stern piece that rests on less than 4 mm.
+  claim every index, template in @templates {
+    whole = tracing.level_pieces(@hull, halfway_up(index + 1, @layer_height))
+    is_loose = index > 0
+      and whole.size == 2
+      and not rests_on_4_mm(whole[0], @templates[index - 1], @hull, @stock)
+    template.pieces == if is_loose { whole[1..] } else { whole[..] }
+  }
+
+spec fn rests_on_4_mm(piece: [Point], below: Template, hull: Hull, stock: Stock) -> Bool {
+  any under in below.pieces {
+    piece.size > 0
+      and under.size > 0
+      and (min(piece[piece.size - 1].x, under[under.size - 1].x) - max(piece[0].x, under[0].x))
+          * stock.length * 10
+        >= 4 * hull.length
+  }
+}
 
 spec fn halfway_up(number: Int, layer_height: Int) -> Int { (2 * number - 1) * layer_height / 2 }
 
@@ -39,7 +57,7 @@ pub fn Model.new(hull: Hull, stock: Stock) -> Model {
   claim identical(result.hull, hull) and result.stock == stock
 
   layer_height = hull.length * stock.thickness / (stock.length * 100)
-  least_overlap = hull.length * least_overlap_mm / (stock.length * 10)
+  least_overlap = (hull.length * least_overlap_mm).ceil_div(stock.length * 10)
   var templates = List<Template>()
   for index in 0..hull.height() / layer_height {
     var template = cut(hull, index + 1, layer_height)
@@ -56,6 +74,7 @@ pub fn Model.new(hull: Hull, stock: Stock) -> Model {
 fn cut(hull: Hull, number: Int, layer_height: Int) -> Template {
   require number > 0 and layer_height > 0
   claim result.number == number
+  claim result.pieces == tracing.level_pieces(hull, halfway_up(number, layer_height))
   claim is_outline(result.pieces, hull, halfway_up(number, layer_height))
 
   pieces = tracing.level_pieces(hull, (number - 1) * layer_height + layer_height / 2)
@@ -65,7 +84,12 @@ fn cut(hull: Hull, number: Int, layer_height: Int) -> Template {
 
 fn Template.has_loose_stern(self, below: Template, least_overlap: Int) -> Bool {
   [stern, _] = @pieces else return false
-  stern[stern.size - 1].x - below.pieces[0][0].x < least_overlap
+  below.pieces.all(under => overlap(stern, under) < least_overlap)
+}
+
+// How much of their straight edges two pieces share. It's negative if there's a gap between them.
+fn overlap(a: [Point], b: [Point]) -> Int {
+  min(a[a.size - 1].x, b[b.size - 1].x) - max(a[0].x, b[0].x)
 }
 
 // The millimeters that a length on the boat comes to on the model.

@@ -15,9 +15,21 @@ test "the tug's fourteenth layer is in two pieces, and those above it are just t
   expect model.templates[12..].map(template => template.square_ends().size) == [0, 2, 1, 1, 1, 1]
 }
 
+test "a stern piece that would rest on 4.05 mm is kept, and one on 3.96 mm is left off" {
+  (length, thickness, number, rest_mm, is_kept) =
+    each((31, 27, 21, 4.05, true), (36, 33, 20, 3.96, false), (15, 48, 6, 3.96, false))
+  model = Model(Hull(fleet.design_of(:tug)), Stock { length, thickness })
+  (below, template) = (model.templates[number - 2], model.templates[number - 1])
+  whole = tracing.level_pieces(model.hull, template.pieces[0][0].z)
+  [stern, bow] = whole else panic("this layer is above the dip in the deck")
+  expect model.on_model(stern[stern.size - 1].x - below.pieces[0][0].x).is_near(rest_mm, 0.005)
+  expect template.pieces.has(stern) == is_kept and template.pieces.has(bow)
+}
+
 fn spans(piece: [Point], x: Int) -> Bool { piece[0].x < x < piece[piece.size - 1].x }
 
-// Every layer has something to cut out, in the hull's own shape, and a mark to line it up by.
+// Every layer has something to cut out, in the hull's own shape, and a mark to line it up by. No
+// piece hangs in the air.
 fn expect_buildable(model: Model) {
   for index, template in model.templates {
     expect template.breadth() > 0
@@ -25,10 +37,21 @@ fn expect_buildable(model: Model) {
       expect piece.all(
         point => model.hull.has_on_skin(point) and point.z <= model.hull.deck_height(point.x)
       )
+      expect piece.map(point => point.x) == piece.map(point => point.x).sorted()
+      for at in 1..piece.size {
+        expect tracing.distance(piece[at - 1], piece[at]) <= F64(model.hull.length) / 20.0
+      }
+
+      if index > 0 {
+        expect model.templates[index - 1].pieces.any(
+          under => under.any(point => spans(piece, point.x))
+        )
+      }
     }
 
     if template.square_ends().is_empty() { expect spans(template.pieces[0], model.hull.length / 2) }
     for end in template.square_ends() {
+      expect model.hull.deck_height(end.x) - end.z <= millimeter
       expect model.templates[index - 1].pieces.any(piece => spans(piece, end.x))
     }
   }
