@@ -107,6 +107,10 @@ pub fn widest_point(piece: [Point]) -> Point {
 }
 
 pub fn Template.breadth(self) -> Int {
+  claim every piece in @pieces {
+    every point in piece { point.y <= result }
+  }
+
   @pieces.map(piece => widest_point(piece).y).max() else panic("a template has a piece")
 }
 

@@ -8,12 +8,16 @@ pub table Paper | label: Str      | width: Int | height: Int {
 }
 
 pub const heading_height = 16
+pub const number_margin = 14
 
 // A template's number is printed to its left, so even a sliver of keel needs this much height.
 const least_row_height = 5
 const row_gap = 4
 
 pub fn paper_for(stock: Stock) -> Paper {
+  // The whole length of the model fits beside the templates' numbers.
+  claim number_margin + stock.length * 10 < result.width
+
   if stock.length <= 24 { :small } else { :large }
 }
 
@@ -24,6 +28,25 @@ pub data Place { sheet: Int, top: Int, height: Int }
 pub fn places(model: Model) -> List<Place> {
   claim result.size == model.templates.size
 
+  // A row is as high as its template is broad, and has 3 mm to spare for the scissors.
+  claim every index, template in model.templates {
+    fits_within(template, model, result[index].height - 3)
+  }
+
+  claim stay_on_paper(result, paper_for(model.stock).height)
+  claim are_in_order(result)
+
+  // A template that's no broader than the hull's beam is never too high for its sheet.
+  claim every index, template in model.templates {
+    if template.breadth() <= model.hull.half_beam() {
+      result[index].top + result[index].height <= paper_for(model.stock).height
+    }
+  }
+
+  // Each row is on one of the sheets that the page draws, and no sheet between two rows is blank.
+  claim every place in result { 1 <= place.sheet <= sheet_count(result) }
+  claim every index in 1..result.size { result[index].sheet <= result[index - 1].sheet + 1 }
+
   heights = model.templates.map(template => row_height(model, template))
   pack(heights, paper_for(model.stock).height)
 }
@@ -31,27 +54,19 @@ pub fn places(model: Model) -> List<Place> {
 pub fn sheet_count(places: [Place]) -> Int { places.last()?.sheet else 0 }
 
 fn row_height(model: Model, template: Template) -> Size {
-  breadth = model.on_model(template.breadth()).ceil().to_int() else panic("a breadth is finite")
+  claim fits_within(template, model, result - 3)
+  claim if template.breadth() <= model.hull.half_beam() { result <= 90 }
+
+  breadth = (template.breadth() * model.stock.length * 10).ceil_div(model.hull.length)
   max(breadth, least_row_height) + row_gap
 }
 
 fn pack(heights: [Size], paper_height: Int) -> List<Place> {
   claim result.size == heights.size
   claim every index in 0..result.size { result[index].height == heights[index] }
-
-  // No row runs off its sheet, unless it's too high for an empty one.
-  claim every place in result {
-    place.sheet >= 1
-      and place.top >= heading_height
-      and (place.top + place.height <= paper_height or place.top == heading_height)
-  }
-
-  // The rows stay in order, and no two overlap.
-  claim every later in 0..result.size {
-    every earlier in 0..later {
-      result[earlier].ends_before(result[later].sheet, result[later].top)
-    }
-  }
+  claim stay_on_paper(result, paper_height)
+  claim are_in_order(result)
+  claim every index in 1..result.size { result[index].sheet <= result[index - 1].sheet + 1 }
 
   var packed = List<Place>(), sheet = 1, top = heading_height
   for height in heights {
@@ -65,6 +80,33 @@ fn pack(heights: [Size], paper_height: Int) -> List<Place> {
   }
 
   packed
+}
+
+// The model is `stock.length * 10` millimeters long, and this scales each breadth to match.
+spec fn fits_within(template: Template, model: Model, height: Int) -> Bool {
+  every piece in template.pieces {
+    every point in piece {
+      point.y * model.stock.length * 10 <= height * model.hull.length
+    }
+  }
+}
+
+// No row covers the heading, or runs off its sheet unless it's too high for an empty one.
+spec fn stay_on_paper(places: [Place], paper_height: Int) -> Bool {
+  every place in places {
+    place.sheet >= 1
+      and place.top >= heading_height
+      and (place.top + place.height <= paper_height or place.top == heading_height)
+  }
+}
+
+// Each row ends before the next begins, so no two overlap.
+spec fn are_in_order(places: [Place]) -> Bool {
+  every later in 0..places.size {
+    every earlier in 0..later {
+      places[earlier].ends_before(places[later].sheet, places[later].top)
+    }
+  }
 }
 
 spec fn Place.ends_before(self, sheet: Int, top: Int) -> Bool {

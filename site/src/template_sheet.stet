@@ -2,9 +2,8 @@
 import ./hull { Point }
 import ./model { Model, border, widest_point }
 import ./outline { Spot }
-import ./paging { Place }
+import ./paging { Place, number_margin }
 
-const number_margin = 14.0
 const mark_color = "#b3201a"
 
 pub view TemplateSheet(model: Model, places: [Place], sheet: Int, name: Str) {
