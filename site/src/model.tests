@@ -32,7 +32,7 @@ fn spans(piece: [Point], x: Int) -> Bool { piece[0].x < x < piece[piece.size - 1
 // piece hangs in the air.
 fn expect_buildable(model: Model) {
   for index, template in model.templates {
-    expect template.breadth() > 0
+    expect 0 < template.breadth() <= model.hull.half_beam()
     for piece in template.pieces {
       expect piece.all(
         point => model.hull.has_on_skin(point) and point.z <= model.hull.deck_height(point.x)

@@ -1,6 +1,13 @@
 // Helpers that read a drawing back from the page, as someone with a ruler would.
-import test_tabs { BrowserTab, css }
+import test_tabs { BrowserTab, css, open_tab }
+import ./commission { Commission }
+import ./design { Design }
+import ./model { Stock }
 import ./outline { Spot }
+
+pub fn open_boat(design: Design, stock: Stock = Stock {}) -> BrowserTab {
+  open_tab("/{Commission { design, stock }.address()}")
+}
 
 // The separate curves of an SVG path that has only straight segments.
 pub fn curves_in(path: Str) -> List<List<Spot>> {

@@ -1,5 +1,10 @@
 import test_tabs { BrowserTab, css, open_tab }
-import ./reading { bounds, drawn, number_in }
+import ./design { Design }
+import ./fleet { Boat }
+import ./hull { Hull }
+import ./model { Stock }
+import ./outline { Spot }
+import ./reading { bounds, drawn, number_in, open_boat }
 
 with test_tabs
 
@@ -68,17 +73,77 @@ test "dashed lines show where the square ends of the layer above go" {
   expect tab.count(css("[data-number='12'] .end-mark")) == 0
 }
 
-test "the widest and longest templates stay on their paper" {
-  (length, width, height) = each(("24", 258.0, 188.0), ("38", 398.0, 258.0))
-  tab = open_tug()
-  tab.type("Width", "100")
-  tab.type("Model length", length)
-  for number in 1..=tab.count(css(".template")) {
-    shift = tab.attribute(css("[data-number='{number}']"), "transform") else ""
-    (left, top) = shift["translate(".size..shift.size - 1].cut(' ')
-    piece = bounds(drawn(tab, "[data-number='{number}'] > path:last-of-type"))
-    expect number_in(left) + piece.right < width and number_in(top) + piece.bottom < height
+// A template as it's drawn, with `at` for where it stands on its sheet.
+data Printed { number: Int, at: Spot, pieces: List<List<Spot>> }
+
+fn read_template(tab: BrowserTab, number: Int) -> Printed {
+  group = "[data-number='{number}']"
+  shift = tab.attribute(css(group), "transform") else ""
+  (left, top) = shift["translate(".size..shift.size - 1].cut(' ')
+  pieces = List.filled_by(tab.count(css("{group} .piece")), index => {
+    drawn(tab, "{group} > .piece:nth-of-type({index + 1})")
+  })
+
+  Printed { number, at: Spot { x: number_in(left), y: number_in(top) }, pieces }
+}
+
+fn expect_true_size(printed: Printed, model: Model) {
+  scale = F64(model.stock.length * 10) / F64(model.hull.length)
+  pieces = model.templates[printed.number - 1].pieces
+  expect printed.pieces.map(spots => spots.size) == pieces.map(piece => piece.size + 2)
+  for part, piece in pieces {
+    for index, point in piece {
+      spot = printed.pieces[part][index + 1]
+      expect spot.x.is_near(F64(point.x) * scale, 0.006)
+        and spot.y.is_near(F64(point.y) * scale, 0.006)
+    }
   }
+}
+
+// Every piece of every layer is drawn once, on its paper, and clear of the heading and the others.
+fn expect_fit_to_cut(design: Design, stock: Stock) {
+  tab = open_boat(design, stock)
+  tab.click("Cardboard model")
+  model = Model(Hull(design), stock)
+  (width, height) = if stock.length <= 24 { (258.0, 188.0) } else { (398.0, 258.0) }
+  var count = 0
+  for sheet in 1..=tab.count(css(".paper")) {
+    paper = ".paper:nth-child({sheet})"
+    expect tab.attribute(css("{paper} > svg"), "viewBox") == "0 0 {width} {height}"
+    numbers = tab.texts(css("{paper} .layer-number"))
+    expect not numbers.is_empty()
+
+    // The heading's words end 11 mm down.
+    var used_to = 11.0
+    for number in numbers {
+      count += 1
+      expect number == "{count}"
+      printed = read_template(tab, count)
+      expect_true_size(printed, model)
+      all = bounds(printed.pieces.flat_map(piece => piece))
+      expect printed.at.x + all.left > 0.0 and printed.at.x + all.right < width
+      expect printed.at.y + all.top >= used_to + 3.0 and printed.at.y + all.bottom < height
+      if printed.pieces is [stern, bow] { expect bounds(stern).right <= bounds(bow).left }
+      used_to = printed.at.y + all.bottom
+    }
+  }
+
+  expect count == model.templates.size
+}
+
+test "any boat's templates are at true size, apart, and on their paper" (
+  design: Design,
+  stock: Stock,
+) {
+  set_time_limit(120s)
+  expect_fit_to_cut(design, stock)
+}
+
+test "the widest and longest templates stay on their paper" {
+  set_time_limit(120s)
+  var design = fleet.design_of(each(Boat.tug, :yacht))
+  design.set(:width, 100)
+  expect_fit_to_cut(design, Stock { length: each(24, 38), thickness: each(10, 30) })
 }
 
 test "a swamped boat can still be built" {
