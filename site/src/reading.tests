@@ -26,8 +26,12 @@ fn spot_in(pair: Str) -> Spot {
 
 pub fn number_in(text: Str?) -> F64 { text?.to_float() else panic("that isn't a number") }
 
+pub fn strokes_of(tab: BrowserTab, selector: Str) -> List<List<Spot>> {
+  curves_in(tab.attribute(css(selector), "d") else "")
+}
+
 pub fn drawn(tab: BrowserTab, selector: Str) -> List<Spot> {
-  curves_in(tab.attribute(css(selector), "d") else "").flat_map(curve => curve)
+  strokes_of(tab, selector).flat_map(curve => curve)
 }
 
 pub fn slice(tab: BrowserTab, aspect: Str, name: Str) -> List<Spot> {

@@ -1,6 +1,8 @@
 import test_tabs { BrowserTab, css, open_tab }
+import ./design { Design, Setting }
+import ./hull { Hull, Point }
 import ./outline { Spot }
-import ./reading { bounds, number_in, slice }
+import ./reading { bounds, number_in, open_boat, slice, strokes_of }
 
 with test_tabs
 
@@ -36,14 +38,16 @@ fn read_slice(tab: BrowserTab, name: Str, curved_in: Str, others: (Str, Str)) ->
   }
 }
 
-test "dividers find each crossing at the same place in the two views that show it" {
-  tab = open_tab("/")
-  tab.type("Tug to yacht", each("0", "55", "120"))
+// This uses nothing but the drawing, and returns how many crossings there were to compare. It can't
+// read a curve that grazes a line, where several points round to it. `expect_true_to_hull` can.
+fn expect_views_agree(tab: BrowserTab) -> Int {
   stations =
     List.filled_by(15, n => read_slice(tab, "station {n + 1}", "body", ("profile", "half_breadth")))
   buttocks =
     List.filled_by(4, n => read_slice(tab, "buttock {n + 1}", "profile", ("half_breadth", "body")))
-  level_names = List.filled_by(8, n => "level {n + 1}") + ["the waterline"]
+  level_count = tab.count(css("[data-view=profile] [data-slice^='level ']"))
+  var level_names = List.filled_by(level_count, n => "level {n + 1}")
+  if tab.count(css(".stamp")) == 0 { level_names.push("the waterline") }
   levels = level_names.map(name => read_slice(tab, name, "half_breadth", ("profile", "body")))
   center_x = slice(tab, "body", "the centerline")[0].x
   center_y = slice(tab, "half_breadth", "the centerline")[0].y
@@ -77,7 +81,121 @@ test "dividers find each crossing at the same place in the two views that show i
     }
   }
 
-  expect compared > 150
+  compared
+}
+
+test "dividers find each crossing at the same place in the two views that show it" {
+  tab = open_tab("/")
+  tab.type("Tug to yacht", each("0", "55", "120"))
+  expect expect_views_agree(tab) > 150
+}
+
+test "so they do for a swamped boat that's off the slider, up to her twelfth level" {
+  tab = open_boat(Design { settings: [0, 90, 0, 40, 50, 100, 60, 70, 80, 90], weight: 2_000_000 })
+  expect tab.count(css(".stamp")) == 1 and tab.count(css("[data-slice='level 12']")) == 3
+  expect expect_views_agree(tab) > 150
+}
+
+// The drawing's scale and its base lines, read from the page and not from the code's Layout.
+data Ruler { scale: F64, stern_x: F64, keel_y: F64, center_x: F64, center_y: F64, widest_x: Int }
+
+fn read_ruler(tab: BrowserTab, hull: Hull) -> Ruler {
+  scale = number_in(tab.attribute(css(".scale-bar rect:first-of-type"), "width")) / 1e6
+  Ruler {
+    scale,
+    stern_x: slice(tab, "profile", "station 8")[0].x - F64(hull.length / 2) * scale,
+    keel_y: bounds(slice(tab, "profile", "the centerline")).bottom,
+    center_x: slice(tab, "body", "the centerline")[0].x,
+    center_y: slice(tab, "half_breadth", "the centerline")[0].y,
+    widest_x: hull.widest_x(),
+  }
+}
+
+fn Ruler.spot(self, aspect: Aspect, point: Point) -> Spot {
+  along = @stern_x + F64(point.x) * @scale
+  up = @keel_y - F64(point.z) * @scale
+  out = F64(point.y) * @scale
+  match aspect {
+    :profile => Spot { x: along, y: up }
+    :half_breadth => Spot { x: along, y: @center_y - out }
+    :body => Spot { x: if point.x < @widest_x { @center_x - out } else { @center_x + out }, y: up }
+  }
+}
+
+// Both the ruler and what it measures are rounded to a hundredth.
+const rounding = 0.011
+
+fn is_at(a: Spot, b: Spot) -> Bool { a.x.is_near(b.x, rounding) and a.y.is_near(b.y, rounding) }
+
+fn expect_curve(strokes: [List<Spot>], wanted: [Spot]) {
+  spots = strokes.flat_map(stroke => stroke)
+  expect spots.size == wanted.size
+  for index, spot in spots { expect is_at(spot, wanted[index]) }
+
+  // No stroke leaps across the dip in the deck, or from one side of the body plan to the other.
+  for stroke in strokes {
+    for to in 1..stroke.size { expect bounds(stroke[to - 1..=to]).width() < 50.0 }
+  }
+}
+
+// The ruled lines are square to the sheet, and reach all of the slice and no farther.
+fn expect_ruled(strokes: [List<Spot>], wanted: [Spot]) {
+  expect strokes.all(ends => ends.all(end => wanted.any(spot => is_at(end, spot))))
+  lines = strokes.map(ends => bounds(ends))
+  expect lines.all(line => line.width() == 0.0 or line.height() == 0.0)
+  for spot in wanted {
+    expect lines.any(line => {
+      is_at(spot, Spot {
+        x: spot.x.clamp(line.left, line.right),
+        y: spot.y.clamp(line.top, line.bottom),
+      })
+    })
+  }
+}
+
+// It's proved that the slices agree. So the views do, if each has every point where it belongs.
+fn expect_true_to_hull(design: Design) {
+  // An address keeps a weight to ten kilograms.
+  plan = Plan(Design { ..design, weight: design.weight / 10 * 10 })
+  tab = open_boat(plan.design)
+  ruler = read_ruler(tab, plan.lines.hull)
+  for aspect in Aspect.all {
+    group = "[data-view={aspect.name}]"
+    expect tab.count(css("{group} [data-slice]")) == plan.names.size
+    for index, name in plan.names {
+      drawn = strokes_of(tab, "{group} [data-slice='{name.label()}']")
+      wanted = plan.lines.slices[index].points.map(point => ruler.spot(aspect, point))
+      match (aspect, name) {
+        (:body, :station(_))
+          | (:half_breadth, :level(_) | :waterline)
+          | (:profile, :buttock(_) | :centerline) => expect_curve(drawn, wanted)
+        else => expect_ruled(drawn, wanted)
+      }
+    }
+
+    deck = plan.deck_edge.map(point => ruler.spot(aspect, point))
+    expect_curve(strokes_of(tab, "{group} > path:last-child"), deck)
+  }
+
+  is_swamped = plan.design.weight > plan.buoyancy.capacity()
+  marks = [".stamp", ".sea", "[data-slice='the waterline']"].map(mark => tab.count(css(mark)))
+  expect marks == if is_swamped { [1, 0, 0] } else { [0, 1, 3] }
+}
+
+test "each view of any boat has every point of every slice where a ruler would put it" (
+  design: Design,
+) {
+  expect_true_to_hull(design)
+}
+
+test "so it does for the most extreme boats, afloat and swamped" {
+  settings: [Setting; 10] = each(
+    [0; 10],
+    [100; 10],
+    [0, 100, 0, 100, 0, 100, 0, 100, 0, 100],
+    [100, 0, 100, 0, 100, 0, 100, 0, 100, 0],
+  )
+  expect_true_to_hull(Design { settings, weight: each(1_000, 2_000_000) })
 }
 
 test "the three views draw the tug to one scale" {
