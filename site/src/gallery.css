@@ -24,7 +24,8 @@
 }
 
 @media print {
-  .gallery { max-width: none; margin: 0 }
+  /* On long paper, such as Legal, a plan of the full width would run on to a second page. */
+  .gallery { max-width: 149vh; margin: 0 auto }
   .gallery :global(.zoomable-frame) { box-shadow: none; outline: none }
 
   /* The whole plan is printed, however far in the screen is zoomed. */

@@ -1,0 +1,112 @@
+#!/usr/bin/env node
+// Prints the built page to PDF, and measures what's on each piece of paper. A page test can't do
+// that, since it applies the print styles but doesn't split the page into sheets.
+import assert from "node:assert/strict";
+import { withTab } from "./support/chromium.mjs";
+import { pagesOf } from "./support/pdf.mjs";
+
+const a4 = { name: "A4", short: 210, long: 297 };
+const letter = { name: "Letter", short: 215.9, long: 279.4 };
+const legal = { name: "Legal", short: 215.9, long: 355.6 };
+const a3 = { name: "A3", short: 297, long: 420 };
+const tabloid = { name: "Tabloid", short: 279.4, long: 431.8 };
+
+// Two small sheets would fit on this, so only a page break keeps them apart.
+const a2 = { name: "A2", short: 420, long: 594 };
+
+const margin = 10;
+const wideTug = "/?shape=50-100-45-85-5-70-3-85-25-50";
+
+// Chromium rounds a page and its margins to whole pixels, of about a quarter of a millimeter.
+const pageRounding = 0.5;
+
+const isNear = (a, b, slack) => Math.abs(a - b) <= slack;
+const hasSize = (shape, width, height, slack = 0.1) =>
+  isNear(shape.width, width, slack) && isNear(shape.height, height, slack);
+
+function isInsideMargins(shape, page) {
+  const gaps = [shape.x, shape.y, page.width - shape.x - shape.width, page.height - shape.y - shape.height];
+  return gaps.every((gap) => gap >= margin - pageRounding);
+}
+
+function checkPaper(page, paper) {
+  assert(
+    hasSize(page, paper.long, paper.short, pageRounding),
+    `a page is ${page.width} by ${page.height} mm, which isn't ${paper.name} on its side`,
+  );
+}
+
+// This runs in the page. A unit of these drawings is meant to be a millimeter.
+function sheetsOnScreen() {
+  const sizeOf = ({ width, height }) => ({ width, height });
+  return [...document.querySelectorAll(".template-sheet")].map((sheet) => ({
+    ...sizeOf(sheet.viewBox.baseVal),
+    fill: sheet.querySelector(".piece").getAttribute("fill"),
+    pieces: [...sheet.querySelectorAll(".piece")].map((piece) => sizeOf(piece.getBBox())),
+  }));
+}
+
+function checkSheet(page, sheet) {
+  const rulers = page.shapes.filter((shape) => !shape.fill && hasSize(shape, 50, 2, 0.05));
+  assert.equal(rulers.length, 1, "a page should have one ruler, 50 mm long");
+  assert(isInsideMargins(rulers[0], page), "the ruler is cut off");
+
+  const pieces = page.shapes.filter((shape) => shape.fill === sheet.fill);
+  assert.equal(pieces.length, sheet.pieces.length, "a page should have just its own sheet's pieces");
+  for (const [index, { width, height }] of sheet.pieces.entries()) {
+    assert(hasSize(pieces[index], width, height), `piece ${index + 1} isn't at its true size`);
+    assert(isInsideMargins(pieces[index], page), `piece ${index + 1} is cut off`);
+  }
+}
+
+// `loaded` is the printer's usual paper, `printed` is what should come out, and `promised` has the
+// papers that the bill of materials names.
+async function checkTemplates(tab, { cm, card, loaded, printed, promised }) {
+  console.log(`Templates for ${cm} cm in ${card / 10} mm card, with ${loaded.name} loaded`);
+  await tab.visit(`${wideTug}&cm=${cm}&card=${card}`);
+  await tab.waitFor(".sheet");
+  await tab.run(() => document.querySelectorAll("[role=tab]")[1].click());
+  await tab.waitFor(".template-sheet");
+
+  const bill = await tab.run(() => document.querySelector(".bill").textContent);
+  const sheets = await tab.run(sheetsOnScreen);
+  const pages = pagesOf(await tab.print(loaded));
+  assert.equal(pages.length, sheets.length, "there should be one page for each sheet");
+  assert(bill.endsWith(` ${pages.length} sheets of ${promised.map((paper) => paper.name).join(" or ")}.`), bill);
+  for (const [index, sheet] of sheets.entries()) {
+    checkPaper(pages[index], printed);
+    checkSheet(pages[index], sheet);
+    for (const { name, short, long } of promised) {
+      assert(sheet.width + 2 * margin <= long && sheet.height + 2 * margin <= short, `too large for ${name}`);
+    }
+  }
+}
+
+async function checkPlan(tab, paper) {
+  console.log(`The plan, with ${paper.name} loaded`);
+  const pages = pagesOf(await tab.print(paper));
+  assert.equal(pages.length, 1, "the plan should take one page");
+  checkPaper(pages[0], paper);
+
+  const frame = pages[0].shapes.find((shape) => isNear(shape.width / shape.height, 1.5, 0.001));
+  const room = Math.min(paper.long - 2 * margin, 1.5 * (paper.short - 2 * margin));
+  assert(frame.width > 0.98 * room, "the plan should fill its page");
+  assert(isInsideMargins(frame, pages[0]), "the frame is cut off");
+}
+
+await withTab(process.env.SITE, async (tab) => {
+  const [small, large] = [[a4, letter], [a3, tabloid]];
+  for (const job of [
+    { cm: 24, card: 30, loaded: a4, printed: a4, promised: small },
+    { cm: 24, card: 10, loaded: letter, printed: letter, promised: small },
+    { cm: 15, card: 30, loaded: a2, printed: a2, promised: small },
+    { cm: 25, card: 30, loaded: a4, printed: a3, promised: large },
+    { cm: 38, card: 10, loaded: letter, printed: a3, promised: large },
+  ]) {
+    await checkTemplates(tab, job);
+  }
+
+  await tab.visit(`${wideTug}&cm=38`);
+  await tab.waitFor(".sheet");
+  for (const paper of [a4, letter, legal, a3, tabloid]) await checkPlan(tab, paper);
+});
