@@ -52,6 +52,12 @@ pub fn Lines.new(hull: Hull, planes: [Plane]) -> Lines {
     slices.push(slice_of(cloud, plane, hull.widest_x()))
   }
 
+  prove every slice in slices {
+    every other in planes { has_crossings(slice.points, hull, slice.plane, other) }
+  } by {
+    keeps_crossings(cloud, slice.points, hull)
+  }
+
   Lines { hull, slices }
 }
 
