@@ -32,3 +32,16 @@ test "the chords between a station's samples stay by the surface" (design: Desig
     expect not hull.holds(Point { x, y: y + slack, z: z - slack })
   }
 }
+
+test "the deck's edge runs along the top of the side, from stern to bow" (design: Design) {
+  hull = Hull(design)
+  edge = deck_edge(hull)
+  expect edge[0].y == 0 and edge[0].x < hull.length / 100
+  expect edge[edge.size - 1].y == 0 and edge[edge.size - 1].x > hull.length * 99 / 100
+  for index, point in edge {
+    expect hull.has_on_skin(point) and 0 <= hull.deck_height(point.x) - point.z <= 1_000
+    if index > 0 {
+      expect distance(edge[index - 1], point) <= F64(hull.length) / 20.0
+    }
+  }
+}
