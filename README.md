@@ -2,9 +2,10 @@
 
 A web page that draws the lines of a boat, floats her, and gives you a framed plan and templates for a cardboard half model. It's written in Stet, whose pages are experimental, and it has been tried only in Chromium.
 
-    stet run --watch    # serves it, and needs Node 22.15 or later
-    stet prove          # proves the claims
-    stet test           # runs the tests, some of them in Chromium
+    stet run --watch     # serves it, and needs Node 22.15 or later
+    stet prove           # proves the claims
+    stet test            # runs the tests, some of them in Chromium
+    stet test --scripts  # also prints the built page to PDF, and measures it
 
 ## Using it
 
@@ -16,19 +17,26 @@ A web page that draws the lines of a boat, floats her, and gives you a framed pl
 
 ## The rules that it keeps
 
-The proofs are about the geometry, and cover calls that return. All that turns the geometry into drawings and words is only tested, by reading them back from the page.
+The proofs are about the geometry, and cover calls that return. They take the hull's surface as its formula gives it, and of that formula only the proportions of beam, depth and height are proved. That it never panics, never narrows on the way up or widens toward an end, and joins smoothly amidships is only tested. So is all that's drawn, worded or printed, by reading it back from the page.
 
-**The three views agree wherever their slices cross** (lines.stet).
-- Proved: each point of a slice is in that slice's plane and on the hull's one surface. If it's in another slice's plane too, that slice has exactly the same point.
-- Only tested: that the slices are whole, and have a point at every crossing. That's tried on generated hulls and on all 1,024 combinations of the shape sliders' ends. That the surface's two halves join smoothly is also only tested.
+**The three views agree wherever their slices cross** (plan.stet, lines.stet and layout.stet).
+- Proved of the plan: the hull that's sliced is the design's. It has each station, level and buttock just once, and each is cut in the plane that its name and number say.
+- Proved of the slices: each point is in its slice's plane and on the hull's one surface. If it's in another slice's plane too, that slice has exactly the same point. If the line in which two planes cross is inside the hull where she's fullest, which is at the center, the deck or the widest section, both slices have a point where it comes out, unless that's above the deck. No point of the surface that was traced for a slice is lost.
+- Proved of the views: a point of the hull has a place in each that gives two of its three measurements, all at one scale, so any two views agree on the one that they share. The room set aside for each view is on the paper, and clear of the others.
+- Only tested: that every plane does meet the hull, and that each curve is whole, in order, stops at the deck and has no further crossing without a point. That's tried on generated hulls and on all 1,024 combinations of the shape sliders' ends.
+- Only tested: that the lines on the page go through those places. Every point of every slice is measured in all three views, for generated and extreme boats, afloat and swamped.
 
 **A hull that can't carry its weight is swamped, and gets no waterline** (flotation.stet and plan.stet).
-- Proved, given the measured water that each millimeter of hull displaces: she's swamped just when she outweighs all of it, which is just when she's over the capacity that's worked out for her. Otherwise her draft is the first millimeter that displaces her weight. It's never above the deck, and less weight never makes it deeper. A plan has a waterline just when she floats, and has it at that draft.
-- Only tested: the measuring itself, which is held to within 1% of a second method.
+- Proved: the water that each millimeter displaces is measured on the same hull that's sliced.
+- Proved, given those measurements: she's swamped just when she outweighs all of that water, which is just when she's over the capacity that's worked out for her. Otherwise her draft is the first millimeter that displaces her weight. It's never above the deck, and less weight never makes it deeper. A plan has one waterline just when she floats, and has it at that draft.
+- Only tested: the measuring itself, which is held to within 1% of a second method, and that the page stamps her as swamped and draws no sea.
 
 **There's one template for each cardboard layer, numbered from the keel up** (model.stet and paging.stet).
-- Proved: there are as many templates as there are whole layers in the hull's height. They're numbered 1, 2, 3 and so on, and each is cut at a height inside its own layer. Each gets one row on the paper, and no two rows overlap.
-- Only tested: that each has something to cut out, in the hull's shape, that it has a mark to line it up by, and that it fits its paper and prints at true size.
+- Proved of the templates: there are as many as there are whole layers in the hull's height. They're numbered 1, 2, 3 and so on, and each is cut halfway up its own layer, to the micrometer. Up to the dip in the deck each is one piece, and above it one or two, of at least three points each. Each has all of the outline that's traced at its height, except that a stern piece is left off just when less than 4 mm of it would rest on the layer below.
+- Checked on every call: that a layer above the dip has a piece at all. The code panics if it hasn't, which no test has seen.
+- Proved of the sheets: each template gets one row, which is at least 3 mm higher than the template is broad. The rows are in order, and no two overlap. The model's length fits across the sheet, and a row stays on its sheet if its template is no broader than half the hull's beam.
+- Only tested: that no template is broader than that, that the traced outline has the hull's shape, that every piece rests on the layer below and has a mark to line it up by, and that the page draws each piece in its row at true size.
+- Only tested, by printing to PDF in test/print.mjs: each sheet comes out whole and at true size, on a page of its own, on A4, Letter or A3. The plan takes one page. Large sheets ask the printer for A3, so for Tabloid it's only checked that they're small enough.
 
 ## What the brief left open
 
@@ -36,12 +44,12 @@ The proofs are about the geometry, and cover calls that return. All that turns t
 - The weight is that of the whole boat, with her load. She's swamped when the sea would pass the lowest point of her deck. She still gets a plan and templates.
 - The flat slices are called levels, so that "waterline" only ever means where she floats.
 - A template is the hull's outline halfway up its layer. Less than a whole layer at the top of the bow is left off.
-- Above the dip in the deck, one template may have two pieces, for the stern and the bow. A stern piece is left off if less than 4 mm of it would rest on the layer below.
+- Above the dip in the deck, one template may have two pieces, for the stern and the bow. A stern piece is left off if less than 4 mm of it would rest on the layer below. The bow's piece is always kept, so that every layer has a template, though the topmost may rest on only about 1 mm.
 - A model is at most 38 cm long, so that no template has to be joined from two sheets.
 
 ## The code
 
-It's all in site/src.
+It's all in site/src, but for the printing test in test/.
 
 | Part | Files |
 |-|-|
