@@ -61,7 +61,7 @@ function checkSheet(page, sheet) {
 
 // `loaded` is the printer's usual paper, `printed` is what should come out, and `promised` has the
 // papers that the bill of materials names.
-async function checkTemplates(tab, { cm, card, loaded, printed, promised }) {
+async function checkTemplates(tab, { cm, card, loaded, printed, promised, toPrinter }) {
   console.log(`Templates for ${cm} cm in ${card / 10} mm card, with ${loaded.name} loaded`);
   await tab.visit(`${wideTug}&cm=${cm}&card=${card}`);
   await tab.waitFor(".sheet");
@@ -70,7 +70,7 @@ async function checkTemplates(tab, { cm, card, loaded, printed, promised }) {
 
   const bill = await tab.run(() => document.querySelector(".bill").textContent);
   const sheets = await tab.run(sheetsOnScreen);
-  const pages = pagesOf(await tab.print(loaded));
+  const pages = pagesOf(await tab.print(loaded, { toPrinter }));
   assert.equal(pages.length, sheets.length, "there should be one page for each sheet");
   assert(bill.endsWith(` ${pages.length} sheets of ${promised.map((paper) => paper.name).join(" or ")}.`), bill);
   for (const [index, sheet] of sheets.entries()) {
@@ -102,6 +102,7 @@ await withTab(process.env.SITE, async (tab) => {
     { cm: 15, card: 30, loaded: a2, printed: a2, promised: small },
     { cm: 25, card: 30, loaded: a4, printed: a3, promised: large },
     { cm: 38, card: 10, loaded: letter, printed: a3, promised: large },
+    { cm: 38, card: 30, loaded: tabloid, printed: tabloid, promised: large, toPrinter: true },
   ]) {
     await checkTemplates(tab, job);
   }

@@ -93,9 +93,10 @@ async function openTab(send, origin) {
       while (!(await run((it) => document.querySelector(it) !== null, selector))) await sleep(50);
     },
 
-    // Prints at 100% to a printer that holds this paper upright. The page's styles may overrule it.
-    async print({ short, long }) {
-      const settings = { paperWidth: short / 25.4, paperHeight: long / 25.4, preferCSSPageSize: true };
+    // Prints on this paper, held upright. If the page's styles ask for another size, a saved PDF takes
+    // that size, while a printer keeps its paper and shrinks a page that's too large for it.
+    async print({ short, long }, { toPrinter = false } = {}) {
+      const settings = { paperWidth: short / 25.4, paperHeight: long / 25.4, preferCSSPageSize: !toPrinter };
       return Buffer.from((await call("Page.printToPDF", settings)).data, "base64");
     },
   };
