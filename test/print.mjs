@@ -102,9 +102,16 @@ await withTab(process.env.SITE, async (tab) => {
     { cm: 15, card: 30, loaded: a2, printed: a2, promised: small },
     { cm: 25, card: 30, loaded: a4, printed: a3, promised: large },
     { cm: 38, card: 10, loaded: letter, printed: a3, promised: large },
-    { cm: 38, card: 30, loaded: tabloid, printed: tabloid, promised: large, toPrinter: true },
   ]) {
     await checkTemplates(tab, job);
+  }
+
+  // A model of any length is at its true size on each paper that its bill of materials names.
+  for (let cm = 15; cm <= 38; cm++) {
+    const promised = cm <= 24 ? small : large;
+    for (const paper of promised) {
+      await checkTemplates(tab, { cm, card: 30, loaded: paper, printed: paper, promised, toPrinter: true });
+    }
   }
 
   await tab.visit(`${wideTug}&cm=38`);
