@@ -36,7 +36,7 @@ The proofs are about the geometry, and cover calls that return. They take the hu
 - Checked on every call: that a layer above the dip has a piece at all. The code panics if it hasn't, which no test has seen.
 - Proved of the sheets: each template gets one row, which is at least 3 mm higher than the template is broad. The rows are in order, and no two overlap. The model's length fits across the sheet, and a row stays on its sheet if its template is no broader than half the hull's beam.
 - Only tested: that no template is broader than that, that the traced outline has the hull's shape, that every piece rests on the layer below and has a mark to line it up by, and that the page draws each piece in its row at true size.
-- Only tested, by printing to PDF in test/print.mjs: each sheet comes out whole and at true size, on a page of its own, on A4, Letter or A3. The plan takes one page. Large sheets ask the printer for A3, so for Tabloid it's only checked that they're small enough.
+- Only tested, by printing to PDF in test/print.mjs: each sheet comes out whole and at true size, on a page of its own, for each length of model on both of the papers that are offered for it. The plan takes one page. Nothing has been printed on real paper.
 
 ## What the brief left open
 

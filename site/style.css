@@ -68,7 +68,9 @@
 }
 
 @page { size: landscape; margin: 10mm }
-@page large { size: A3 landscape }
+
+/* This fits both A3 and Tabloid. A printer would shrink a page that's larger than its paper. */
+@page large { size: 420mm 279mm }
 
 @media print {
   :root, body { background: none }

@@ -11,6 +11,9 @@ const legal = { name: "Legal", short: 215.9, long: 355.6 };
 const a3 = { name: "A3", short: 297, long: 420 };
 const tabloid = { name: "Tabloid", short: 279.4, long: 431.8 };
 
+// A saved PDF may be taken to either of the large papers.
+const eitherLarge = { name: "the part that A3 and Tabloid share", short: tabloid.short, long: a3.long };
+
 // Two small sheets would fit on this, so only a page break keeps them apart.
 const a2 = { name: "A2", short: 420, long: 594 };
 
@@ -100,8 +103,8 @@ await withTab(process.env.SITE, async (tab) => {
     { cm: 24, card: 30, loaded: a4, printed: a4, promised: small },
     { cm: 24, card: 10, loaded: letter, printed: letter, promised: small },
     { cm: 15, card: 30, loaded: a2, printed: a2, promised: small },
-    { cm: 25, card: 30, loaded: a4, printed: a3, promised: large },
-    { cm: 38, card: 10, loaded: letter, printed: a3, promised: large },
+    { cm: 25, card: 30, loaded: a4, printed: eitherLarge, promised: large },
+    { cm: 38, card: 10, loaded: letter, printed: eitherLarge, promised: large },
   ]) {
     await checkTemplates(tab, job);
   }
