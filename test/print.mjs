@@ -97,6 +97,15 @@ async function checkPlan(tab, paper) {
   assert(isInsideMargins(frame, pages[0]), "the frame is cut off");
 }
 
+async function checkFocusIsNotPrinted(tab) {
+  console.log("The plan, with the focus on its panel");
+  const countShapes = async () => pagesOf(await tab.print(a4)).map((page) => page.shapes.length);
+  const unfocused = await countShapes();
+  await tab.run(() => document.querySelector(".take-away .primary").focus());
+  await tab.pressTab();
+  assert.deepEqual(await countShapes(), unfocused, "the focus shows on paper");
+}
+
 await withTab(process.env.SITE, async (tab) => {
   const [small, large] = [[a4, letter], [a3, tabloid]];
   for (const job of [
@@ -120,4 +129,5 @@ await withTab(process.env.SITE, async (tab) => {
   await tab.visit(`${wideTug}&cm=38`);
   await tab.waitFor(".sheet");
   for (const paper of [a4, letter, legal, a3, tabloid]) await checkPlan(tab, paper);
+  await checkFocusIsNotPrinted(tab);
 });

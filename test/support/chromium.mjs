@@ -92,6 +92,11 @@ async function openTab(send, origin) {
     async waitFor(selector) {
       while (!(await run((it) => document.querySelector(it) !== null, selector))) await sleep(50);
     },
+    async pressTab() {
+      for (const type of ["keyDown", "keyUp"]) {
+        await call("Input.dispatchKeyEvent", { type, key: "Tab", windowsVirtualKeyCode: 9 });
+      }
+    },
 
     // Prints on this paper, held upright. If the page's styles ask for another size, a saved PDF takes
     // that size, while a printer keeps its paper and shrinks a page that's too large for it.
