@@ -97,13 +97,28 @@ async function checkPlan(tab, paper) {
   assert(isInsideMargins(frame, pages[0]), "the frame is cut off");
 }
 
-async function checkFocusIsNotPrinted(tab) {
-  console.log("The plan, with the focus on its panel");
+// This runs in the page. The wall is the only part of it that's printed.
+function focusOnWall() {
+  return document.querySelector(".wall :focus")?.cloneNode().outerHTML;
+}
+
+async function checkFocusIsNotPrinted(tab, { position, drawing }) {
+  console.log(`Tab ${position + 1}, with the focus at each of its stops`);
+  await tab.visit(wideTug);
+  await tab.waitFor(".sheet");
+  await tab.run((index) => document.querySelectorAll("[role=tab]")[index].click(), position);
+  await tab.waitFor(drawing);
+
   const countShapes = async () => pagesOf(await tab.print(a4)).map((page) => page.shapes.length);
   const unfocused = await countShapes();
-  await tab.run(() => document.querySelector(".take-away .primary").focus());
-  await tab.pressTab();
-  assert.deepEqual(await countShapes(), unfocused, "the focus shows on paper");
+  await tab.run(() => document.querySelector("[role=tab][aria-selected=true]").focus());
+  let stops = 0;
+  for (let focused; (focused = await tab.run(focusOnWall)); stops++) {
+    assert.deepEqual(await countShapes(), unfocused, `the focus shows on paper at ${focused}`);
+    await tab.pressTab();
+  }
+
+  assert(stops >= 6, "the focus should pass the tab, three buttons, the panel and its picture");
 }
 
 await withTab(process.env.SITE, async (tab) => {
@@ -129,5 +144,7 @@ await withTab(process.env.SITE, async (tab) => {
   await tab.visit(`${wideTug}&cm=38`);
   await tab.waitFor(".sheet");
   for (const paper of [a4, letter, legal, a3, tabloid]) await checkPlan(tab, paper);
-  await checkFocusIsNotPrinted(tab);
+
+  await checkFocusIsNotPrinted(tab, { position: 0, drawing: ".sheet" });
+  await checkFocusIsNotPrinted(tab, { position: 1, drawing: ".template-sheet" });
 });
