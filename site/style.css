@@ -74,6 +74,7 @@
 
 @media print {
   :root, body { background: none }
+  * { outline: none !important }
   .masthead, .desk, .toolbar, .toasts { display: none }
   .office, .wall { display: block; height: auto; padding: 0; overflow: visible; background: none; box-shadow: none }
   body:has(.paper-large) { page: large }

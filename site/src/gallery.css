@@ -26,7 +26,7 @@
 @media print {
   /* On long paper, such as Legal, a plan of the full width would run on to a second page. */
   .gallery { max-width: 149vh; margin: 0 auto }
-  .gallery :global(.zoomable-frame) { box-shadow: none; outline: none }
+  .gallery :global(.zoomable-frame) { box-shadow: none }
 
   /* The whole plan is printed, however far in the screen is zoomed. */
   .gallery :global(.zoomable-picture) { scale: 1 !important; translate: none !important; transition: none }

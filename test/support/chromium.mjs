@@ -78,6 +78,9 @@ async function openTab(send, origin) {
   const { sessionId } = await send("Target.attachToTarget", { targetId, flatten: true });
   const call = (method, params) => send(method, params, sessionId);
 
+  // Otherwise a Tab past the last control would take the focus out of the window for good.
+  await call("Emulation.setFocusEmulationEnabled", { enabled: true });
+
   // Runs a function in the page, and returns its result.
   async function run(code, ...values) {
     const expression = `(${code})(...${JSON.stringify(values)})`;
