@@ -34,6 +34,14 @@ test "the templates' file is in millimeters, and has each layer once" {
   expect numbers == List.filled_by(18, index => index + 1)
 }
 
+test "a file has no character that XML forbids, though the boat's link had one" {
+  tab = open_tab("/?name=Mary%EF%BF%BFRose")
+  tab.click(each("Framed plan", "Cardboard model"))
+  tab.click("Download SVG")
+  [file] = tab.downloads() else panic("there should be one file")
+  expect file.text().contains("MaryRose") and not file.text().contains("\u{ffff}")
+}
+
 test "templates are printed at their true size, without the controls" {
   tab = open_tab("/")
   tab.click("Cardboard model")
