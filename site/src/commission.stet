@@ -53,12 +53,12 @@ fn read_design(shape: Str, kilograms: Int, usual: Design) -> Design {
 // What isn't a number gives -1, which is outside the range of every part.
 fn number_in(text: Str?) -> Int { text?.to_int() else -1 }
 
-// A control character would make a downloaded SVG unreadable, since XML forbids them.
+// XML forbids control characters and two others, and one would make a downloaded SVG unreadable.
 fn printable(name: Str) -> Text {
   var short = ""
   for letter in name.chars {
     if short.char_count() == longest_name { break }
-    if letter >= ' ' { short.push_char(letter) }
+    if letter >= ' ' and letter is not '\u{fffe}' | '\u{ffff}' { short.push_char(letter) }
   }
 
   short
