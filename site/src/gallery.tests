@@ -45,6 +45,14 @@ test "a touch leaves its mark, which doesn't outlive the waterline that it was o
   expect not tab.has_text(css(".hint"), "waterline")
 }
 
+test "a crossing can be found with the keyboard alone" {
+  tab = open_tab("/")
+  tab.press_in("Tug", "enter")
+  tab.type("Find a crossing", "station 8 meets level 7")
+  tab.press("enter")
+  expect tab.texts(css(".hint")) == [amidships_words] and tab.count(css(".glass circle")) == 3
+}
+
 test "the plan fills the wall, and is all in the window" {
   tab = open_tab("/")
   tab.resize(1440, 850)
