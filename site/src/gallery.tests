@@ -1,5 +1,6 @@
 import test_tabs { BrowserTab, css, open_tab, wait }
-import ./reading { number_in, slice }
+import ./design { Design }
+import ./reading { number_in, open_boat, slice }
 
 with test_tabs
 
@@ -51,6 +52,28 @@ test "a crossing can be found with the keyboard alone" {
   tab.type("Find a crossing", "station 8 meets level 7")
   tab.press("enter")
   expect tab.texts(css(".hint")) == [amidships_words] and tab.count(css(".glass circle")) == 3
+}
+
+test "whichever crossing a pointer can pick, the keyboard can pick by its slices' names" (
+  design: Design,
+  choice: u16,
+) {
+  set_time_limit(120s)
+
+  // An address keeps a weight to ten kilograms.
+  plan = Plan(Design { ..design, weight: design.weight / 10 * 10 })
+  all = crossing.all_in(plan)
+  slices = all[Int(choice) % all.size].slices
+  tab = open_boat(plan.design)
+
+  // A level can meet a buttock twice, and each of those has to be on offer.
+  for nth, wanted in all.filter(other => other.slices == slices) {
+    tab.type("Find a crossing", slices.map(index => plan.names[index].label()).join(" meets "))
+    for _ in 0..=nth { tab.press("down") }
+    tab.press("enter")
+    expect tab.texts(css(".hint")) == [wanted.describe(plan)]
+    expect tab.count(css(".glass circle")) == 3
+  }
 }
 
 test "the plan fills the wall, and is all in the window" {
