@@ -11,7 +11,7 @@ A web page that draws the lines of a boat, floats her, and gives you a framed pl
 
 - Slide from **tug to yacht**, and then adjust her bow, stern, width and fullness. The first slider sets all the others, and the weight too.
 - Set her **weight**, and she settles to the depth that it demands.
-- On the **framed plan**, point at a crossing of two lines to see the same point in all three views. Give her a name, and choose a paper.
+- On the **framed plan**, point at a crossing of two slices, or choose it under **Find a crossing**, to see the same point in all three views. Give her a name, and choose a paper.
 - Under **Cardboard model**, set the model's length and your cardboard's thickness. Print at 100%, and check the 50 mm ruler on each sheet.
 - **Print** and **Download SVG** take whichever tab is open. The boat is kept in the address, so a link shares her and Back undoes a change.
 
@@ -59,7 +59,7 @@ It's all in site/src, but for the printing test in test/.
 | The state | commission, office |
 | The views | app, controls, gallery, sheet, three_views, workshop, stack, template_sheet, outputs |
 
-Of Stet's parts, it uses the look, icons, tabs, toasts and extra/zoomable. These were left:
+Of Stet's parts, it uses the look, icons, tabs, toasts, combobox and extra/zoomable. These were left:
 - extra/undo, since each change is already a step in the browser's history.
 - extra/data_table, since the boat's particulars are lettering inside the SVG, and have to go with it into a file.
 - extra/panes, since the sliders need just one width, and the plan takes the rest.

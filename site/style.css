@@ -64,7 +64,7 @@
 /* If there's room, the plan stays in sight while the sliders scroll under it. */
 @media screen and (width < 52rem) and (aspect-ratio < 3 / 4) {
   .wall:has(.gallery) { position: sticky; top: 0; z-index: 1 }
-  .desk :is(input, button) { scroll-margin-top: calc(67vw + 9rem) }
+  .desk :is(input, button) { scroll-margin-top: calc(67vw + 10rem) }
 }
 
 @page { size: landscape; margin: 10mm }

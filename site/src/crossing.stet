@@ -38,8 +38,19 @@ pub fn nearest(crossings: [Crossing], layout: Layout, pointer: Spot) -> Crossing
   found
 }
 
+fn Crossing.names(self, plan: Plan) -> Text {
+  @slices.map(index => plan.names[index].label()).join(" meets ")
+}
+
+// A station meets another slice just once, but a level can meet a buttock toward each end.
+pub fn Crossing.label(self, plan: Plan) -> Text {
+  if @slices.any(index => plan.names[index] is :station(_)) { return @names(plan) }
+  end = if @point.x < plan.lines.hull.widest_x() { "aft" } else { "forward" }
+  "{@names(plan)}, {end}"
+}
+
 pub fn Crossing.describe(self, plan: Plan) -> Text {
-  names = @slices.map(index => plan.names[index].label()).join(" meets ")
+  names = @names(plan)
   (aft, out, up) = (meters(plan.lines.hull.length - @point.x), meters(@point.y), meters(@point.z))
   "Where {names}: {aft} from the bow, {out} from the center, {up} above the keel."
 }

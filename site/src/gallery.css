@@ -1,5 +1,5 @@
-/* The plan is as large as it can be while it fits in the window with the toolbar and the hint. */
-.gallery { max-width: max((100dvh - 8.5rem) * 1.5, 22rem); margin: 1rem auto 0 }
+/* The plan is as large as it can be while it fits in the window with all that's above and below it. */
+.gallery { max-width: max((100dvh - 10.25rem) * 1.5, 22rem); margin: 1rem auto 0 }
 
 .gallery :global(.zoomable-frame) {
   border: 0;
@@ -9,18 +9,20 @@
 
 .gallery :global(.zoomable-fit) { width: 100% }
 
-/* The buttons stand beside the hint, so that nothing covers the picture. */
+/* The buttons stand beside the finder, so that nothing covers the picture. */
 .gallery :global(.zoomable-buttons) { inset: calc(100% + 0.75rem) 0 auto auto }
 
 .picture { position: relative; width: 100% }
 .picture :global(.sheet) { display: block; width: 100% }
 .glass { position: absolute; inset: 0; width: 100%; cursor: crosshair }
-.hint { display: grid; align-items: center; min-height: 2rem; margin: 0.75rem 8.5rem 0 0; text-align: start }
+.finder { max-width: 22rem; margin: 0.75rem 8.5rem 0 0 }
+.finder :global(input) { width: 100% }
+.hint { text-align: start }
 
 /* The hint keeps room for its longest words, so that the sliders under it don't jump. */
 @media (width < 52rem) {
   .gallery { margin-top: 0.5rem }
-  .hint { min-height: 3lh; margin-top: 0.5rem; font-size: 0.75rem }
+  .hint { min-height: 2lh; font-size: 0.75rem }
 }
 
 @media print {
@@ -30,5 +32,5 @@
 
   /* The whole plan is printed, however far in the screen is zoomed. */
   .gallery :global(.zoomable-picture) { scale: 1 !important; translate: none !important; transition: none }
-  .glass, .hint, .gallery :global(.zoomable-buttons) { display: none }
+  .glass, .finder, .hint, .gallery :global(.zoomable-buttons) { display: none }
 }

@@ -1,5 +1,7 @@
 // The tab for the framed plan, where it can be enlarged and a crossing followed through its views.
+import text_search
 import extra/zoomable { Zoomable }
+import widgets/combobox
 import ./crossing { Crossing }
 import ./finish { Finish, inks }
 import ./layout { Aspect, Layout, sheet_height, sheet_width }
@@ -10,9 +12,20 @@ import ./sheet { Sheet }
 
 pub view Gallery() {
   var pointer: Spot? = none
+  var typed = ""
   live layout = Layout(office.plan.lines.hull)
   live crossings = crossing.all_in(office.plan)
-  live picked = crossing.nearest(@crossings, @layout, try @pointer)
+  live labels = @crossings.map(place => place.label(office.plan))
+  live pointed_at = crossing.nearest(@crossings, @layout, try @pointer)
+  live named =
+    @crossings.first_where(place => text_search.equals_no_case(place.label(office.plan), @typed))
+  live picked = if @pointed_at is none { @named } else { @pointed_at }
+
+  // A touch, or a mouse that rests on the plan, would otherwise hide what was asked for.
+  fn search(text: Str) {
+    @typed = text
+    @pointer = none
+  }
 
   fn aim(event: PointerEvent) {
     scale = sheet_width / event.width
@@ -44,10 +57,23 @@ pub view Gallery() {
         </svg>
       </div>
     </Zoomable>
-    <p class="hint">
+    <div class="finder">
+      <combobox.Combobox
+        aria-label="Find a crossing"
+        placeholder="Find a crossing"
+        text={@typed}
+        options={@labels.filter(label => text_search.contains(label, @typed))}
+        no_options="Try “station 8” or “level 3”."
+        on.input={search(value)}
+        on.pick={search(value)}
+      >
+        view row(label) { {label} }
+      </combobox.Combobox>
+    </div>
+    <p class="hint" role="status">
       {
         @picked?.describe(office.plan)
-          else "Point at any crossing of two lines to find it in all three views."
+          else "Point at a crossing of two slices, or name one, to see it in all three views."
       }
     </p>
   </div>

@@ -64,16 +64,28 @@ test "whichever crossing a pointer can pick, the keyboard can pick by its slices
   plan = Plan(Design { ..design, weight: design.weight / 10 * 10 })
   all = crossing.all_in(plan)
   slices = all[Int(choice) % all.size].slices
-  tab = open_boat(plan.design)
 
   // A level can meet a buttock twice, and each of those has to be on offer.
   for nth, wanted in all.filter(other => other.slices == slices) {
-    tab.type("Find a crossing", slices.map(index => plan.names[index].label()).join(" meets "))
+    tab = open_boat(plan.design)
+    tab.paste("Find a crossing", slices.map(index => plan.names[index].label()).join(" meets "))
     for _ in 0..=nth { tab.press("down") }
     tab.press("enter")
     expect tab.texts(css(".hint")) == [wanted.describe(plan)]
     expect tab.count(css(".glass circle")) == 3
   }
+}
+
+test "a named crossing replaces a touch, follows the boat, and goes with her waterline" {
+  tab = open_tab("/")
+  tab.finger_down(css(".glass"), amidships(tab).x, amidships(tab).y)
+  tab.finger_up()
+  tab.type("Find a crossing", "Station 8 meets the waterline")
+  expect tab.has_text(css(".hint"), "1.93 m above the keel")
+  tab.type("Tug to yacht", "0")
+  expect tab.has_text(css(".hint"), "2.06 m above the keel")
+  tab.type("Weight", "330")
+  expect tab.count(css(".glass circle")) == 0
 }
 
 test "the plan fills the wall, and is all in the window" {
