@@ -9,9 +9,10 @@ import ./tracing { Plane, has_crossings }
 pub data Slice { plane: Plane, points: List<Point> }
 
 pub type Lines { pub readonly hull: Hull, pub readonly slices: List<Slice> }
-  // Each slice lies in its own plane, and on the one surface.
+  // Each slice lies in its own plane, and on the one surface. This isn't put in terms of
+  // `has_on_skin`, which picks the points, since a slip there would then change the claim too.
   claim every slice in @slices {
-    every point in slice.points { slice.plane.has(point) and @hull.has_on_skin(point) }
+    every point in slice.points { slice.plane.has(point) and is_way_out(@hull, point) }
   }
   // Wherever one slice has a point in another's plane, the other has that very point.
   claim every first in @slices {
