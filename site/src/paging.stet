@@ -18,6 +18,9 @@ pub fn paper_for(stock: Stock) -> Paper {
   // The whole length of the model fits beside the templates' numbers.
   claim number_margin + stock.length * 10 < result.width
 
+  // Nobody is sent for large paper when the small would do.
+  claim if number_margin + stock.length * 10 < Paper.small.width { result is :small }
+
   if stock.length <= 24 { :small } else { :large }
 }
 
