@@ -21,7 +21,7 @@ The proofs are about the geometry, and cover calls that return. They take the hu
 
 **The three views agree wherever their slices cross** (plan.stet, lines.stet and layout.stet).
 - Proved of the plan: the hull that's sliced is the design's. It has each station, level and buttock just once, and each is cut in the plane that its name and number say.
-- Proved of the slices: each point is in its slice's plane and on the hull's one surface. If it's in another slice's plane too, that slice has exactly the same point. If the line in which two planes cross is inside the hull where she's fullest, which is at the center, the deck or the widest section, both slices have a point where it comes out, unless that's above the deck. No point of the surface that was traced for a slice is lost.
+- Proved of the slices: each point is in its slice's plane and on the hull's one surface, since any traced point that isn't is left out. If it's in another slice's plane too, that slice has exactly the same point. If the line in which two planes cross is inside the hull where she's fullest, which is at the center, the deck or the widest section, both slices have a point where it comes out, unless that's above the deck. No point of the surface that was traced for a slice is lost.
 - Proved of the views: a point of the hull has a place in each that gives two of its three measurements, all at one scale, so any two views agree on the one that they share. The room set aside for each view is on the paper, and clear of the others.
 - Only tested: that every plane does meet the hull, and that each curve is whole, in order, stops at the deck and has no further crossing without a point. That's tried on generated hulls and on all 1,024 combinations of the shape sliders' ends.
 - Only tested: that the lines on the page go through those places. Every point of every slice is measured in all three views, for generated and extreme boats, afloat and swamped.
@@ -35,7 +35,7 @@ The proofs are about the geometry, and cover calls that return. They take the hu
 - Proved of the templates: there are as many as there are whole layers in the hull's height. They're numbered 1, 2, 3 and so on, and each is cut halfway up its own layer, to the micrometer. Up to the dip in the deck each is one piece, and above it one or two, of at least three points each. Each has all of the outline that's traced at its height, except that a stern piece is left off just when less than 4 mm of it would rest on the layer below.
 - Checked on every call: that a layer above the dip has a piece at all. The code panics if it hasn't, which no test has seen.
 - Proved of the sheets: each template gets one row, which is at least 3 mm higher than the template is broad. The rows are in order, and no two overlap. The model's length fits across the sheet, and a row stays on its sheet if its template is no broader than half the hull's beam.
-- Only tested: that no template is broader than that, that the traced outline has the hull's shape, that every piece rests on the layer below and has a mark to line it up by, and that the page draws each piece in its row at true size.
+- Only tested: that no template is broader than that, that the traced outline has the hull's shape and misses no piece above the dip, that every piece rests on the layer below and has a mark to line it up by, and that the page draws each piece in its row at true size.
 - Only tested, by printing to PDF in test/print.mjs: each sheet comes out whole and at true size, on a page of its own, for each length of model on both of the papers that are offered for it. The plan takes one page. Nothing has been printed on real paper.
 
 ## What the brief left open
@@ -43,9 +43,11 @@ The proofs are about the geometry, and cover calls that return. They take the hu
 - She floats level, in sea water of 1,025 kg to the cubic meter. Trim and stability aren't worked out, so don't build a real boat from this.
 - The weight is that of the whole boat, with her load. She's swamped when the sea would pass the lowest point of her deck. She still gets a plan and templates.
 - The flat slices are called levels, so that "waterline" only ever means where she floats.
-- A template is the hull's outline halfway up its layer. Less than a whole layer at the top of the bow is left off.
+- A template is the hull's outline halfway up its layer. Less than a whole layer at the top of the bow is left off. So raked ends lose their tips, and the stack is shorter than the model length that sets its scale. The 24 cm yacht comes out at 23.4 cm in 3 mm cardboard, and the 15 cm one at 13.1 cm in 6 mm.
+- A template's number is printed beside it, and again on each piece that has room, which takes about 20 by 2 mm.
 - Above the dip in the deck, one template may have two pieces, for the stern and the bow. A stern piece is left off if less than 4 mm of it would rest on the layer below. The bow's piece is always kept, so that every layer has a template, though the topmost may rest on only about 1 mm.
 - A model is at most 38 cm long, so that no template has to be joined from two sheets.
+- A name has up to 24 characters, and is always lettered at one size. One that's all wide signs, such as emoji, can run over the frame.
 
 ## The code
 

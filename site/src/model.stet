@@ -32,7 +32,7 @@ pub type Model {
   claim every template in @templates {
     is_outline(template.pieces, @hull, halfway_up(template.number, @layer_height))
   }
-  // It has all of the hull's outline there, but for a stern piece that rests on less than 4 mm.
+  // It has all that's traced at that height, but for a stern piece that rests on less than 4 mm.
   claim every index, template in @templates {
     whole = tracing.level_pieces(@hull, halfway_up(index + 1, @layer_height))
     is_loose = index > 0

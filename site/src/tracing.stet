@@ -1,8 +1,9 @@
 // Finds points on a hull's skin, and follows curves along it.
 import ./hull { Hull, Point }
 
-// A curve is followed until it strays from its chords by no more than this share of the hull's
-// length. That's a hundredth of a millimeter on a drawing of A4 size.
+// A curve is followed until the middle of each stretch is this near its chord, as a share of the
+// hull's length. That's a hundredth of a millimeter on A4. A tight S bend can stray several times
+// as far.
 const tolerance = 1.0 / 20_000.0
 
 // A longer chord could pass through the middle of an S bend, and so seem to fit it.
