@@ -18,6 +18,7 @@ const eitherLarge = { name: "the part that A3 and Tabloid share", short: tabloid
 const a2 = { name: "A2", short: 420, long: 594 };
 
 const margin = 10;
+const tabGrey = "#d3d7dc";
 const wideTug = "/?shape=50-100-45-85-5-70-3-85-25-50";
 
 // Chromium rounds a page and its margins to whole pixels, of about a quarter of a millimeter.
@@ -46,6 +47,7 @@ function sheetsOnScreen() {
     ...sizeOf(sheet.viewBox.baseVal),
     fill: sheet.querySelector(".piece").getAttribute("fill"),
     pieces: [...sheet.querySelectorAll(".piece")].map((piece) => sizeOf(piece.getBBox())),
+    tabCount: sheet.querySelectorAll(".number-tab").length,
   }));
 }
 
@@ -60,6 +62,10 @@ function checkSheet(page, sheet) {
     assert(hasSize(pieces[index], width, height), `piece ${index + 1} isn't at its true size`);
     assert(isInsideMargins(pieces[index], page), `piece ${index + 1} is cut off`);
   }
+
+  const tabs = page.shapes.filter((shape) => shape.fill === tabGrey);
+  assert.equal(tabs.length, sheet.tabCount, "a page should have each of its sheet's tabs");
+  assert(tabs.every((tab) => tab.width >= 8 && tab.height >= 5), "a tab is too small");
 }
 
 // `loaded` is the printer's usual paper, `printed` is what should come out, and `promised` has the
@@ -73,6 +79,7 @@ async function checkTemplates(tab, { cm, card, loaded, printed, promised, toPrin
 
   const bill = await tab.run(() => document.querySelector(".bill").textContent);
   const sheets = await tab.run(sheetsOnScreen);
+  if (cm === 15) assert(sheets[0].tabCount > 0, "the smallest model's keel should have a tab");
   const pages = pagesOf(await tab.print(loaded, { toPrinter }));
   assert.equal(pages.length, sheets.length, "there should be one page for each sheet");
   assert(bill.endsWith(` ${pages.length} sheets of ${promised.map((paper) => paper.name).join(" or ")}.`), bill);

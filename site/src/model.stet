@@ -97,7 +97,12 @@ pub fn Model.on_model(self, length: Int) -> F64 {
   F64(length) * F64(@stock.length * 10) / F64(@hull.length)
 }
 
-// The line to cut along, which goes round a piece from one end of its straight edge to the other.
+// The length on the boat that comes to so many tenths of a millimeter on the model, rounded up.
+pub fn Model.on_boat(self, tenths_of_mm: Int) -> Int {
+  (tenths_of_mm * @hull.length).ceil_div(@stock.length * 100)
+}
+
+// The line that goes round a piece, from one end of its straight edge to the other.
 pub fn border(piece: [Point]) -> List<Point> {
   [Point { ..piece[0], y: 0 }] + piece + [Point { ..piece[piece.size - 1], y: 0 }]
 }

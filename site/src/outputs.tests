@@ -34,6 +34,17 @@ test "the templates' file is in millimeters, and has each layer once" {
   expect numbers == List.filled_by(18, index => index + 1)
 }
 
+test "the templates' file has the tabs that are on the screen" {
+  tab = open_tab("/")
+  tab.click("Tug")
+  tab.click("Cardboard model")
+  tab.click("Download SVG")
+  [file] = tab.downloads() else panic("there should be one file")
+  keel = tab.attribute(css("[data-number='1'] .piece"), "d") else panic("she has a keel")
+  expect keel.contains(" -6L") and file.text().contains(keel)
+  expect file.text().contains(`fill="#d3d7dc"`) and file.text().contains(`stroke-dasharray="0 0.6"`)
+}
+
 test "a file has no character that XML forbids, though the boat's link had one" {
   tab = open_tab("/?name=Mary%EF%BF%BFRose")
   tab.click(each("Framed plan", "Cardboard model"))

@@ -1,5 +1,6 @@
 // Lays the templates out on sheets of paper, at their true size. Lengths are in millimeters.
 import ./model { Model, Stock, Template }
+import ./numbering { has_tab, tab_height_mm }
 
 // These are the areas that both the metric and the American paper have, inside a 10 mm margin.
 pub table Paper | label: Str      | width: Int | height: Int {
@@ -24,16 +25,16 @@ pub fn paper_for(stock: Stock) -> Paper {
   if stock.length <= 24 { :small } else { :large }
 }
 
-// `sheet` counts from 1, and `top` is where the template's straight edge lies on it.
+// `sheet` counts from 1, and `top` is where the template's row begins on it.
 pub data Place { sheet: Int, top: Int, height: Int }
 
 // The places are in the order of the templates.
 pub fn places(model: Model) -> List<Place> {
   claim result.size == model.templates.size
 
-  // A row is as high as its template is broad, and has 3 mm to spare for the scissors.
+  // A row holds its template and any tabs, and has 3 mm to spare for the scissors.
   claim every index, template in model.templates {
-    fits_within(template, model, result[index].height - 3)
+    fits_within(template, model, result[index].height - headroom(model, template) - 3)
   }
 
   claim stay_on_paper(result, paper_for(model.stock).height)
@@ -56,12 +57,17 @@ pub fn places(model: Model) -> List<Place> {
 
 pub fn sheet_count(places: [Place]) -> Int { places.last()?.sheet else 0 }
 
+// How far down its row a template's straight edge lies. Its tabs stand above that edge.
+pub fn headroom(model: Model, template: Template) -> Size {
+  if has_tab(model, template) { tab_height_mm } else { 0 }
+}
+
 fn row_height(model: Model, template: Template) -> Size {
-  claim fits_within(template, model, result - 3)
+  claim fits_within(template, model, result - headroom(model, template) - 3)
   claim if template.breadth() <= model.hull.half_beam() { result <= 90 }
 
   breadth = (template.breadth() * model.stock.length * 10).ceil_div(model.hull.length)
-  max(breadth, least_row_height) + row_gap
+  headroom(model, template) + max(breadth, least_row_height) + row_gap
 }
 
 fn pack(heights: [Size], paper_height: Int) -> List<Place> {

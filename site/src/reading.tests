@@ -49,3 +49,14 @@ pub fn bounds(spots: [Spot]) -> Bounds {
 pub fn Bounds.width(self) -> F64 { @right - @left }
 
 pub fn Bounds.height(self) -> F64 { @bottom - @top }
+
+// What a builder has after cutting along a line, and then snipping off anything above the straight edge.
+pub data Snipped { piece: List<Spot>, tab: Bounds? }
+
+pub fn snip(cut: [Spot]) -> Snipped {
+  first = cut.find_where(spot => spot.y < 0.0) else return Snipped { piece: cut, tab: none }
+  corners = cut[first - 1..first + 3]
+  expect corners[0].y == 0.0 and corners[1].y == corners[2].y and corners[3].y == 0.0
+  expect corners[0].x == corners[1].x and corners[2].x == corners[3].x
+  Snipped { piece: cut[..first - 1] + cut[first + 3..], tab: bounds(corners) }
+}

@@ -1,6 +1,6 @@
 import test_tabs { BrowserTab, css, open_tab }
 import ./outline { Spot }
-import ./reading { bounds, drawn }
+import ./reading { bounds, drawn, snip }
 
 with test_tabs
 
@@ -38,6 +38,12 @@ test "seen square on, a layer is as long as its template" {
   for _ in 0..4 { tab.press_in(css(".turntable"), "right") }
   template = bounds(drawn(tab, "[data-number='7'] .piece"))
   expect bounds(face(tab, 7)).width().is_near(template.width(), 0.02)
+}
+
+test "a piece's tab isn't in the stack" {
+  tab = open_tug()
+  keel = snip(drawn(tab, "[data-number='1'] .piece"))
+  expect keel.tab is not none and face(tab, 1).size == keel.piece.size
 }
 
 test "seen from below, the keel is painted last" {

@@ -1,10 +1,12 @@
 // One sheet of templates, drawn in millimeters.
 import ./hull { Point }
-import ./model { Model, border, widest_point }
+import ./model { Model, border }
+import ./numbering { Label, Tab, label_for, tab_height_mm }
 import ./outline { Spot }
 import ./paging { Place, number_margin }
 
 const mark_color = "#b3201a"
+const cut_width = 0.3
 
 pub view TemplateSheet(model: Model, places: [Place], sheet: Int, name: Str) {
   paper = paging.paper_for(model.stock)
@@ -39,7 +41,7 @@ pub view TemplateSheet(model: Model, places: [Place], sheet: Int, name: Str) {
       <g
         class="template"
         data-number={model.templates[index].number}
-        transform="translate({number_margin} {place.top})"
+        transform="translate({number_margin} {place.top + paging.headroom(model, model.templates[index])})"
       >
         <TemplateShape model={model} index={index}/>
       </g>
@@ -54,15 +56,7 @@ view TemplateShape(model: Model, index: Int) {
     "{template.number}"
   </text>
   for part, piece in template.pieces key part {
-    <path
-      class="piece"
-      d={outline.closed(border(piece).map(point => spot(model, point)))}
-      fill="#f8f0e0"
-      stroke="#1c1a17"
-      stroke-width="0.3"
-      stroke-linejoin="round"
-    />
-    <PieceNumber model={model} piece={piece} number={template.number}/>
+    <Piece model={model} piece={piece} number={template.number}/>
   }
   <g fill="none" stroke={mark_color} stroke-width="0.25">
     <path class="middle-mark" d={mark(model, template.pieces, model.hull.length / 2)}/>
@@ -74,19 +68,65 @@ view TemplateShape(model: Model, index: Int) {
   </g>
 }
 
-// The number is repeated on the piece if there's room, so that it's still there once that's cut
-// out.
-view PieceNumber(model: Model, piece: [Point], number: Int) {
-  (first, last) = (piece[0].x, piece[piece.size - 1].x)
-  x = (4 * widest_point(piece).x + 2 * first + last) / 7
-  room = model.on_model(model.hull.half_breadth(x, piece[0].z))
+view Piece(model: Model, piece: [Point], number: Int) {
+  label = label_for(model, number, piece)
 
-  if room >= 2.0 and model.on_model(last - first) >= 20.0 {
-    size = min(room * 0.8, 4.5)
-    <text x={model.on_model(x)} y={room / 2.0 + size * 0.35} font-size={size} text-anchor="middle">
-      "{number}"
-    </text>
+  <path
+    class="piece"
+    d={outline.closed(cutting_line(model, piece, label))}
+    fill="#f8f0e0"
+    stroke="#1c1a17"
+    stroke-width={cut_width}
+    stroke-linejoin="round"
+  />
+  match label {
+    :on_piece(room) => <Number
+      number={number}
+      x={model.on_model(room.from + room.to) / 2.0}
+      y={model.on_model(room.breadth) / 2.0}
+      size={F64(room.type_size) / 10.0}
+    />
+    :on_tab(tab) => <NumberedTab model={model} tab={tab} number={number}/>
   }
+}
+
+// A piece and its tab are cut out as one, so this doesn't pass between them.
+fn cutting_line(model: Model, piece: [Point], label: Label) -> List<Spot> {
+  round_piece = border(piece).map(point => spot(model, point))
+  :on_tab(tab) = label else return round_piece
+  (left, right, top) = (model.on_model(tab.from), model.on_model(tab.to), -F64(tab_height_mm))
+  round_piece
+    + [(right, 0.0), (right, top), (left, top), (left, 0.0)].map(((x, y)) => Spot { x, y })
+}
+
+// The line to snip along is of round dots, so that even in black and white it's unlike a red mark.
+view NumberedTab(model: Model, tab: Tab, number: Int) {
+  (left, right, height) = (model.on_model(tab.from), model.on_model(tab.to), F64(tab_height_mm))
+
+  // The shading stops short of the cutting line, so as not to cover it.
+  <rect
+    class="number-tab"
+    x={left + cut_width / 2.0}
+    y={cut_width / 2.0 - height}
+    width={right - left - cut_width}
+    height={height - cut_width}
+    fill="#d3d7dc"
+  />
+  <line
+    class="snip"
+    x1={left}
+    x2={right}
+    stroke="#1c1a17"
+    stroke-width={cut_width}
+    stroke-linecap="round"
+    stroke-dasharray="0 0.6"
+  />
+  <Number number={number} x={(left + right) / 2.0} y={-height / 2.0} size={4.0}/>
+}
+
+// `x` and `y` are the middle of the digits.
+view Number(number: Int, x: F64, y: F64, size: F64) {
+  <text x={x} y={y + size * 0.35} font-size={size} text-anchor="middle">"{number}"</text>
 }
 
 fn spot(model: Model, point: Point) -> Spot {

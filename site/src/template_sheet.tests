@@ -1,8 +1,8 @@
-import test_tabs { BrowserTab, css }
+import test_tabs { BrowserTab, css, open_tab }
 import ./design { Design }
 import ./fleet
 import ./model { Stock }
-import ./reading { Bounds, drawn, number_in, open_boat }
+import ./reading { Bounds, bounds, drawn, number_in, open_boat, snip }
 
 with test_tabs
 
@@ -17,16 +17,63 @@ fn numbers_of(page: BrowserTab, layer: Int) -> List<Text> {
   page.texts(css("[data-number='{layer}'] text:not(.layer-number)"))
 }
 
+fn tab_count(page: BrowserTab, layer: Int) -> Int {
+  page.count(css("[data-number='{layer}'] .number-tab"))
+}
+
 test "the slivers of the small yacht's keel are each numbered" {
   page = open_model(fleet.design_of(:yacht), Stock { length: 15, thickness: 10 })
   expect page.count(css(".template")) == 29
-  for layer in 1..=9 { expect numbers_of(page, layer) == ["{layer}"] }
+  for layer in 1..=9 {
+    expect numbers_of(page, layer) == ["{layer}"] and tab_count(page, layer) == 1
+  }
+
+  expect_numbered(page)
 }
 
 test "so are the tug's keel and the top of her bow" {
   page = open_model(fleet.design_of(:tug), Stock { length: 24, thickness: 30 })
-  expect numbers_of(page, 18) == ["18"]
-  expect numbers_of(page, 1) == ["1"]
+  expect numbers_of(page, 18) == ["18"] and tab_count(page, 18) == 0
+  expect numbers_of(page, 1) == ["1"] and tab_count(page, 1) == 1
+  expect_numbered(page)
+}
+
+test "the cutter's 18 templates have 19 numbered pieces" {
+  page = open_model(fleet.design_of(:cutter), Stock { length: 24, thickness: 30 })
+  expect page.count(css(".template")) == 18 and page.count(css(".piece")) == 19
+  expect numbers_of(page, 16) == ["16", "16"]
+  expect_numbered(page)
+}
+
+test "a speck of bow is kept, and hangs from a tab that's larger than itself" {
+  page = open_tab("/?shape=30-0-0-0-50-100-100-0-50-50&kg=5000&cm=15&card=10")
+  page.click("Cardboard model")
+  expect page.count(css(".template")) == 30 and tab_count(page, 30) == 1
+  speck = bounds(snip(drawn(page, "[data-number='30'] .piece")).piece)
+  expect speck.width().is_near(1.85, 0.001) and speck.height().is_near(0.7, 0.05)
+  expect_numbered(page)
+}
+
+test "as the browser lays it out, a tab touches only its own piece and its own number" {
+  page = open_model(fleet.design_of(:yacht), Stock { length: 15, thickness: 10 })
+  page.set_printing(each(false, true))
+  tabs = page.bounding_boxes(css(".number-tab"))
+  expect tabs.size >= 9
+  for kind in [".number-tab", ".piece, .ruler", ".template-sheet text"] {
+    boxes = page.bounding_boxes(css(kind))
+    for tab in tabs { expect boxes.count(box => box.overlaps(tab)) == 1 }
+  }
+}
+
+test "a tab isn't colored like the boat, nor its snipping line like a mark" {
+  page = open_model(fleet.design_of(:tug), Stock {})
+  keel = "[data-number='1']"
+  expect page.attribute(css("{keel} .piece"), "fill") == "#f8f0e0"
+  expect page.attribute(css("{keel} .number-tab"), "fill") == "#d3d7dc"
+  expect page.attribute(css("{keel} .snip"), "stroke") == "#1c1a17"
+  tab = snip(drawn(page, "{keel} .piece")).tab else panic("the keel has a tab")
+  expect measure(page, "{keel} .snip", "x1").is_near(tab.left, 0.006)
+  expect measure(page, "{keel} .snip", "x2").is_near(tab.right, 0.006)
 }
 
 // A point is inside a closed line if a ray from it crosses that line an odd number of times.
@@ -73,7 +120,13 @@ fn expect_numbered(page: BrowserTab) {
       ink_of(page, "{row} > text:nth-of-type({index + 2})", "{layer}".size)
     })
 
-    for cut in cuts { expect numbers.count(number => surrounds(cut, number)) == 1 }
+    for cut in cuts {
+      expect numbers.count(number => surrounds(cut, number)) == 1
+
+      // A piece has a tab just when its number isn't on the piece itself.
+      snipped = snip(cut)
+      expect numbers.any(number => surrounds(snipped.piece, number)) == (snipped.tab is none)
+    }
   }
 }
 
@@ -92,4 +145,10 @@ test "so are those of the tallest model, whose numbers have three digits" {
   page = open_model(design, Stock { length: 38, thickness: 10 })
   expect page.count(css(".template")) == 114
   expect_numbered(page)
+}
+
+test "so are those of the smallest and leanest" {
+  expect_numbered(
+    open_model(Design { settings: [0; 10], weight: 1_000 }, Stock { length: 15, thickness: 10 })
+  )
 }

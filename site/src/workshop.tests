@@ -4,7 +4,7 @@ import ./fleet { Boat }
 import ./hull { Hull }
 import ./model { Stock }
 import ./outline { Spot }
-import ./reading { bounds, drawn, number_in, open_boat }
+import ./reading { bounds, drawn, number_in, open_boat, snip }
 
 with test_tabs
 
@@ -49,7 +49,10 @@ test "the bill of materials matches the sheets" {
 
 test "templates are at true size, and grow from a sliver of keel to the full beam" {
   tab = open_tug()
-  sizes = List.filled_by(13, index => bounds(drawn(tab, "[data-number='{index + 1}'] .piece")))
+  sizes = List.filled_by(
+    13,
+    index => bounds(snip(drawn(tab, "[data-number='{index + 1}'] .piece")).piece),
+  )
   for index in 1..sizes.size {
     expect sizes[index].width() > sizes[index - 1].width()
     expect sizes[index].height() >= sizes[index - 1].height()
@@ -90,17 +93,19 @@ fn read_template(tab: BrowserTab, number: Int) -> Printed {
 fn expect_true_size(printed: Printed, model: Model) {
   scale = F64(model.stock.length * 10) / F64(model.hull.length)
   pieces = model.templates[printed.number - 1].pieces
-  expect printed.pieces.map(spots => spots.size) == pieces.map(piece => piece.size + 2)
+  snipped = printed.pieces.map(cut => snip(cut).piece)
+  expect snipped.map(spots => spots.size) == pieces.map(piece => piece.size + 2)
   for part, piece in pieces {
     for index, point in piece {
-      spot = printed.pieces[part][index + 1]
+      spot = snipped[part][index + 1]
       expect spot.x.is_near(F64(point.x) * scale, 0.006)
         and spot.y.is_near(F64(point.y) * scale, 0.006)
     }
   }
 }
 
-// Every piece of every layer is drawn once, on its paper, and clear of the heading and the others.
+// Every piece of every layer is drawn once. With its tab, it's on its paper, and clear of the
+// heading, the margin's numbers and the others.
 fn expect_fit_to_cut(design: Design, stock: Stock) {
   tab = open_boat(design, stock)
   tab.click("Cardboard model")
@@ -121,7 +126,7 @@ fn expect_fit_to_cut(design: Design, stock: Stock) {
       printed = read_template(tab, count)
       expect_true_size(printed, model)
       all = bounds(printed.pieces.flat_map(piece => piece))
-      expect printed.at.x + all.left > 0.0 and printed.at.x + all.right < width
+      expect printed.at.x + all.left >= 14.0 and printed.at.x + all.right < width
       expect printed.at.y + all.top >= used_to + 3.0 and printed.at.y + all.bottom < height
       if printed.pieces is [stern, bow] { expect bounds(stern).right <= bounds(bow).left }
       used_to = printed.at.y + all.bottom
