@@ -34,9 +34,14 @@ The proofs are about the geometry, and cover calls that return. They take the hu
 **There's one template for each cardboard layer, numbered from the keel up** (model.stet and paging.stet).
 - Proved of the templates: there are as many as there are whole layers in the hull's height. They're numbered 1, 2, 3 and so on, and each is cut halfway up its own layer, to the micrometer. Up to the dip in the deck each is one piece, and above it one or two, of at least three points each. Each has all of the outline that's traced at its height, except that a stern piece is left off just when less than 4 mm of it would rest on the layer below.
 - Checked on every call: that a layer above the dip has a piece at all. The code panics if it hasn't, which no test has seen.
-- Proved of the sheets: each template gets one row, which is at least 3 mm higher than the template is broad. The rows are in order, and no two overlap. The model's length fits across the sheet, and a row stays on its sheet if its template is no broader than half the hull's beam.
+- Proved of the sheets: each template gets one row, which is at least 3 mm higher than the template and any tabs. The rows are in order, and no two overlap. The model's length fits across the sheet, and a row stays on its sheet if its template is no broader than half the hull's beam.
 - Only tested: that no template is broader than that, that the traced outline has the hull's shape and misses no piece above the dip, that every piece rests on the layer below and has a mark to line it up by, and that the page draws each piece in its row at true size.
-- Only tested, by printing to PDF in test/print.mjs: each sheet comes out whole and at true size, on a page of its own, for each length of model on both of the papers that are offered for it. The plan takes one page. Nothing has been printed on real paper.
+- Only tested, by printing to PDF in test/print.mjs: each sheet comes out whole and at true size, with its tabs, on a page of its own, for each length of model on both of the papers that are offered for it. The plan takes one page. Nothing has been printed on real paper.
+
+**Every piece has its layer's number just once, on itself or on its tab** (numbering.stet).
+- Proved: each piece gets one place for its number, which is a box on the piece or else a tab. A box is large enough for its digits in type of at least 2.5 mm, is between the piece's ends, and has its two outer corners in the hull. A tab is at least 8 mm long, and is joined along all of its own length or all of its piece's. It passes neither end of the model's length unless its piece does, and its row has room for it above the straight edge.
+- Only tested: that a piece under 2.5 mm broad always gets a tab and one of 10 by 10 mm never does, and that a tab is clear of its layer's other piece and of the lettering.
+- Only tested, by reading the sheets back: that each cutting line has the right number wholly inside it, once, and that a piece has its true shape when its tab is snipped off.
 
 ## What the brief left open
 

@@ -21,6 +21,11 @@ pub data Tab { from: Int, to: Int }
 pub type Label = on_piece(Room) | on_tab(Tab)
 
 pub fn label_for(model: Model, number: Int, piece: [Point]) -> Label {
+  claim match result {
+    :on_piece(room) => room.is_inside(piece, model.hull) and room.can_hold(number, model)
+    :on_tab(tab) => tab.suits(piece, model)
+  }
+
   marks = red_marks(model, number)
   for size in type_sizes {
     if find_room(model, number, piece, size, marks) is some(room) { return :on_piece(room) }
@@ -44,8 +49,12 @@ fn red_marks(model: Model, number: Int) -> List<Int> {
 // This starts near the piece's widest point, and tries farther and farther to either side. A hull
 // never widens toward an end, so a box is inside its piece if its corners are.
 fn find_room(model: Model, number: Int, piece: [Point], size: TypeSize, marks: [Int]) -> Room? {
-  length = model.on_boat(size * (3 * "{number}".size + 2) / 5)
-  least_breadth = model.on_boat(size * 6 / 5)
+  claim if result is some(room) {
+    room.is_inside(piece, model.hull) and room.can_hold(number, model)
+  }
+
+  length = model.on_boat((size * (3 * "{number}".size + 2)).ceil_div(5))
+  least_breadth = model.on_boat((size * 6).ceil_div(5))
   (first, widest, last) = (piece[0], widest_point(piece), piece[piece.size - 1])
   if widest.y < least_breadth { return none }
 
@@ -66,6 +75,8 @@ fn find_room(model: Model, number: Int, piece: [Point], size: TypeSize, marks: [
 // A tab is at the middle of its piece. If it's the longer of the two, it starts at the piece's tip
 // and juts out toward amidships, which keeps it on the sheet and leaves no sharp notch to cut.
 fn tab_for(model: Model, piece: [Point]) -> Tab {
+  claim result.suits(piece, model)
+
   (first, last) = (piece[0].x, piece[piece.size - 1].x)
   length = model.on_boat(10 * tab_length_mm)
   centered = (first + last - length) / 2
@@ -76,4 +87,29 @@ fn tab_for(model: Model, piece: [Point]) -> Tab {
   }
 
   Tab { from, to: from + length }
+}
+
+// The box is between the piece's ends, and its two outer corners are in the hull.
+spec fn Room.is_inside(self, piece: [Point], hull: Hull) -> Bool {
+  piece.size > 0
+    and piece[0].x <= @from < @to <= piece[piece.size - 1].x
+    and hull.holds(Point { x: @from, y: @breadth, z: piece[0].z })
+    and hull.holds(Point { x: @to, y: @breadth, z: piece[0].z })
+}
+
+// On paper, a line of type is 1.2 times as high as its size, and a digit at most 0.6 times as wide.
+spec fn Room.can_hold(self, number: Int, model: Model) -> Bool {
+  @breadth * model.stock.length * 1000 >= 12 * @type_size * model.hull.length
+    and (@to - @from) * model.stock.length * 1000
+      >= 6 * "{number}".size * @type_size * model.hull.length
+}
+
+// A tab is at least 8 mm long. It's joined along all of its own length or all of its piece's, and
+// passes neither end of the model unless its piece does.
+spec fn Tab.suits(self, piece: [Point], model: Model) -> Bool {
+  if piece.is_empty() { return false }
+  (first, last) = (piece[0].x, piece[piece.size - 1].x)
+  (@to - @from) * model.stock.length * 10 >= 8 * model.hull.length
+    and ((first <= @from and @to <= last) or (@from <= first and last <= @to))
+    and (if 0 <= first <= last <= model.hull.length { 0 <= @from and @to <= model.hull.length })
 }

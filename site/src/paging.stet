@@ -59,6 +59,10 @@ pub fn sheet_count(places: [Place]) -> Int { places.last()?.sheet else 0 }
 
 // How far down its row a template's straight edge lies. Its tabs stand above that edge.
 pub fn headroom(model: Model, template: Template) -> Size {
+  claim every piece in template.pieces {
+    if numbering.label_for(model, template.number, piece) is :on_tab(_) { result >= tab_height_mm }
+  }
+
   if has_tab(model, template) { tab_height_mm } else { 0 }
 }
 

@@ -50,7 +50,8 @@ pub fn Bounds.width(self) -> F64 { @right - @left }
 
 pub fn Bounds.height(self) -> F64 { @bottom - @top }
 
-// What a builder has after cutting along a line, and then snipping off anything above the straight edge.
+// What a builder has after cutting along a line, and then snipping off anything above the straight
+// edge.
 pub data Snipped { piece: List<Spot>, tab: Bounds? }
 
 pub fn snip(cut: [Spot]) -> Snipped {
