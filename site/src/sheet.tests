@@ -244,3 +244,18 @@ test "the body plan has the bow's stations on the right, and the stern's on the 
     expect center == if number <= 8 { station.left } else { station.right }
   }
 }
+
+// The inner of the border's two rules is 83 units in from the edge of the sheet.
+fn expect_name_fits(tab: BrowserTab, name: Str) {
+  expect tab.texts(css(".boat-name")) == [name]
+  border = tab.bounding_box(css(".sheet rect[x='83']"))
+  lettering = tab.bounding_box(css(".boat-name"))
+  before = lettering.x - border.x
+  after = border.width - lettering.width - before
+  expect before > 0.0 and after > 0.0 and before.is_near(after, border.width / 100.0)
+}
+
+test "a name of 24 sailboats is whole, centered and inside the ruled border" {
+  name = "⛵".repeat(24)
+  expect_name_fits(open_tab("/?name={name}"), name)
+}
