@@ -259,3 +259,20 @@ test "a name of 24 sailboats is whole, centered and inside the ruled border" {
   name = "⛵".repeat(24)
   expect_name_fits(open_tab("/?name={name}"), name)
 }
+
+// These are among the widest signs of their kinds.
+const wide_signs: List<Text> = ["⛵", "😀", "🐙", "W", "@", "Æ", "Щ", "海", "—", "‰"]
+
+type WideSign = Int where 0 <= it < 10
+type Share = Int where 0 <= it <= 24
+
+test "so is any mix of wide signs, of any length" (
+  first: WideSign,
+  second: WideSign,
+  firsts: Share,
+  seconds: Share,
+) {
+  set_time_limit(120s)
+  name = wide_signs[first].repeat(firsts) + wide_signs[second].repeat(min(seconds, 24 - firsts))
+  expect_name_fits(open_tab("/?name={name}"), if name.is_empty() { "Unnamed" } else { name })
+}

@@ -152,3 +152,10 @@ test "so are those of the smallest and leanest" {
     open_model(Design { settings: [0; 10], weight: 1_000 }, Stock { length: 15, thickness: 10 })
   )
 }
+
+test "a wide name leaves a sheet's heading clear of its ruler" {
+  page = open_tab("/?name={each("⛵", "W").repeat(24)}&card=10")
+  page.click("Cardboard model")
+  heading = page.bounding_box(css(".paper:last-child svg > text:first-of-type"))
+  expect heading.x + heading.width < page.bounding_box(css(".paper:last-child .ruler")).x
+}
