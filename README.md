@@ -54,7 +54,7 @@ The proofs are about the geometry, and cover calls that return. They take the hu
 - Any other piece has its number on a grey tab of 10 by 6 mm, which is snipped off along a black dotted line. The tab is at the middle of the straight edge. On a piece that's shorter than the tab, it starts at the tip and juts out past the square end.
 - Above the dip in the deck, one template may have two pieces, for the stern and the bow. A stern piece is left off if less than 4 mm of it would rest on the layer below. The bow's piece is always kept, so that every layer has a template, though the topmost may rest on only about 1 mm.
 - A model is at most 38 cm long, so that no template has to be joined from two sheets.
-- A name has up to 24 characters, and is always lettered at one size. One that's all wide signs, such as emoji, can run over the frame.
+- A name has up to 24 characters. Each ASCII character is taken to be 1 em wide, and any other 1.4 em, which is enough for emoji. If that wouldn't fit inside the ruled border, the name is lettered just small enough to fit. So a name in ASCII, or of up to 17 characters, is always at full size. A long name of signs that the reader's font draws wider than 1.4 em, such as ﷽, can still cross the border. The fit is only tested, in Chromium with the fonts at hand.
 
 ## The code
 

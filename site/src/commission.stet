@@ -5,7 +5,7 @@ import ./finish { Finish }
 import ./fleet
 import ./model { Centimeters, Stock, TenthsOfMm }
 
-// This many Ws fit across the plan. So many of a wider sign, such as an emoji, would not.
+// This many Ws fit across the plan at full size.
 pub const longest_name = 24
 
 pub data Commission {

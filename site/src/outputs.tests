@@ -19,6 +19,17 @@ test "the plan's file has the drawing that's on the screen" {
   expect swamped.text().contains("SWAMPED") and not swamped.text().contains("the waterline")
 }
 
+test "the plan's file has all of a wide name, in the screen's smaller lettering" {
+  name = "⛵".repeat(24)
+  tab = open_tab("/")
+  tab.type("Name", name)
+  tab.click("Download SVG")
+  [file] = tab.downloads() else panic("there should be one file")
+  (before, some(_)) = file.text().cut_text(">{name}</text>") else panic("the name should be whole")
+  expect tab.attribute(css(".boat-name"), "font-size") == "38"
+  expect before.cut_last('<').1?.contains(`font-size="38"`) == true
+}
+
 test "the templates' file is in millimeters, and has each layer once" {
   tab = open_tab("/")
   tab.click("Tug")

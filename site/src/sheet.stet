@@ -10,6 +10,10 @@ import ./three_views { ThreeViews }
 const middle = sheet_width / 2.0
 const frame_width = 26.0
 const mat_width = 34.0
+const full_name_size = 54
+
+// This leaves a name a little space at each end, inside the ruled border.
+const name_room = 1300
 
 pub view Sheet(plan: Plan, name: Str, finish: Finish) {
   layout = Layout(plan.lines.hull)
@@ -65,11 +69,25 @@ view Heading(plan: Plan, name: Str) {
   kind = fleet.nearest_boat(plan.design).label.upper_ascii()
 
   <g text-anchor="middle">
-    <text class="boat-name" x={middle} y="162" font-size="54" font-style="italic">{name}</text>
+    <text class="boat-name" x={middle} y="162" font-size={name_size(name)} font-style="italic">
+      {name}
+    </text>
     <text class="boat-kind" x={middle} y="202" font-size="16" letter-spacing="6">
       "THE LINES OF A {kind}"
     </text>
   </g>
+}
+
+// Widths depend on the reader's fonts, so this allows an em for each ASCII character, which is
+// enough for a W, and 1.4 for any other, which is enough for an emoji.
+fn name_size(name: Str) -> Int {
+  var tenths_of_em = 0
+  for letter in name.chars {
+    tenths_of_em += if letter <= '~' { 10 } else { 14 }
+  }
+
+  if tenths_of_em * full_name_size <= 10 * name_room { return full_name_size }
+  10 * name_room / tenths_of_em
 }
 
 view Captions(layout: Layout) {

@@ -255,8 +255,8 @@ fn expect_name_fits(tab: BrowserTab, name: Str) {
   expect before > 0.0 and after > 0.0 and before.is_near(after, border.width / 100.0)
 }
 
-test "a name of 24 sailboats is whole, centered and inside the ruled border" {
-  name = "⛵".repeat(24)
+test "a name of 20 or 24 sailboats is whole, centered and inside the ruled border" {
+  name = "⛵".repeat(each(20, 24))
   expect_name_fits(open_tab("/?name={name}"), name)
 }
 
@@ -275,4 +275,10 @@ test "so is any mix of wide signs, of any length" (
   set_time_limit(120s)
   name = wide_signs[first].repeat(firsts) + wide_signs[second].repeat(min(seconds, 24 - firsts))
   expect_name_fits(open_tab("/?name={name}"), if name.is_empty() { "Unnamed" } else { name })
+}
+
+test "a plain name is lettered at full size, and so is any that's short" {
+  name: Text =
+    each("Marigold", "W".repeat(24), "Morning Star of Wick 123", "Ærø ⛵", "⛵".repeat(17))
+  expect open_tab("/?name={name}").attribute(css(".boat-name"), "font-size") == "54"
 }
