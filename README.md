@@ -47,12 +47,14 @@ The proofs are about the geometry, and cover calls that return. They take the hu
 
 - She floats level, in sea water of 1,025 kg to the cubic meter. Trim and stability aren't worked out, so don't build a real boat from this.
 - The weight is that of the whole boat, with her load. She's swamped when the sea would pass the lowest point of her deck. She still gets a plan and templates.
-- The flat slices are called levels, so that "waterline" only ever means where she floats.
-- A template is the hull's outline halfway up its layer. Less than a whole layer at the top of the bow is left off. So raked ends lose their tips, and the stack is shorter than the model length that sets its scale. The 24 cm yacht comes out at 23.4 cm in 3 mm cardboard, and the 15 cm one at 13.1 cm in 6 mm.
+- A typed weight may have a decimal comma, with only digits before it and one or two after, as in "12,5". Any other text with a comma is refused, so "1,000" is never guessed at.
+- The flat slices are called levels, so that "waterline" only ever means where she floats. They're green on Parchment and Gallery, and pale blue on Blueprint.
+- A template is the hull's outline halfway up its layer. Less than a whole layer at the top of the bow is left off. So raked ends lose their tips, and the stack is shorter than the model length that sets its scale. **Materials** quotes the real length, from the aftmost point of any piece to the foremost, without tabs. The 15 cm yacht in 6 mm cardboard comes out 131 mm long.
 - A template's number is printed beside it, and once more inside the line round each of its pieces.
 - A number fits on a piece if a box for it can stand inside the piece, on its straight edge. The box is 3 mm broad, and 2.5, 4 or 5.5 mm long for one, two or three digits. It's tried every 0.2 mm along the edge. That's for type of 2.5 mm, and a piece with room for a larger box gets larger type, up to 4.5 mm. A red mark crosses a number only if there's no other place for it.
 - Any other piece has its number on a grey tab of 10 by 6 mm, which is snipped off along a black dotted line. The tab is at the middle of the straight edge. On a piece that's shorter than the tab, it starts at the tip and juts out past the square end.
 - Above the dip in the deck, one template may have two pieces, for the stern and the bow. A stern piece is left off if less than 4 mm of it would rest on the layer below. The bow's piece is always kept, so that every layer has a template, though the topmost may rest on only about 1 mm.
+- **To build her** has a step on tabs only if the model has a tab, and one on square ends only if it has one of those.
 - A model is at most 38 cm long, so that no template has to be joined from two sheets.
 - A name has up to 24 characters. Each ASCII character is taken to be 1 em wide, and any other 1.4 em, which is enough for emoji. If that wouldn't fit inside the ruled border, the name is lettered just small enough to fit. So a name in ASCII, or of up to 17 characters, is always at full size. A long name of signs that the reader's font draws wider than 1.4 em, such as ﷽, can still cross the border. The fit is only tested, in Chromium with the fonts at hand.
 
