@@ -43,6 +43,10 @@ The proofs are about the geometry, and cover calls that return. They take the hu
 - Only tested: that a piece under 2.5 mm broad always gets a tab and one of 10 by 10 mm never does, and that a tab is clear of its layer's other piece and of the lettering.
 - Only tested, by reading the sheets back: that each cutting line has the right number wholly inside it, once, and that a piece has its true shape when its tab is snipped off.
 
+**The length that's quoted is that of the stack** (model.stet).
+- Proved: it's the distance from the aftmost point of any template's pieces to the foremost, at the model's scale, to the nearest millimeter.
+- Only tested: that the page prints that figure, and that it matches the pieces as they're drawn.
+
 ## What the brief left open
 
 - She floats level, in sea water of 1,025 kg to the cubic meter. Trim and stability aren't worked out, so don't build a real boat from this.

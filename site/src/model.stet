@@ -102,6 +102,38 @@ pub fn Model.on_boat(self, tenths_of_mm: Int) -> Int {
   (tenths_of_mm * @hull.length).ceil_div(@stock.length * 100)
 }
 
+// How long the finished stack is, to the nearest millimeter.
+pub fn Model.stack_length(self) -> Int {
+  spec on_boat = @ends().1 - @ends().0
+  claim 2 * (on_boat * @stock.length * 10 - result * @hull.length).abs() <= @hull.length
+
+  (aft, fore) = @ends()
+  ((fore - aft) * @stock.length * 20 + @hull.length) / (2 * @hull.length)
+}
+
+// How far aft and how far forward the pieces reach, as they're stacked.
+fn Model.ends(self) -> (Int, Int) {
+  claim @has_point_at(result.0) and @has_point_at(result.1)
+  claim every template in @templates {
+    every piece in template.pieces {
+      every point in piece { result.0 <= point.x <= result.1 }
+    }
+  }
+
+  points = @templates.flat_map(template => template.pieces).flat_map(piece => piece)
+  aftmost = points.min_by(point => point.x) else panic("a model has a piece")
+  foremost = points.max_by(point => point.x) else panic("a model has a piece")
+  (aftmost.x, foremost.x)
+}
+
+spec fn Model.has_point_at(self, x: Int) -> Bool {
+  any template in @templates {
+    any piece in template.pieces {
+      any point in piece { point.x == x }
+    }
+  }
+}
+
 // The line that goes round a piece, from one end of its straight edge to the other.
 pub fn border(piece: [Point]) -> List<Point> {
   [Point { ..piece[0], y: 0 }] + piece + [Point { ..piece[piece.size - 1], y: 0 }]

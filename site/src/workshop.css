@@ -15,7 +15,7 @@
 
 h2 { margin-bottom: 0.375rem }
 ol { margin: 0; padding-inline-start: 1.25rem }
-.bill { margin-top: 0.375rem }
+.bill, .real-length { margin-top: 0.375rem }
 
 .sheets {
   grid-column: 1 / -1;

@@ -63,6 +63,7 @@ view Materials(model: Model, sheets: Int) {
       "{layers} layers make a stack {F64(layers * stock.thickness) / 10.0} mm high, at a scale of 1:{scale.round_to(1)}. "
       "The templates take {sheets.with_noun("sheet", "sheets")} of {paging.paper_for(stock).label}."
     </p>
+    <p class="real-length">"She comes out {model.stack_length()} mm long."</p>
   </section>
 }
 

@@ -47,6 +47,20 @@ test "the bill of materials matches the sheets" {
   expect tab.has_text(css(".bill"), "A3 or Tabloid")
 }
 
+test "the length that's quoted follows the boat and the materials" {
+  tab = open_tab("/")
+  tab.click("Cardboard model")
+  expect tab.is_visible("She comes out 238 mm long.")
+  tab.click("Yacht")
+  tab.type("Model length", "15")
+  tab.type("Cardboard", "10")
+  expect tab.is_visible("She comes out 148 mm long.")
+  tab.type("Cardboard", "60")
+  expect tab.is_visible("She comes out 131 mm long.")
+  expect tab.has_text(css(".bill"), "at a scale of 1:113.3.")
+  expect_layers(tab, 4)
+}
+
 test "templates are at true size, and grow from a sliver of keel to the full beam" {
   tab = open_tug()
   sizes = List.filled_by(
@@ -105,13 +119,13 @@ fn expect_true_size(printed: Printed, model: Model) {
 }
 
 // Every piece of every layer is drawn once. With its tab, it's on its paper, and clear of the
-// heading, the margin's numbers and the others.
+// heading, the margin's numbers and the others. Stacked, the pieces are as long as the page says.
 fn expect_fit_to_cut(design: Design, stock: Stock) {
   tab = open_boat(design, stock)
   tab.click("Cardboard model")
   model = Model(Hull(design), stock)
   (width, height) = if stock.length <= 24 { (258.0, 188.0) } else { (398.0, 258.0) }
-  var count = 0
+  var count = 0, stacked = List<Spot>()
   for sheet in 1..=tab.count(css(".paper")) {
     paper = ".paper:nth-child({sheet})"
     expect tab.attribute(css("{paper} > svg"), "viewBox") == "0 0 {width} {height}"
@@ -125,6 +139,7 @@ fn expect_fit_to_cut(design: Design, stock: Stock) {
       expect number == "{count}"
       printed = read_template(tab, count)
       expect_true_size(printed, model)
+      for cut in printed.pieces { stacked.extend(snip(cut).piece) }
       all = bounds(printed.pieces.flat_map(piece => piece))
       expect printed.at.x + all.left >= 14.0 and printed.at.x + all.right < width
       expect printed.at.y + all.top >= used_to + 3.0 and printed.at.y + all.bottom < height
@@ -134,6 +149,11 @@ fn expect_fit_to_cut(design: Design, stock: Stock) {
   }
 
   expect count == model.templates.size
+
+  // The drawing rounds each end to a hundredth.
+  quoted =
+    tab.texts(css(".real-length"))[0].strip_prefix("She comes out ")?.strip_suffix(" mm long.")
+  expect number_in(quoted).is_near(bounds(stacked).width(), 0.511)
 }
 
 test "any boat's templates are at true size, apart, and on their paper" (
