@@ -1,5 +1,6 @@
 // The tab for the cardboard model.
 import ./model { Model }
+import ./numbering { has_tab }
 import ./office
 import ./paging
 import ./stack { Stack }
@@ -13,7 +14,7 @@ pub view Workshop() {
     <Stack model={@model}/>
     <div class="bench">
       <Materials model={@model} sheets={paging.sheet_count(@places)}/>
-      <Instructions/>
+      <Instructions model={@model}/>
     </div>
     <div class="sheets paper-{paging.paper_for(office.stock).name}">
       for sheet in 1..=paging.sheet_count(@places) {
@@ -67,7 +68,7 @@ view Materials(model: Model, sheets: Int) {
   </section>
 }
 
-view Instructions() {
+view Instructions(model: Model) {
   <section>
     <h2>"To build her"</h2>
     <ol>
@@ -75,9 +76,16 @@ view Instructions() {
       <li>
         "Glue them face up, starting with 1 at the keel. Keep the straight edges and the red lines together."
       </li>
-      <li>
-        "The top layers are just bow and stern. Set each square end on the dashed line below it."
-      </li>
+      if model.templates.any(template => has_tab(model, template)) {
+        <li>
+          "Leave each grey tab on until you glue its piece. Then snip it off along the black dots."
+        </li>
+      }
+      if model.templates.any(template => not template.square_ends().is_empty()) {
+        <li>
+          "The top layers are just bow and stern. Set each square end on the dashed line below it."
+        </li>
+      }
       <li>"Glue the flat back to a board, and hang her up."</li>
     </ol>
   </section>

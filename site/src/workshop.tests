@@ -90,6 +90,32 @@ test "dashed lines show where the square ends of the layer above go" {
   expect tab.count(css("[data-number='12'] .end-mark")) == 0
 }
 
+fn has_step(tab: BrowserTab, words: Str) -> Bool { tab.has_text(css(".bench ol"), words) }
+
+test "the coarse little yacht has a step on tabs, and none on square ends" {
+  tab = open_boat(fleet.design_of(:yacht), Stock { length: 15, thickness: 60 })
+  tab.click("Cardboard model")
+  expect [1, 2, 3, 4].map(layer => tab.count(css("[data-number='{layer}'] .number-tab")))
+    == [1, 1, 0, 0]
+  expect has_step(tab, "snip") and not has_step(tab, "square end")
+}
+
+test "those two steps come and go with the tabs and the dashed lines on the sheets" {
+  tab = open_tug()
+  for (boat, length, thickness, has_tabs, has_square_ends) in [
+    ("Cutter", "24", "30", true, true),
+    ("Yacht", "15", "60", true, false),
+    ("Tug", "38", "60", false, true),
+  ] {
+    tab.click(boat)
+    tab.type("Model length", length)
+    tab.type("Cardboard", thickness)
+    expect (tab.count(css(".number-tab")) > 0) == has_tabs
+    expect (tab.count(css(".end-mark")) > 0) == has_square_ends
+    expect has_step(tab, "snip") == has_tabs and has_step(tab, "square end") == has_square_ends
+  }
+}
+
 // A template as it's drawn, with `at` for where it stands on its sheet.
 data Printed { number: Int, at: Spot, pieces: List<List<Spot>> }
 
