@@ -96,7 +96,9 @@ view WeightField() {
     <span>"tonnes"</span>
   </div>
   if @refused is not none {
-    <p role="alert">"Type a number from {lightest_kg / 1000} to {heaviest_kg / 1000}."</p>
+    <p role="alert">
+      "Type a number from {lightest_kg / 1000} to {heaviest_kg / 1000}, such as 12.5 or 1200."
+    </p>
   }
 }
 

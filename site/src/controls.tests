@@ -81,8 +81,9 @@ test "shrinking the hull swamps her too" {
 
 test "a weight that can't be used is pointed out, until it's corrected or the boat changes" {
   tab = open_tab("/")
-  weigh(tab, each("", "heavy", "0", "2001"))
-  expect tab.texts(css(".load [role=alert]")) == ["Type a number from 1 to 2000."]
+  weigh(tab, each("", "heavy", "0", "2001", "1,000", "1,000.5", "1,2,3", "12,", "0,5"))
+  expect tab.texts(css(".load [role=alert]"))
+    == ["Type a number from 1 to 2000, such as 12.5 or 1200."]
   expect tab.texts(css(".particulars text")).last() == "24 t"
   weigh(tab, "24")
   expect tab.count(css(".load [role=alert]")) == 0
@@ -90,6 +91,14 @@ test "a weight that can't be used is pointed out, until it's corrected or the bo
   weigh(tab, "heavy")
   tab.type("Weight", "100")
   expect tab.count(css(".load [role=alert]")) == 0 and tab.value("Weight in tonnes") == "10"
+}
+
+test "a weight can have a decimal comma" {
+  (typed, taken) = each(("12,5", "12.5"), ("12,35", "12.35"))
+  tab = open_tab("/")
+  weigh(tab, typed)
+  expect tab.value("Weight in tonnes") == taken and tab.count(css(".load [role=alert]")) == 0
+  expect tab.texts(css(".particulars text")).last() == "{taken} t"
 }
 
 test "the field shows the weight that was used, even if rounding leaves the boat as she was" {

@@ -22,8 +22,19 @@ pub fn nearest_notch(weight: Kilograms) -> Notch {
 
 // Reads a number of tonnes, to the nearest ten kilograms.
 pub fn parse(tonnes: Str) -> Kilograms? {
-  number = try tonnes.trim().to_float()
+  number = try read_number(tonnes.trim())
   Kilograms.of(try ((number * 100.0).round() * 10.0).to_int())
+}
+
+// A comma with three digits after it could mark either thousands or decimals, so it's refused.
+fn read_number(text: Str) -> F64? {
+  (whole, some(fraction)) = text.cut(',') else return text.to_float()
+  if not is_digits(whole) or not is_digits(fraction) or fraction.size > 2 { return none }
+  "{whole}.{fraction}".to_float()
+}
+
+fn is_digits(text: Str) -> Bool {
+  not text.is_empty() and text.bytes.all(byte => byte.is_digit())
 }
 
 test "each notch has a weight of its own, from the lightest to the heaviest" {
@@ -33,3 +44,14 @@ test "each notch has a weight of its own, from the lightest to the heaviest" {
 
 expect parse(" 12.35 ") == 12_350 and parse("1") == 1_000 and parse("2000") == 2_000_000
 expect parse(each("", "ten", "0.99", "2000.01", "-5", "1e300", "1,000")) is none
+expect parse("12,5") == 12_500 and parse(" 12,35 ") == 12_350 and parse("12,05") == 12_050
+
+expect parse(
+  each(",5", "12,", "12,345", "1,e2", "1e1,5", "1.2,5", "1,.5", "12, 5", "-1,5", "2000,01")
+) is none
+
+test "any weight can be typed with a decimal comma" (weight: Kilograms) {
+  expect parse("{weight / 1000},{(weight / 10 % 100).zero_pad(2)}") == weight / 10 * 10
+  expect parse("{weight / 1000},{weight / 100 % 10}") == weight / 100 * 100
+  expect parse("{weight / 1000},{(weight % 1000).zero_pad(3)}") is none
+}
