@@ -20,7 +20,7 @@ pub data Inks {
 pub table inks(finish: Finish) -> Inks {
   :parchment => Inks { station: "#4a3826", level: "#2f6b4f", buttock: "#9c3b22", water: "#14609b", topsides: "#fbf5e4", bottom: "#ebcfae", alarm: "#b3201a" }
   :blueprint => Inks { station: "#f2f7ff", level: "#b3d3f5", buttock: "#f3e3b3", water: "#5fe3f0", topsides: "#1f4e84", bottom: "#12345c", alarm: "#ffab94" }
-  :gallery   => Inks { station: "#2b2e33", level: "#70767e", buttock: "#a8602a", water: "#0b6fc2", topsides: "#ffffff", bottom: "#eceef0", alarm: "#c21d1d" }
+  :gallery   => Inks { station: "#2b2e33", level: "#1f8347", buttock: "#a8602a", water: "#0b6fc2", topsides: "#ffffff", bottom: "#eceef0", alarm: "#c21d1d" }
 }
 
 pub fn Finish.color_of(self, name: Name) -> Literal {

@@ -236,6 +236,17 @@ test "each slice's number stands at its own line" {
   expect number_in(buttock).is_near(slice(tab, "half_breadth", "buttock 2")[0].y, 5.0)
 }
 
+test "levels have one color in all three views and the key, which is green on the Gallery paper" {
+  (paper, color) = each(("Gallery", "#1f8347"), ("Parchment", "#2f6b4f"), ("Blueprint", "#b3d3f5"))
+  tab = open_tab("/")
+  tab.click(paper)
+  for aspect in Aspect.all {
+    expect tab.count(css("[data-view={aspect.name}] [data-slice^='level '][stroke='{color}']")) == 8
+  }
+
+  expect tab.texts(css(".key path[stroke='{color}'] + text")) == ["Levels, cut flat"]
+}
+
 test "the body plan has the bow's stations on the right, and the stern's on the left" {
   tab = open_tab("/")
   center = slice(tab, "body", "the centerline")[0].x
