@@ -39,7 +39,7 @@ The proofs are about the geometry, and cover calls that return. They take the hu
 - Only tested, by printing to PDF in test/print.mjs: each sheet comes out whole and at true size, with its tabs, on a page of its own, for each length of model on both of the papers that are offered for it. The plan takes one page. Nothing has been printed on real paper.
 
 **Every piece has its layer's number just once, on itself or on its tab** (numbering.stet).
-- Proved: each piece gets one place for its number, which is a box on the piece or else a tab. A box is large enough for its digits in type of at least 2.5 mm, is between the piece's ends, and has its two outer corners in the hull. A tab is at least 8 mm long, and is joined along all of its own length or all of its piece's. It passes neither end of the model's length unless its piece does, and its row has room for it above the straight edge.
+- Proved: each piece gets one place for its number, which is a box on the piece or else a tab. A box is large enough for its digits in type of at least 2.5 mm, taking each to be 0.6 em wide. It's between the piece's ends, and has its two outer corners in the hull. A tab is at least 8 mm long, and is joined along all of its own length or all of its piece's. It passes neither end of the model's length unless its piece does, and its row has room for it above the straight edge.
 - Only tested: that a piece under 2.5 mm broad always gets a tab and one of 10 by 10 mm never does, and that a tab is clear of its layer's other piece and of the lettering.
 - Only tested, by reading the sheets back: that each cutting line has the right number wholly inside it, once, and that a piece has its true shape when its tab is snipped off.
 
@@ -69,7 +69,7 @@ It's all in site/src, but for the printing test in test/.
 | Part | Files |
 |-|-|
 | The hull | design, fleet, weight, surface, hull |
-| The rules | tracing, lines, flotation, plan, model, paging |
+| The rules | tracing, lines, flotation, plan, model, numbering, paging |
 | From geometry to drawings and words | layout, outline, camera, crossing, figures, finish |
 | The state | commission, office |
 | The views | app, controls, gallery, sheet, three_views, workshop, stack, template_sheet, outputs |
