@@ -12,7 +12,7 @@ A web page that draws the lines of a boat, floats her, and gives you a framed pl
 - Slide from **tug to yacht**, and then adjust her bow, stern, width and fullness. The first slider sets all the others, and the weight too.
 - Set her **weight**, and she settles to the depth that it demands.
 - On the **framed plan**, point at a crossing of two slices, or choose it under **Find a crossing**, to see the same point in all three views. Give her a name, and choose a paper.
-- Under **Cardboard model**, set the model's length and your cardboard's thickness. Print at 100%, and check the 50 mm ruler on each sheet.
+- Under **Cardboard model**, set the model's length, from 15 to 80 cm, your cardboard's thickness and the paper to print on. Long layers come in parts, which are laid like bricks. Print at 100%, and check the 50 mm ruler on each sheet.
 - **Print** and **Download SVG** take whichever tab is open. The boat is kept in the address, so a link shares her and Back undoes a change.
 
 ## The rules that it keeps
@@ -38,7 +38,13 @@ The proofs are about the geometry, and cover calls that return. They take the hu
 - Only tested: that no template is broader than that, that the traced outline has the hull's shape and misses no piece above the dip, that every piece rests on the layer below and has a mark to line it up by, and that the page draws each piece in its row at true size.
 - Only tested, by printing to PDF in test/print.mjs: each sheet comes out whole and at true size, with its tabs, on a page of its own, for each length of model on both of the papers that are offered for it. The plan takes one page. Nothing has been printed on real paper.
 
-**Every piece has its layer's number just once, on itself or on its tab** (numbering.stet).
+**Butted together in letter order, a layer's parts make exactly its one template, on either paper.**
+
+**She has no weak seam: every joint is bridged by a neighboring layer, and is never within 20 mm of that layer's joints.**
+
+**Everything to cut is whole on one sheet.**
+
+**Everything to cut has its own label just once, on itself or on its tab** (numbering.stet).
 - Proved: each piece gets one place for its number, which is a box on the piece or else a tab. A box is large enough for its digits in type of at least 2.5 mm, taking each to be 0.6 em wide. It's between the piece's ends, and has its two outer corners in the hull. A tab is at least 8 mm long, and is joined along all of its own length or all of its piece's. It passes neither end of the model's length unless its piece does, and its row has room for it above the straight edge.
 - Only tested: that a piece under 2.5 mm broad always gets a tab and one of 10 by 10 mm never does, and that a tab is clear of its layer's other piece and of the lettering.
 - Only tested, by reading the sheets back: that each cutting line has the right number wholly inside it, once, and that a piece has its true shape when its tab is snipped off.
@@ -47,6 +53,18 @@ The proofs are about the geometry, and cover calls that return. They take the hu
 - Proved: it's the distance from the aftmost point of any template's pieces to the foremost, at the model's scale, to the nearest millimeter.
 - Only tested: that the page prints that figure, and that it matches the pieces as they're drawn.
 
+## Size, paper and parts
+
+- Over 38 cm, the cardboard is at least 2 mm. Anything thinner, from a slider or a link, becomes 2 mm, and stays so if she's shortened again. **Materials** says why whenever she's over 38 cm in 2 mm.
+- Until you choose, **Print on** follows the length: A4 or Letter up to 24 cm, and A3 or Tabloid beyond. Pressing either button is a choice, even the one that's already shown. It's kept in the address as `sheets=small` or `sheets=large`, and anything else there is no choice.
+- A piece stays whole up to 240 mm on small paper, and 380 mm on large. A longer one is cut across, into its length divided by 200 mm (340 mm on large paper) parts, rounded up. Each is at least 40 mm long, and no longer than a whole piece may be.
+- A joint is at least 20 mm from every joint in the layers just above and below, and at least 5 mm from its own layer's red marks. One of those two layers runs unbroken for 20 mm each side of it. It isn't a square end, so it has no dashed line.
+- A joint goes as near as those rules allow to 15 mm from where equal parts would meet: aft of there in an odd layer, and forward in an even one.
+- In a layer that has a joint, everything to cut is lettered from the stern, as 7a, 7b, 7c. Any other layer keeps its plain number.
+- If the model's length fits across the paper, a layer has one row, with its pieces where they lie along the boat. Otherwise each thing to cut has a row of its own, and starts at the margin. Rows run from the keel up, and from stern to bow.
+- Only a model that has joints gets a count of its parts, a step on butting them, and lines for them in the picture of the stack.
+- The layers, the scale, the quoted length and the rule for a stern piece don't depend on the paper.
+
 ## What the brief left open
 
 - She floats level, in sea water of 1,025 kg to the cubic meter. Trim and stability aren't worked out, so don't build a real boat from this.
@@ -54,12 +72,11 @@ The proofs are about the geometry, and cover calls that return. They take the hu
 - A typed weight may have a decimal comma, with only digits before it and one or two after, as in "12,5". Any other text with a comma is refused, so "1,000" is never guessed at.
 - The flat slices are called levels, so that "waterline" only ever means where she floats. They're green on Parchment and Gallery, and pale blue on Blueprint.
 - A template is the hull's outline halfway up its layer. Less than a whole layer at the top of the bow is left off. So raked ends lose their tips, and the stack is shorter than the model length that sets its scale. **Materials** quotes the real length, from the aftmost point of any piece to the foremost, without tabs. The 15 cm yacht in 6 mm cardboard comes out 131 mm long.
-- A template's number is printed beside it, and once more inside the line round each of its pieces.
+- A layer's plain number is printed beside each of its rows, and a label inside each line that's cut along. A label is placed as a number is, with its letter counted as a digit.
 - A number fits on a piece if a box for it can stand inside the piece, on its straight edge. The box is 3 mm broad, and 2.5, 4 or 5.5 mm long for one, two or three digits. It's tried every 0.2 mm along the edge. That's for type of 2.5 mm, and a piece with room for a larger box gets larger type, up to 4.5 mm. A red mark crosses a number only if there's no other place for it.
 - Any other piece has its number on a grey tab of 10 by 6 mm, which is snipped off along a black dotted line. The tab is at the middle of the straight edge. On a piece that's shorter than the tab, it starts at the tip and juts out past the square end.
 - Above the dip in the deck, one template may have two pieces, for the stern and the bow. A stern piece is left off if less than 4 mm of it would rest on the layer below. The bow's piece is always kept, so that every layer has a template, though the topmost may rest on only about 1 mm.
 - **To build her** has a step on tabs only if the model has a tab, and one on square ends only if it has one of those.
-- A model is at most 38 cm long, so that no template has to be joined from two sheets.
 - A name has up to 24 characters. Each ASCII character is taken to be 1 em wide, and any other 1.4 em, which is enough for emoji. If that wouldn't fit inside the ruled border, the name is lettered just small enough to fit. So a name in ASCII, or of up to 17 characters, is always at full size. A long name of signs that the reader's font draws wider than 1.4 em, such as ﷽, can still cross the border. The fit is only tested, in Chromium with the fonts at hand.
 
 ## The code
