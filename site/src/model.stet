@@ -155,3 +155,9 @@ pub fn Template.breadth(self) -> Int {
 pub fn Template.square_ends(self) -> List<Point> {
   @pieces.flat_map(piece => [piece[0], piece[piece.size - 1]]).filter(point => point.y > 0)
 }
+
+// A layer is marked amidships, and where each square end of the layer above will stand.
+pub fn Model.red_marks(self, number: Int) -> List<Int> {
+  ends = @templates.get(number)?.square_ends() else []
+  [@hull.length / 2] + ends.map(end => end.x)
+}

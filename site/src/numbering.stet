@@ -26,7 +26,7 @@ pub fn label_for(model: Model, number: Int, piece: [Point]) -> Label {
     :on_tab(tab) => tab.suits(piece, model)
   }
 
-  marks = red_marks(model, number)
+  marks = model.red_marks(number)
   for size in type_sizes {
     if find_room(model, number, piece, size, marks) is some(room) { return :on_piece(room) }
   }
@@ -38,12 +38,6 @@ pub fn label_for(model: Model, number: Int, piece: [Point]) -> Label {
 
 pub fn has_tab(model: Model, template: Template) -> Bool {
   template.pieces.any(piece => label_for(model, template.number, piece) is :on_tab(_))
-}
-
-// A layer is marked amidships, and where each square end of the layer above will stand.
-fn red_marks(model: Model, number: Int) -> List<Int> {
-  ends = model.templates.get(number)?.square_ends() else []
-  [model.hull.length / 2] + ends.map(end => end.x)
 }
 
 // This starts near the piece's widest point, and tries farther and farther to either side. A hull

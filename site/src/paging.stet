@@ -1,12 +1,7 @@
 // Lays the templates out on sheets of paper, at their true size. Lengths are in millimeters.
 import ./model { Model, Stock, Template }
 import ./numbering { has_tab, tab_height_mm }
-
-// These are the areas that both the metric and the American paper have, inside a 10 mm margin.
-pub table Paper | label: Str      | width: Int | height: Int {
-  small         | "A4 or Letter"  | 258        | 188
-  large         | "A3 or Tabloid" | 398        | 258
-}
+import ./paper { Paper }
 
 pub const heading_height = 16
 pub const number_margin = 14

@@ -1,0 +1,94 @@
+import ./design { Design, Dial }
+import ./fleet
+import ./hull { Hull }
+import ./model { Stock }
+
+// These measure in millimeters on the model.
+fn length_of(kit: Kit, outline: [Point]) -> F64 {
+  kit.model.on_model(outline[outline.size - 1].x - outline[0].x)
+}
+
+fn area_of(kit: Kit, outline: [Point]) -> F64 {
+  var area = 0.0
+  for at in 1..outline.size {
+    (aft, fore) = (outline[at - 1], outline[at])
+    area += kit.model.on_model(fore.x - aft.x) * kit.model.on_model(aft.y + fore.y) / 2.0
+  }
+
+  area
+}
+
+fn layer_length(kit: Kit, number: Int) -> F64 {
+  length_of(kit, kit.model.templates[number - 1].pieces[0]).round_to(1)
+}
+
+fn part_counts(kit: Kit) -> List<Int> { kit.layers.map(layer => layer.outlines().size) }
+
+test "on small paper, the 30 cm cutter's layer of 236.0 mm is whole, and that of 240.3 mm is cut" {
+  model = Model(Hull(fleet.design_of(:cutter)), Stock { length: 30, thickness: 30 })
+  kit = Kit(model, :small)
+  expect layer_length(kit, 8) == 236.0 and layer_length(kit, 9) == 240.3
+  expect part_counts(kit) == List.filled(8, 1) + List.filled(12, 2) + List.filled(3, 1)
+  expect kit.layers[19].joints().is_empty()
+  expect Kit(model, :large).layers.all(layer => layer.joints().is_empty())
+}
+
+fn expect_parts_make(kit: Kit, parts: [List<Point>], whole: [Point]) {
+  (longest, usual) = if kit.paper is :small { (240.0, 200.0) } else { (380.0, 340.0) }
+  if length_of(kit, whole) <= longest {
+    expect parts.size == 1 and parts[0] == whole
+    return
+  }
+
+  expect F64(parts.size) == (length_of(kit, whole) / usual).ceil()
+  expect parts.all(part => 40.0 <= length_of(kit, part) <= longest)
+  var butted = copy parts[0]
+  for part in parts[1..] {
+    corner = butted.pop()
+    expect corner == part[0]
+    butted.extend(part[1..])
+  }
+
+  expect butted == whole
+  expect parts.sum(part => area_of(kit, part)).is_near(area_of(kit, whole), 0.01)
+}
+
+// Joints are taken from the parts' outlines, since those are what's cut.
+fn seams_of(layer: Layer) -> List<Int> {
+  layer.pieces.flat_map(piece => piece.outlines[1..].map(part => part[0].x))
+}
+
+fn expect_strong_seam(kit: Kit, index: Int, x: Int) {
+  model = kit.model
+  neighbors = [index - 1, index + 1].filter(at => 0 <= at < kit.layers.size)
+  for at in neighbors {
+    expect seams_of(kit.layers[at]).all(other => model.on_model(other - x).abs() >= 20.0)
+  }
+
+  expect neighbors
+    .flat_map(at => kit.layers[at].outlines())
+    .any(part => model.on_model(min(x - part[0].x, part[part.size - 1].x - x)) >= 20.0)
+
+  ends = model.templates.get(index + 1)?.square_ends() else []
+  expect model.on_model(model.hull.length / 2 - x).abs() >= 5.0
+  expect ends.all(end => model.on_model(end.x - x).abs() >= 5.0)
+}
+
+fn expect_sound(model: Model) {
+  for paper in Paper.all {
+    kit = Kit(model, paper)
+    expect kit.layers.map(layer => layer.pieces.size)
+      == model.templates.map(template => template.pieces.size)
+    for index, layer in kit.layers {
+      for at, piece in layer.pieces {
+        expect_parts_make(kit, piece.outlines, model.templates[index].pieces[at])
+      }
+
+      for x in seams_of(layer) { expect_strong_seam(kit, index, x) }
+    }
+  }
+}
+
+test "any model's parts make its templates, with no weak seam" (design: Design, stock: Stock) {
+  expect_sound(Model(Hull(design), stock))
+}
