@@ -143,14 +143,6 @@ pub fn widest_point(piece: [Point]) -> Point {
   piece.max_by(point => point.y) else panic("a piece has points")
 }
 
-pub fn Template.breadth(self) -> Int {
-  claim every piece in @pieces {
-    every point in piece { point.y <= result }
-  }
-
-  @pieces.map(piece => widest_point(piece).y).max() else panic("a template has a piece")
-}
-
 // Where the deck cuts this template's pieces off square. The layer below is marked there.
 pub fn Template.square_ends(self) -> List<Point> {
   @pieces.flat_map(piece => [piece[0], piece[piece.size - 1]]).filter(point => point.y > 0)

@@ -32,7 +32,8 @@ fn spans(piece: [Point], x: Int) -> Bool { piece[0].x < x < piece[piece.size - 1
 // piece hangs in the air.
 fn expect_buildable(model: Model) {
   for index, template in model.templates {
-    expect 0 < template.breadth() <= model.hull.half_beam()
+    breadth = template.pieces.map(piece => widest_point(piece).y).max() else panic("it has a piece")
+    expect 0 < breadth <= model.hull.half_beam()
     for piece in template.pieces {
       expect piece.all(
         point => model.hull.has_on_skin(point) and point.z <= model.hull.deck_height(point.x)

@@ -1,7 +1,8 @@
-// Finds each piece a place for its layer's number, inside the line that it's cut out along.
+// Names each thing to cut, and finds the name a place inside the line that it's cut out along.
 // Lengths are at the boat's own size, as a Model's are, unless their names say otherwise.
 import ./hull { Hull, Point }
-import ./model { Model, Template, widest_point }
+import ./kit { Kit }
+import ./model { Model, widest_point }
 
 pub const tab_length_mm = 10
 pub const tab_height_mm = 6
@@ -20,34 +21,49 @@ pub data Tab { from: Int, to: Int }
 
 pub type Label = on_piece(Room) | on_tab(Tab)
 
-pub fn label_for(model: Model, number: Int, piece: [Point]) -> Label {
+// One thing to cut out, which is a whole piece or a part of one. `name` is "7", or such as "7b".
+pub data Part { name: Text, outline: List<Point>, label: Label }
+
+// All that there is to cut for layer `number`, from the stern forward.
+pub fn parts_of(kit: Kit, number: Int) -> List<Part> {
+  layer = kit.layers[number - 1]
+  var parts = List<Part>()
+  for index, outline in layer.outlines() {
+    name = if layer.joints().is_empty() { "{number}" } else { "{number}{letter(index)}" }
+    parts.push(Part { name, outline, label: label_for(kit.model, number, name, outline) })
+  }
+
+  parts
+}
+
+fn letter(index: Int) -> Char { Char(u8('a') + u8(index)) }
+
+fn label_for(model: Model, number: Int, name: Str, piece: [Point]) -> Label {
   claim match result {
-    :on_piece(room) => room.is_inside(piece, model.hull) and room.can_hold(number, model)
+    :on_piece(room) => room.is_inside(piece, model.hull) and room.can_hold(name, model)
     :on_tab(tab) => tab.suits(piece, model)
   }
 
   marks = model.red_marks(number)
   for size in type_sizes {
-    if find_room(model, number, piece, size, marks) is some(room) { return :on_piece(room) }
+    if find_room(model, name, piece, size, marks) is some(room) { return :on_piece(room) }
   }
 
-  // A number that fits goes on its piece, even if a mark then has to cross it.
-  if find_room(model, number, piece, smallest_type, []) is some(room) { return :on_piece(room) }
+  // A name that fits goes on its piece, even if a mark then has to cross it.
+  if find_room(model, name, piece, smallest_type, []) is some(room) { return :on_piece(room) }
   :on_tab(tab_for(model, piece))
 }
 
-pub fn has_tab(model: Model, template: Template) -> Bool {
-  template.pieces.any(piece => label_for(model, template.number, piece) is :on_tab(_))
-}
+pub fn Part.has_tab(self) -> Bool { @label is :on_tab(_) }
 
 // This starts near the piece's widest point, and tries farther and farther to either side. A hull
 // never widens toward an end, so a box is inside its piece if its corners are.
-fn find_room(model: Model, number: Int, piece: [Point], size: TypeSize, marks: [Int]) -> Room? {
+fn find_room(model: Model, name: Str, piece: [Point], size: TypeSize, marks: [Int]) -> Room? {
   claim if result is some(room) {
-    room.is_inside(piece, model.hull) and room.can_hold(number, model)
+    room.is_inside(piece, model.hull) and room.can_hold(name, model)
   }
 
-  length = model.on_boat((size * (3 * "{number}".size + 2)).ceil_div(5))
+  length = model.on_boat((size * (3 * name.size + 2)).ceil_div(5))
   least_breadth = model.on_boat((size * 6).ceil_div(5))
   (first, widest, last) = (piece[0], widest_point(piece), piece[piece.size - 1])
   if widest.y < least_breadth { return none }
@@ -92,10 +108,10 @@ spec fn Room.is_inside(self, piece: [Point], hull: Hull) -> Bool {
 }
 
 // On paper, a line of type is 1.2 times as high as its size, and a digit at most 0.6 times as wide.
-spec fn Room.can_hold(self, number: Int, model: Model) -> Bool {
+// A letter counts as a digit.
+spec fn Room.can_hold(self, name: Str, model: Model) -> Bool {
   @breadth * model.stock.length * 1000 >= 12 * @type_size * model.hull.length
-    and (@to - @from) * model.stock.length * 1000
-      >= 6 * "{number}".size * @type_size * model.hull.length
+    and (@to - @from) * model.stock.length * 1000 >= 6 * name.size * @type_size * model.hull.length
 }
 
 // A tab is at least 8 mm long. It's joined along all of its own length or all of its piece's, and

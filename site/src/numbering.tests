@@ -1,15 +1,29 @@
 import ./design { Design, Dial }
 import ./fleet
 import ./model { Stock }
+import ./paper { Paper }
+
+fn names(kit: Kit, number: Int) -> List<Text> { parts_of(kit, number).map(part => part.name) }
+
+test "only a layer that has a joint is lettered" {
+  model = Model(Hull(fleet.design_of(:cutter)), Stock { length: 30, thickness: 30 })
+  kit = Kit(model, :small)
+  expect names(kit, 8) == ["8"] and names(kit, 20) == ["20", "20"]
+  for number in 9..=19 { expect names(kit, number) == ["{number}a", "{number}b"] }
+  expect names(Kit(model, :large), 9) == ["9"]
+}
 
 // This measures in millimeters on the model.
-fn expect_sound_tabs(model: Model) {
+fn expect_sound_tabs(model: Model, paper: Paper) {
+  kit = Kit(model, paper)
   for template in model.templates {
+    parts = parts_of(kit, template.number)
     var reaches = List<(F64, F64)>()
-    for piece in template.pieces {
+    for part in parts {
+      piece = part.outline
       (first, last) = (model.on_model(piece[0].x), model.on_model(piece[piece.size - 1].x))
       breadth = model.on_model(widest_point(piece).y)
-      :on_tab(tab) = label_for(model, template.number, piece) else {
+      :on_tab(tab) = part.label else {
         expect breadth >= 2.5
         reaches.push((first, last))
         continue
@@ -22,15 +36,18 @@ fn expect_sound_tabs(model: Model) {
       reaches.push((min(from, first), max(to, last)))
     }
 
-    if reaches is [stern, bow] and has_tab(model, template) { expect stern.1 + 3.0 <= bow.0 }
+    if reaches is [stern, bow] and template.pieces.size == 2 and parts.any(part => part.has_tab()) {
+      expect stern.1 + 3.0 <= bow.0
+    }
   }
 }
 
 test "slivers have tabs and large pieces don't, and each tab is joined to its piece alone" (
   design: Design,
   stock: Stock,
+  paper: Paper,
 ) {
-  expect_sound_tabs(Model(Hull(design), stock))
+  expect_sound_tabs(Model(Hull(design), stock), paper)
 }
 
 test "so it is with every slider at either of its ends" {
@@ -41,21 +58,24 @@ test "so it is with every slider at either of its ends" {
     var design = fleet.design_of(:cutter)
     for index, dial in Dial.all { design.set(dial, ((ends >> index) & 1) * 100) }
     thickness = if design.setting(:length) == 0 { 10 } else { 60 }
-    expect_sound_tabs(Model(Hull(design), Stock { length: 15, thickness }))
+    expect_sound_tabs(Model(Hull(design), Stock { length: 15, thickness }), :small)
   }
 }
 
 test "no red mark crosses the number of a piece that has 20 by 10 mm" (
   design: Design,
   stock: Stock,
+  paper: Paper,
 ) {
   model = Model(Hull(design), stock)
+  kit = Kit(model, paper)
   for index, template in model.templates {
     ends = model.templates.get(index + 1)?.square_ends() else []
-    for piece in template.pieces {
+    for part in parts_of(kit, template.number) {
+      piece = part.outline
       length = model.on_model(piece[piece.size - 1].x - piece[0].x)
       if length < 20.0 or model.on_model(widest_point(piece).y) < 10.0 { continue }
-      :on_piece(room) = label_for(model, index + 1, piece) else panic("a large piece has no tab")
+      :on_piece(room) = part.label else panic("a large piece has no tab")
       expect not (room.from < model.hull.length / 2 < room.to)
       expect not ends.any(end => room.from < end.x < room.to)
     }

@@ -1,6 +1,7 @@
 // Lays the templates out on sheets of paper, at their true size. Lengths are in millimeters.
-import ./model { Model, Stock, Template }
-import ./numbering { has_tab, tab_height_mm }
+import ./kit { Kit }
+import ./model { Model, Stock, widest_point }
+import ./numbering { Part, parts_of, tab_height_mm }
 import ./paper { Paper }
 
 pub const heading_height = 16
@@ -20,25 +21,35 @@ pub fn paper_for(stock: Stock) -> Paper {
   if stock.length <= 24 { :small } else { :large }
 }
 
-// `sheet` counts from 1, and `top` is where the template's row begins on it.
+// Parts of layer `number` that are printed side by side.
+pub data Row { number: Int, parts: List<Part> }
+
+pub fn rows(kit: Kit) -> List<Row> {
+  List.filled_by(kit.layers.size, index => Row {
+    number: index + 1,
+    parts: parts_of(kit, index + 1),
+  })
+}
+
+// `sheet` counts from 1, and `top` is where a row begins on it.
 pub data Place { sheet: Int, top: Int, height: Int }
 
-// The places are in the order of the templates.
-pub fn places(model: Model) -> List<Place> {
-  claim result.size == model.templates.size
+// The places are in the order of the rows.
+pub fn places(kit: Kit, rows: [Row]) -> List<Place> {
+  claim result.size == rows.size
 
-  // A row holds its template and any tabs, and has 3 mm to spare for the scissors.
-  claim every index, template in model.templates {
-    fits_within(template, model, result[index].height - headroom(model, template) - 3)
+  // A row holds its parts and any tabs, and has 3 mm to spare for the scissors.
+  claim every index, row in rows {
+    fits_within(row, kit.model, result[index].height - row.headroom() - 3)
   }
 
-  claim stay_on_paper(result, paper_for(model.stock).height)
+  claim stay_on_paper(result, kit.paper.height)
   claim are_in_order(result)
 
-  // A template that's no broader than the hull's beam is never too high for its sheet.
-  claim every index, template in model.templates {
-    if template.breadth() <= model.hull.half_beam() {
-      result[index].top + result[index].height <= paper_for(model.stock).height
+  // A row that's no broader than the hull's beam is never too high for its sheet.
+  claim every index, row in rows {
+    if row.breadth() <= kit.model.hull.half_beam() {
+      result[index].top + result[index].height <= kit.paper.height
     }
   }
 
@@ -46,27 +57,34 @@ pub fn places(model: Model) -> List<Place> {
   claim every place in result { 1 <= place.sheet <= sheet_count(result) }
   claim every index in 1..result.size { result[index].sheet <= result[index - 1].sheet + 1 }
 
-  heights = model.templates.map(template => row_height(model, template))
-  pack(heights, paper_for(model.stock).height)
+  pack(rows.map(row => row_height(kit.model, row)), kit.paper.height)
 }
 
 pub fn sheet_count(places: [Place]) -> Int { places.last()?.sheet else 0 }
 
-// How far down its row a template's straight edge lies. Its tabs stand above that edge.
-pub fn headroom(model: Model, template: Template) -> Size {
-  claim every piece in template.pieces {
-    if numbering.label_for(model, template.number, piece) is :on_tab(_) { result >= tab_height_mm }
+// How far down a row its straight edges lie. Its tabs stand above them.
+pub fn Row.headroom(self) -> Size {
+  claim every part in @parts {
+    if part.label is :on_tab(_) { result >= tab_height_mm }
   }
 
-  if has_tab(model, template) { tab_height_mm } else { 0 }
+  if @parts.any(part => part.has_tab()) { tab_height_mm } else { 0 }
 }
 
-fn row_height(model: Model, template: Template) -> Size {
-  claim fits_within(template, model, result - headroom(model, template) - 3)
-  claim if template.breadth() <= model.hull.half_beam() { result <= 90 }
+fn Row.breadth(self) -> Int {
+  claim every part in @parts {
+    every point in part.outline { point.y <= result }
+  }
 
-  breadth = (template.breadth() * model.stock.length * 10).ceil_div(model.hull.length)
-  headroom(model, template) + max(breadth, least_row_height) + row_gap
+  @parts.map(part => widest_point(part.outline).y).max() else panic("a row has a part")
+}
+
+fn row_height(model: Model, row: Row) -> Size {
+  claim fits_within(row, model, result - row.headroom() - 3)
+  claim if row.breadth() <= model.hull.half_beam() { result <= 90 }
+
+  breadth = (row.breadth() * model.stock.length * 10).ceil_div(model.hull.length)
+  row.headroom() + max(breadth, least_row_height) + row_gap
 }
 
 fn pack(heights: [Size], paper_height: Int) -> List<Place> {
@@ -91,9 +109,9 @@ fn pack(heights: [Size], paper_height: Int) -> List<Place> {
 }
 
 // The model is `stock.length * 10` millimeters long, and this scales each breadth to match.
-spec fn fits_within(template: Template, model: Model, height: Int) -> Bool {
-  every piece in template.pieces {
-    every point in piece {
+spec fn fits_within(row: Row, model: Model, height: Int) -> Bool {
+  every part in row.parts {
+    every point in part.outline {
       point.y * model.stock.length * 10 <= height * model.hull.length
     }
   }

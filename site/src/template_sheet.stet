@@ -1,15 +1,17 @@
 // One sheet of templates, drawn in millimeters.
 import ./hull { Point }
+import ./kit { Kit }
 import ./model { Model, border }
-import ./numbering { Label, Tab, label_for, tab_height_mm }
+import ./numbering { Label, Part, Tab, tab_height_mm }
 import ./outline { Spot }
-import ./paging { Place, number_margin }
+import ./paging { Place, Row, number_margin }
 
 const mark_color = "#b3201a"
 const cut_width = 0.3
 
-pub view TemplateSheet(model: Model, places: [Place], sheet: Int, name: Str) {
-  paper = paging.paper_for(model.stock)
+pub view TemplateSheet(kit: Kit, rows: [Row], places: [Place], sheet: Int, name: Str) {
+  model = kit.model
+  paper = kit.paper
   count = paging.sheet_count(places)
 
   <svg
@@ -40,53 +42,47 @@ pub view TemplateSheet(model: Model, places: [Place], sheet: Int, name: Str) {
     for index, place in places if place.sheet == sheet key index {
       <g
         class="template"
-        data-number={model.templates[index].number}
-        transform="translate({number_margin} {place.top + paging.headroom(model, model.templates[index])})"
+        data-number={rows[index].number}
+        transform="translate({number_margin} {place.top + rows[index].headroom()})"
       >
-        <TemplateShape model={model} index={index}/>
+        <TemplateShape model={model} row={rows[index]}/>
       </g>
     }
   </svg>
 }
 
-view TemplateShape(model: Model, index: Int) {
-  template = model.templates.get(index) else return
-
+view TemplateShape(model: Model, row: Row) {
   <text class="layer-number" x="-4" y="4.5" font-size="6" font-weight="bold" text-anchor="end">
-    "{template.number}"
+    "{row.number}"
   </text>
-  for part, piece in template.pieces key part {
-    <Piece model={model} piece={piece} number={template.number}/>
-  }
+  for index, part in row.parts key index { <Piece model={model} part={part}/> }
   <g fill="none" stroke={mark_color} stroke-width="0.25">
-    <path class="middle-mark" d={mark(model, template.pieces, model.hull.length / 2)}/>
-    if model.templates.get(index + 1) is some(above) {
+    <path class="middle-mark" d={mark(model, row.parts, model.hull.length / 2)}/>
+    if model.templates.get(row.number) is some(above) {
       for end in above.square_ends() key end.x {
-        <path class="end-mark" d={mark(model, template.pieces, end.x)} stroke-dasharray="1.2 0.8"/>
+        <path class="end-mark" d={mark(model, row.parts, end.x)} stroke-dasharray="1.2 0.8"/>
       }
     }
   </g>
 }
 
-view Piece(model: Model, piece: [Point], number: Int) {
-  label = label_for(model, number, piece)
-
+view Piece(model: Model, part: Part) {
   <path
     class="piece"
-    d={outline.closed(cutting_line(model, piece, label))}
+    d={outline.closed(cutting_line(model, part.outline, part.label))}
     fill="#f8f0e0"
     stroke="#1c1a17"
     stroke-width={cut_width}
     stroke-linejoin="round"
   />
-  match label {
+  match part.label {
     :on_piece(room) => <Number
-      number={number}
+      name={part.name}
       x={model.on_model(room.from + room.to) / 2.0}
       y={model.on_model(room.breadth) / 2.0}
       size={F64(room.type_size) / 10.0}
     />
-    :on_tab(tab) => <NumberedTab model={model} tab={tab} number={number}/>
+    :on_tab(tab) => <NumberedTab model={model} tab={tab} name={part.name}/>
   }
 }
 
@@ -100,7 +96,7 @@ fn cutting_line(model: Model, piece: [Point], label: Label) -> List<Spot> {
 }
 
 // The line to snip along is of round dots, so that even in black and white it's unlike a red mark.
-view NumberedTab(model: Model, tab: Tab, number: Int) {
+view NumberedTab(model: Model, tab: Tab, name: Str) {
   (left, right, height) = (model.on_model(tab.from), model.on_model(tab.to), F64(tab_height_mm))
 
   // The shading stops short of the cutting line, so as not to cover it.
@@ -121,21 +117,23 @@ view NumberedTab(model: Model, tab: Tab, number: Int) {
     stroke-linecap="round"
     stroke-dasharray="0 0.6"
   />
-  <Number number={number} x={(left + right) / 2.0} y={-height / 2.0} size={4.0}/>
+  <Number name={name} x={(left + right) / 2.0} y={-height / 2.0} size={4.0}/>
 }
 
 // `x` and `y` are the middle of the digits.
-view Number(number: Int, x: F64, y: F64, size: F64) {
-  <text x={x} y={y + size * 0.35} font-size={size} text-anchor="middle">"{number}"</text>
+view Number(name: Str, x: F64, y: F64, size: F64) {
+  <text x={x} y={y + size * 0.35} font-size={size} text-anchor="middle">{name}</text>
 }
 
 fn spot(model: Model, point: Point) -> Spot {
   Spot { x: model.on_model(point.x), y: model.on_model(point.y) }
 }
 
-// A line across the piece that spans `x`, if one does.
-fn mark(model: Model, pieces: [List<Point>], x: Int) -> Text {
-  piece = pieces.first_where(points => points[0].x <= x <= points[points.size - 1].x) else return ""
-  side = Point { x, y: model.hull.half_breadth(x, piece[0].z), z: piece[0].z }
+// A line across the part that spans `x`, if one does.
+fn mark(model: Model, parts: [Part], x: Int) -> Text {
+  part = parts.first_where(it => it.outline[0].x <= x <= it.outline[it.outline.size - 1].x)
+    else return ""
+  z = part.outline[0].z
+  side = Point { x, y: model.hull.half_breadth(x, z), z }
   outline.open([spot(model, Point { ..side, y: 0 }), spot(model, side)])
 }

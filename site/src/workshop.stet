@@ -1,25 +1,33 @@
 // The tab for the cardboard model.
+import ./kit { Kit }
 import ./model { Model }
-import ./numbering { has_tab }
 import ./office
-import ./paging
+import ./paging { Row }
 import ./stack { Stack }
 import ./template_sheet { TemplateSheet }
 
 pub view Workshop() {
   live model = Model(office.plan.lines.hull, office.stock)
-  live places = paging.places(@model)
+  live kit = Kit(@model, paging.paper_for(office.stock))
+  live rows = paging.rows(@kit)
+  live places = paging.places(@kit, @rows)
 
   <div class="workshop">
     <Stack model={@model}/>
     <div class="bench">
       <Materials model={@model} sheets={paging.sheet_count(@places)}/>
-      <Instructions model={@model}/>
+      <Instructions model={@model} rows={@rows}/>
     </div>
     <div class="sheets paper-{paging.paper_for(office.stock).name}">
       for sheet in 1..=paging.sheet_count(@places) {
         <div class="paper">
-          <TemplateSheet model={@model} places={@places} sheet={sheet} name={office.title}/>
+          <TemplateSheet
+            kit={@kit}
+            rows={@rows}
+            places={@places}
+            sheet={sheet}
+            name={office.title}
+          />
         </div>
       }
     </div>
@@ -68,7 +76,7 @@ view Materials(model: Model, sheets: Int) {
   </section>
 }
 
-view Instructions(model: Model) {
+view Instructions(model: Model, rows: [Row]) {
   <section>
     <h2>"To build her"</h2>
     <ol>
@@ -76,7 +84,7 @@ view Instructions(model: Model) {
       <li>
         "Glue them face up, starting with 1 at the keel. Keep the straight edges and the red lines together."
       </li>
-      if model.templates.any(template => has_tab(model, template)) {
+      if rows.any(row => row.parts.any(part => part.has_tab())) {
         <li>
           "Leave each grey tab on until you glue its piece. Then snip it off along the black dots."
         </li>
