@@ -2,6 +2,7 @@ import test_tabs { BrowserTab, css, open_tab }
 import ./design { Design }
 import ./fleet
 import ./model { Stock }
+import ./printout { Lettering, rows_of }
 import ./reading { Bounds, bounds, drawn, number_in, open_boat, snip }
 
 with test_tabs
@@ -99,28 +100,21 @@ fn measure(page: BrowserTab, selector: Str, attribute: Str) -> F64 {
 }
 
 // The most that a number's ink can cover, with a little to spare for the width of the cut.
-fn ink_of(page: BrowserTab, text: Str, digits: Int) -> Bounds {
-  (x, y, size) =
-    (measure(page, text, "x"), measure(page, text, "y"), measure(page, text, "font-size"))
+fn ink_of(label: Lettering) -> Bounds {
+  (x, y, size) = (label.x, label.y, label.size)
   expect size >= 2.5
-  reach = F64(digits) * size * 0.32 + 0.2
+  reach = F64(label.text.size) * size * 0.32 + 0.2
   Bounds { left: x - reach, right: x + reach, top: y - size * 0.75 - 0.2, bottom: y + 0.2 }
 }
 
 // Inside each line that's cut along, there's one whole number, which is that of its layer.
 fn expect_numbered(page: BrowserTab) {
-  for layer in 1..=page.count(css(".template")) {
-    row = "[data-number='{layer}']"
-    cuts = List.filled_by(page.count(css("{row} .piece")), index => {
-      drawn(page, "{row} > .piece:nth-of-type({index + 1})")
-    })
-
-    expect numbers_of(page, layer) == cuts.map(_ => "{layer}")
-    numbers = List.filled_by(cuts.size, index => {
-      ink_of(page, "{row} > text:nth-of-type({index + 2})", "{layer}".size)
-    })
-
-    for cut in cuts {
+  rows = rows_of(page)
+  expect rows.size == page.count(css(".template"))
+  for row in rows {
+    expect row.labels.map(label => label.text) == row.cuts.map(_ => "{row.number}")
+    numbers = row.labels.map(ink_of)
+    for cut in row.cuts {
       expect numbers.count(number => surrounds(cut, number)) == 1
 
       // A piece has a tab just when its number isn't on the piece itself.

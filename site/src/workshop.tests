@@ -4,6 +4,7 @@ import ./fleet { Boat }
 import ./hull { Hull }
 import ./model { Stock }
 import ./outline { Spot }
+import ./printout { PrintedRow, sheets_of }
 import ./reading { bounds, drawn, number_in, open_boat, snip }
 
 with test_tabs
@@ -116,24 +117,10 @@ test "those two steps come and go with the tabs and the dashed lines on the shee
   }
 }
 
-// A template as it's drawn, with `at` for where it stands on its sheet.
-data Printed { number: Int, at: Spot, pieces: List<List<Spot>> }
-
-fn read_template(tab: BrowserTab, number: Int) -> Printed {
-  group = "[data-number='{number}']"
-  shift = tab.attribute(css(group), "transform") else ""
-  (left, top) = shift["translate(".size..shift.size - 1].cut(' ')
-  pieces = List.filled_by(tab.count(css("{group} .piece")), index => {
-    drawn(tab, "{group} > .piece:nth-of-type({index + 1})")
-  })
-
-  Printed { number, at: Spot { x: number_in(left), y: number_in(top) }, pieces }
-}
-
-fn expect_true_size(printed: Printed, model: Model) {
+fn expect_true_size(printed: PrintedRow, model: Model) {
   scale = F64(model.stock.length * 10) / F64(model.hull.length)
   pieces = model.templates[printed.number - 1].pieces
-  snipped = printed.pieces.map(cut => snip(cut).piece)
+  snipped = printed.cuts.map(cut => snip(cut).piece)
   expect snipped.map(spots => spots.size) == pieces.map(piece => piece.size + 2)
   for part, piece in pieces {
     for index, point in piece {
@@ -152,24 +139,21 @@ fn expect_fit_to_cut(design: Design, stock: Stock) {
   model = Model(Hull(design), stock)
   (width, height) = if stock.length <= 24 { (258.0, 188.0) } else { (398.0, 258.0) }
   var count = 0, stacked = List<Spot>()
-  for sheet in 1..=tab.count(css(".paper")) {
-    paper = ".paper:nth-child({sheet})"
-    expect tab.attribute(css("{paper} > svg"), "viewBox") == "0 0 {width} {height}"
-    numbers = tab.texts(css("{paper} .layer-number"))
-    expect not numbers.is_empty()
+  for sheet in sheets_of(tab) {
+    expect sheet.view_box == "0 0 {width} {height}"
+    expect not sheet.rows.is_empty()
 
     // The heading's words end 11 mm down.
     var used_to = 11.0
-    for number in numbers {
+    for printed in sheet.rows {
       count += 1
-      expect number == "{count}"
-      printed = read_template(tab, count)
+      expect printed.number == count and printed.margin.text == "{count}"
       expect_true_size(printed, model)
-      for cut in printed.pieces { stacked.extend(snip(cut).piece) }
-      all = bounds(printed.pieces.flat_map(piece => piece))
+      for cut in printed.cuts { stacked.extend(snip(cut).piece) }
+      all = bounds(printed.cuts.flat_map(cut => cut))
       expect printed.at.x + all.left >= 14.0 and printed.at.x + all.right < width
       expect printed.at.y + all.top >= used_to + 3.0 and printed.at.y + all.bottom < height
-      if printed.pieces is [stern, bow] { expect bounds(stern).right <= bounds(bow).left }
+      if printed.cuts is [stern, bow] { expect bounds(stern).right <= bounds(bow).left }
       used_to = printed.at.y + all.bottom
     }
   }
