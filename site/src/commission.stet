@@ -4,6 +4,7 @@ import ./design { Design, Dial, Kilograms, Setting }
 import ./finish { Finish }
 import ./fleet
 import ./model { Centimeters, Stock, TenthsOfMm }
+import ./paper { Paper }
 
 // This many Ws fit across the plan at full size.
 pub const longest_name = 24
@@ -13,6 +14,8 @@ pub data Commission {
   name: Text = "Marigold",
   finish: Finish = :parchment,
   stock: Stock = Stock {},
+  // The paper for the templates, once one has been chosen.
+  sheets: Paper? = none,
 }
 
 pub fn Commission.title(self) -> Text {
@@ -22,7 +25,9 @@ pub fn Commission.title(self) -> Text {
 pub fn Commission.address(self) -> Href {
   shape = @design.settings.map(setting => "{setting}").join("-")
   (weight, length, card) = (@design.weight, @stock.length, @stock.thickness)
-  "?name={@name}&shape={shape}&kg={weight}&paper={@finish.name}&cm={length}&card={card}"
+  address: Href =
+    "?name={@name}&shape={shape}&kg={weight}&paper={@finish.name}&cm={length}&card={card}"
+  if @sheets is some(sheets) { "{address}&sheets={sheets.name}" } else { address }
 }
 
 // Anyone can edit an address, so each part that's missing or makes no sense keeps its default.
@@ -36,6 +41,7 @@ pub fn Commission.from_query(query: fn(Str) -> Text?) -> Commission {
       length: Centimeters.of(number_in(query("cm"))) else usual.stock.length,
       thickness: TenthsOfMm.of(number_in(query("card"))) else usual.stock.thickness,
     },
+    sheets: Paper.from_name(query("sheets") else ""),
   }
 }
 

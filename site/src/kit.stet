@@ -32,6 +32,11 @@ pub fn Kit.new(model: Model, paper: Paper) -> Kit {
   Kit { model, paper, layers }
 }
 
+pub fn Kit.has_joints(self) -> Bool { @layers.any(layer => not layer.joints().is_empty()) }
+
+// A whole piece counts as a part.
+pub fn Kit.part_count(self) -> Int { @layers.sum(layer => layer.outlines().size) }
+
 pub fn Layer.joints(self) -> List<Int> { @pieces.flat_map(piece => piece.joints) }
 
 pub fn Layer.outlines(self) -> List<List<Point>> { @pieces.flat_map(piece => piece.outlines) }

@@ -56,6 +56,11 @@ fn label_for(model: Model, number: Int, name: Str, piece: [Point]) -> Label {
 
 pub fn Part.has_tab(self) -> Bool { @label is :on_tab(_) }
 
+// How far aft its cutting line goes.
+pub fn Part.aftmost(self) -> Int {
+  if @label is :on_tab(tab) { min(tab.from, @outline[0].x) } else { @outline[0].x }
+}
+
 // This starts near the piece's widest point, and tries farther and farther to either side. A hull
 // never widens toward an end, so a box is inside its piece if its corners are.
 fn find_room(model: Model, name: Str, piece: [Point], size: TypeSize, marks: [Int]) -> Room? {

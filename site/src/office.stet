@@ -5,11 +5,14 @@ import ./design { Dial, Kilograms, Setting }
 import ./finish { Finish }
 import ./fleet { Position }
 import ./model { Centimeters, TenthsOfMm }
+import ./paging
+import ./paper { Paper }
 import ./plan { Plan }
 
 pub live commission = Commission.from_query(name => router.query(name))
 pub live design = @commission.design
 pub live stock = @commission.stock
+pub live sheets = @commission.sheets else paging.paper_for(@stock)
 pub live title = @commission.title()
 pub live plan = Plan(@design)
 
@@ -35,3 +38,5 @@ pub fn set_finish(finish: Finish) { change("paper", it => it.finish = finish) }
 pub fn set_model_length(length: Centimeters) { change("model", it => it.stock.length = length) }
 
 pub fn set_thickness(thickness: TenthsOfMm) { change("card", it => it.stock.thickness = thickness) }
+
+pub fn set_sheets(sheets: Paper) { change("sheets", it => it.sheets = sheets) }

@@ -3,7 +3,6 @@ import browser
 import icons { Icon }
 import widgets/toasts
 import ./office
-import ./paging
 
 pub table Output | label: Str {
   plan           | "Framed plan"
@@ -45,7 +44,7 @@ fn drawings(selector: Str) -> List<Text> {
 
 // The size is in millimeters, so that a drawing program or a cutter opens it at true scale.
 fn one_under_another(sheets: [Text]) -> Text {
-  paper = paging.paper_for(office.stock)
+  paper = office.sheets
   (width, height) = (paper.width, paper.height * sheets.size)
   var file: Text = `<svg xmlns="http://www.w3.org/2000/svg" `
   file.add("viewBox='0 0 {width} {height}' width='{width}mm' height='{height}mm'>")

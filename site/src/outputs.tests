@@ -45,6 +45,17 @@ test "the templates' file is in millimeters, and has each layer once" {
   expect numbers == List.filled_by(18, index => index + 1)
 }
 
+test "the templates' file is on the paper that's chosen" {
+  (length, paper, width, height) =
+    each((30, "A4 or Letter", 258, 188), (20, "A3 or Tabloid", 398, 258))
+  tab = open_tab("/?cm={length}")
+  tab.click("Cardboard model")
+  tab.click(paper)
+  tab.click("Download SVG")
+  [file] = tab.downloads() else panic("there should be one file")
+  expect file.text().contains("width='{width}mm' height='{height * tab.count(css(".paper"))}mm'")
+}
+
 test "the templates' file has the tabs that are on the screen" {
   tab = open_tab("/")
   tab.click("Tug")

@@ -21,14 +21,24 @@ pub fn paper_for(stock: Stock) -> Paper {
   if stock.length <= 24 { :small } else { :large }
 }
 
-// Parts of layer `number` that are printed side by side.
-pub data Row { number: Int, parts: List<Part> }
+// Parts of layer `number` that are printed side by side. `start` is the place along the boat, at
+// her own size, that's set against the margin.
+pub data Row { number: Int, start: Int, parts: List<Part> }
 
+// If the model's length fits across the paper, a layer's pieces share a row, and lie as they do on
+// the boat. Otherwise each thing to cut has a row of its own.
 pub fn rows(kit: Kit) -> List<Row> {
-  List.filled_by(kit.layers.size, index => Row {
-    number: index + 1,
-    parts: parts_of(kit, index + 1),
-  })
+  var all = List<Row>()
+  for number in 1..=kit.layers.size {
+    parts = parts_of(kit, number)
+    if kit.model.stock.length * 10 <= kit.paper.longest_part {
+      all.push(Row { number, start: 0, parts })
+    } else {
+      all.extend(parts.map(part => Row { number, start: part.aftmost(), parts: [part] }))
+    }
+  }
+
+  all
 }
 
 // `sheet` counts from 1, and `top` is where a row begins on it.

@@ -14,6 +14,8 @@ pub data PrintedRow {
   margin: Lettering,
   labels: List<Lettering>,
   cuts: List<List<Spot>>,
+  middle_marks: List<List<Spot>>,
+  end_marks: List<List<Spot>>,
 }
 
 pub data PrintedSheet { view_box: Text, rows: List<PrintedRow> }
@@ -36,7 +38,10 @@ fn read_sheet(source: Str) -> PrintedSheet {
     if has_class(tag, "template") { starts.push(index) }
   }
 
-  rows = List.filled_by(starts.size, at => read_row(tags[starts[at]..(starts.get(at + 1) else tags.size)]))
+  rows = List.filled_by(
+    starts.size,
+    at => read_row(tags[starts[at]..(starts.get(at + 1) else tags.size)]),
+  )
   PrintedSheet { view_box: attribute(tags[0], "viewBox"), rows }
 }
 
@@ -51,6 +56,8 @@ fn read_row(tags: [Str]) -> PrintedRow {
     margin: read_lettering(texts[0]),
     labels: texts[1..].map(read_lettering),
     cuts: lines_in(tags, "piece"),
+    middle_marks: lines_in(tags, "middle-mark"),
+    end_marks: lines_in(tags, "end-mark"),
   }
 }
 

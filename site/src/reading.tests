@@ -4,9 +4,10 @@ import ./commission { Commission }
 import ./design { Design }
 import ./model { Stock }
 import ./outline { Spot }
+import ./paper { Paper }
 
-pub fn open_boat(design: Design, stock: Stock = Stock {}) -> BrowserTab {
-  open_tab("/{Commission { design, stock }.address()}")
+pub fn open_boat(design: Design, stock: Stock = Stock {}, sheets: Paper? = none) -> BrowserTab {
+  open_tab("/{Commission { design, stock, sheets }.address()}")
 }
 
 // The separate curves of an SVG path that has only straight segments.

@@ -40,19 +40,27 @@ pub view TemplateSheet(kit: Kit, rows: [Row], places: [Place], sheet: Int, name:
       "This should measure 50 mm"
     </text>
     for index, place in places if place.sheet == sheet key index {
+      row = rows[index]
       <g
         class="template"
-        data-number={rows[index].number}
-        transform="translate({number_margin} {place.top + rows[index].headroom()})"
+        data-number={row.number}
+        transform="translate({F64(number_margin) - model.on_model(row.start)} {place.top + row.headroom()})"
       >
-        <TemplateShape model={model} row={rows[index]}/>
+        <TemplateShape model={model} row={row}/>
       </g>
     }
   </svg>
 }
 
 view TemplateShape(model: Model, row: Row) {
-  <text class="layer-number" x="-4" y="4.5" font-size="6" font-weight="bold" text-anchor="end">
+  <text
+    class="layer-number"
+    x={model.on_model(row.start) - 4.0}
+    y="4.5"
+    font-size="6"
+    font-weight="bold"
+    text-anchor="end"
+  >
     "{row.number}"
   </text>
   for index, part in row.parts key index { <Piece model={model} part={part}/> }
@@ -60,7 +68,10 @@ view TemplateShape(model: Model, row: Row) {
     <path class="middle-mark" d={mark(model, row.parts, model.hull.length / 2)}/>
     if model.templates.get(row.number) is some(above) {
       for end in above.square_ends() key end.x {
-        <path class="end-mark" d={mark(model, row.parts, end.x)} stroke-dasharray="1.2 0.8"/>
+        line = mark(model, row.parts, end.x)
+        if not line.is_empty() {
+          <path class="end-mark" d={line} stroke-dasharray="1.2 0.8"/>
+        }
       }
     }
   </g>

@@ -2,13 +2,14 @@ import test_tabs { BrowserTab, css, open_tab }
 import ./design { Design }
 import ./fleet
 import ./model { Stock }
+import ./paper { Paper }
 import ./printout { Lettering, rows_of }
 import ./reading { Bounds, bounds, drawn, number_in, open_boat, snip }
 
 with test_tabs
 
-fn open_model(design: Design, stock: Stock) -> BrowserTab {
-  page = open_boat(design, stock)
+fn open_model(design: Design, stock: Stock, sheets: Paper? = none) -> BrowserTab {
+  page = open_boat(design, stock, sheets)
   page.click("Cardboard model")
   page
 }
@@ -107,15 +108,24 @@ fn ink_of(label: Lettering) -> Bounds {
   Bounds { left: x - reach, right: x + reach, top: y - size * 0.75 - 0.2, bottom: y + 0.2 }
 }
 
-// Inside each line that's cut along, there's one whole number, which is that of its layer.
+// Inside each line that's cut along, there's one whole number, which is that of its layer. It
+// has a letter if two of that layer's parts meet.
 fn expect_numbered(page: BrowserTab) {
   rows = rows_of(page)
   expect rows.size == page.count(css(".template"))
+  for layer in 1..=rows[rows.size - 1].number {
+    own = rows.filter(row => row.number == layer)
+    parts = own.flat_map(row => row.cuts).map(cut => bounds(snip(cut).piece))
+    has_joint = parts.any(part => parts.any(next => next != part and next.left == part.right))
+    letters = if has_joint { ["a", "b", "c", "d"] } else { ["", "", "", ""] }
+    expect own.flat_map(row => row.labels).map(label => label.text)
+      == letters[..parts.size].map(letter => "{layer}{letter}")
+  }
+
   for row in rows {
-    expect row.labels.map(label => label.text) == row.cuts.map(_ => "{row.number}")
     numbers = row.labels.map(ink_of)
-    for cut in row.cuts {
-      expect numbers.count(number => surrounds(cut, number)) == 1
+    for index, cut in row.cuts {
+      expect surrounds(cut, numbers[index]) and numbers.count(number => surrounds(cut, number)) == 1
 
       // A piece has a tab just when its number isn't on the piece itself.
       snipped = snip(cut)
@@ -127,9 +137,10 @@ fn expect_numbered(page: BrowserTab) {
 test "every piece of any model is cut out with its layer's number, just once" (
   design: Design,
   stock: Stock,
+  sheets: Paper?,
 ) {
   set_time_limit(120s)
-  expect_numbered(open_model(design, stock))
+  expect_numbered(open_model(design, stock, sheets))
 }
 
 test "so are those of the tallest model, whose numbers have three digits" {
@@ -145,6 +156,14 @@ test "so are those of the smallest and leanest" {
   expect_numbered(
     open_model(Design { settings: [0; 10], weight: 1_000 }, Stock { length: 15, thickness: 10 })
   )
+}
+
+test "each part of a sliver of keel has its label on a tab" {
+  page = open_tab("/?shape=0-0-0-0-0-0-0-0-0-0&kg=1000&cm=38&card=10&sheets=small")
+  page.click("Cardboard model")
+  expect numbers_of(page, 1) == ["1a", "1b"] and tab_count(page, 1) == 2
+  expect rows_of(page)[..2].all(row => bounds(snip(row.cuts[0]).piece).height() < 2.5)
+  expect_numbered(page)
 }
 
 test "a wide name leaves a sheet's heading clear of its ruler" {

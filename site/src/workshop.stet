@@ -3,22 +3,23 @@ import ./kit { Kit }
 import ./model { Model }
 import ./office
 import ./paging { Row }
+import ./paper { Paper }
 import ./stack { Stack }
 import ./template_sheet { TemplateSheet }
 
 pub view Workshop() {
   live model = Model(office.plan.lines.hull, office.stock)
-  live kit = Kit(@model, paging.paper_for(office.stock))
+  live kit = Kit(@model, office.sheets)
   live rows = paging.rows(@kit)
   live places = paging.places(@kit, @rows)
 
   <div class="workshop">
     <Stack model={@model}/>
     <div class="bench">
-      <Materials model={@model} sheets={paging.sheet_count(@places)}/>
-      <Instructions model={@model} rows={@rows}/>
+      <Materials kit={@kit} sheets={paging.sheet_count(@places)}/>
+      <Instructions kit={@kit} rows={@rows}/>
     </div>
-    <div class="sheets paper-{paging.paper_for(office.stock).name}">
+    <div class="sheets paper-{@kit.paper.name}">
       for sheet in 1..=paging.sheet_count(@places) {
         <div class="paper">
           <TemplateSheet
@@ -34,7 +35,8 @@ pub view Workshop() {
   </div>
 }
 
-view Materials(model: Model, sheets: Int) {
+view Materials(kit: Kit, sheets: Int) {
+  model = kit.model
   stock = model.stock
   thickness = "{F64(stock.thickness) / 10.0} mm"
   layers = model.templates.size
@@ -68,15 +70,32 @@ view Materials(model: Model, sheets: Int) {
       />
       <span class="reading">{thickness}</span>
     </div>
+    <div class="print-on">
+      <span aria-hidden="true">"Print on"</span>
+      <div class="segmented" role="group" aria-label="Print on">
+        for choice in Paper.all {
+          <button
+            class="small"
+            aria-pressed={kit.paper == choice}
+            on.click={office.set_sheets(choice)}
+          >
+            {choice.label}
+          </button>
+        }
+      </div>
+    </div>
     <p class="bill">
       "{layers} layers make a stack {F64(layers * stock.thickness) / 10.0} mm high, at a scale of 1:{scale.round_to(1)}. "
-      "The templates take {sheets.with_noun("sheet", "sheets")} of {paging.paper_for(stock).label}."
+      "The templates take {sheets.with_noun("sheet", "sheets")} of {kit.paper.label}."
     </p>
     <p class="real-length">"She comes out {model.stack_length()} mm long."</p>
+    if kit.has_joints() {
+      <p class="part-count">"There are {kit.part_count()} parts to cut out."</p>
+    }
   </section>
 }
 
-view Instructions(model: Model, rows: [Row]) {
+view Instructions(kit: Kit, rows: [Row]) {
   <section>
     <h2>"To build her"</h2>
     <ol>
@@ -84,12 +103,15 @@ view Instructions(model: Model, rows: [Row]) {
       <li>
         "Glue them face up, starting with 1 at the keel. Keep the straight edges and the red lines together."
       </li>
+      if kit.has_joints() {
+        <li>"Butt each layer’s parts together in letter order, with a at the stern."</li>
+      }
       if rows.any(row => row.parts.any(part => part.has_tab())) {
         <li>
           "Leave each grey tab on until you glue its piece. Then snip it off along the black dots."
         </li>
       }
-      if model.templates.any(template => not template.square_ends().is_empty()) {
+      if kit.model.templates.any(template => not template.square_ends().is_empty()) {
         <li>
           "The top layers are just bow and stern. Set each square end on the dashed line below it."
         </li>

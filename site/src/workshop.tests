@@ -1,10 +1,10 @@
 import test_tabs { BrowserTab, css, open_tab }
 import ./design { Design }
 import ./fleet { Boat }
-import ./hull { Hull }
-import ./model { Stock }
+import ./hull { Hull, Point }
+import ./model { Stock, Template }
 import ./outline { Spot }
-import ./printout { PrintedRow, sheets_of }
+import ./printout { PrintedRow, PrintedSheet, sheets_of }
 import ./reading { bounds, drawn, number_in, open_boat, snip }
 
 with test_tabs
@@ -117,48 +117,157 @@ test "those two steps come and go with the tabs and the dashed lines on the shee
   }
 }
 
-fn expect_true_size(printed: PrintedRow, model: Model) {
+fn open_model(query: Str) -> BrowserTab {
+  tab = open_tab("/?{query}")
+  tab.click("Cardboard model")
+  tab
+}
+
+fn labels_of(tab: BrowserTab, layer: Int) -> List<Text> {
+  tab.texts(css("[data-number='{layer}'] text:not(.layer-number)"))
+}
+
+fn paper_shown(tab: BrowserTab) -> List<Text> {
+  tab.texts(css("[aria-label='Print on'] [aria-pressed=true]"))
+}
+
+test "the 30 cm cutter is whole on three large sheets, if no paper has been chosen" {
+  tab = open_model("cm=30&card=30{each("", "&sheets=huge", "&sheets=", "&sheets=Small")}")
+  expect tab.has_text(css(".bill"), "take 3 sheets of A3 or Tabloid.")
+  expect paper_shown(tab) == ["A3 or Tabloid"]
+  expect tab.texts(css(".template text")).all(label => label.to_int() is not none)
+  expect tab.count(css(".part-count")) == 0 and not has_step(tab, "letter order")
+}
+
+test "on small paper, the 30 cm cutter has 35 parts and a step on butting them" {
+  tab = open_model("cm=30&card=30&sheets=small")
+  expect tab.texts(css(".part-count")) == ["There are 35 parts to cut out."]
+  expect tab.count(css(".piece")) == 35 and has_step(tab, "letter order, with a at the stern")
+  expect labels_of(tab, 8) == ["8"] and labels_of(tab, 20) == ["20", "20"]
+  for layer in 9..=19 { expect labels_of(tab, layer) == ["{layer}a", "{layer}b"] }
+  expect_fit_to_cut(fleet.design_of(:cutter), Stock { length: 30, thickness: 30 }, :small)
+}
+
+test "a model that's longer than its paper has no joints if each piece fits" {
+  tab = open_model("cm=25&card=60&sheets=small")
+  tab.click("Yacht")
+  expect tab.count(css(".part-count")) == 0 and not has_step(tab, "letter order")
+  expect_fit_to_cut(fleet.design_of(:yacht), Stock { length: 25, thickness: 60 }, :small)
+}
+
+test "a joint is no square end, and has no dashed line" {
+  tab = open_model("shape=0-0-0-0-0-0-0-0-0-0&kg=1000&cm=29&card=60&sheets=small")
+  expect has_step(tab, "letter order") and not has_step(tab, "square end")
+  expect tab.count(css(".end-mark")) == 0
+}
+
+test "pressing the paper that's already shown chooses it, and Back takes the choice away" {
+  tab = open_model("")
+  expect paper_shown(tab) == ["A4 or Letter"]
+  tab.click("A4 or Letter")
+  tab.type("Model length", "38")
+  expect paper_shown(tab) == ["A4 or Letter"] and tab.address().ends_with("&sheets=small")
+  tab.back()
+  tab.back()
+  tab.type("Model length", "25")
+  expect paper_shown(tab) == ["A3 or Tabloid"] and not tab.address().contains("sheets")
+}
+
+// Butts a layer's parts together in the order in which they're printed. Two parts meet if they
+// have a corner in common, which is then no corner of the piece.
+fn butted(rows: [PrintedRow]) -> List<List<Spot>> {
+  var pieces = List<List<Spot>>()
+  for cut in rows.flat_map(row => row.cuts) {
+    part = snip(cut).piece
+    expect part[0] == Spot { x: part[1].x, y: 0.0 }
+    expect part[part.size - 1] == Spot { x: part[part.size - 2].x, y: 0.0 }
+    side = part[1..part.size - 1]
+    if pieces.last()?.last() == side[0] {
+      edit piece = pieces[pieces.size - 1]
+      _ = piece.pop()
+      piece.extend(side[1..])
+    } else {
+      pieces.push(side)
+    }
+  }
+
+  pieces
+}
+
+fn expect_true_size(rows: [PrintedRow], pieces: [List<Point>], model: Model) {
   scale = F64(model.stock.length * 10) / F64(model.hull.length)
-  pieces = model.templates[printed.number - 1].pieces
-  snipped = printed.cuts.map(cut => snip(cut).piece)
-  expect snipped.map(spots => spots.size) == pieces.map(piece => piece.size + 2)
+  printed = butted(rows)
+  expect printed.map(spots => spots.size) == pieces.map(piece => piece.size)
   for part, piece in pieces {
     for index, point in piece {
-      spot = snipped[part][index + 1]
+      spot = printed[part][index]
       expect spot.x.is_near(F64(point.x) * scale, 0.006)
         and spot.y.is_near(F64(point.y) * scale, 0.006)
     }
   }
 }
 
-// Every piece of every layer is drawn once. With its tab, it's on its paper, and clear of the
-// heading, the margin's numbers and the others. Stacked, the pieces are as long as the page says.
-fn expect_fit_to_cut(design: Design, stock: Stock) {
-  tab = open_boat(design, stock)
-  tab.click("Cardboard model")
-  model = Model(Hull(design), stock)
-  (width, height) = if stock.length <= 24 { (258.0, 188.0) } else { (398.0, 258.0) }
-  var count = 0, stacked = List<Spot>()
-  for sheet in sheets_of(tab) {
-    expect sheet.view_box == "0 0 {width} {height}"
-    expect not sheet.rows.is_empty()
-
-    // The heading's words end 11 mm down.
-    var used_to = 11.0
-    for printed in sheet.rows {
-      count += 1
-      expect printed.number == count and printed.margin.text == "{count}"
-      expect_true_size(printed, model)
-      for cut in printed.cuts { stacked.extend(snip(cut).piece) }
-      all = bounds(printed.cuts.flat_map(cut => cut))
-      expect printed.at.x + all.left >= 14.0 and printed.at.x + all.right < width
-      expect printed.at.y + all.top >= used_to + 3.0 and printed.at.y + all.bottom < height
-      if printed.cuts is [stern, bow] { expect bounds(stern).right <= bounds(bow).left }
-      used_to = printed.at.y + all.bottom
+// Each red mark is printed once, on the part where it falls.
+fn expect_marks(rows: [PrintedRow], template: Template, model: Model) {
+  middle = model.hull.length / 2
+  middles = template.pieces.filter(piece => piece[0].x <= middle <= piece[piece.size - 1].x)
+  ends = model.templates.get(template.number)?.square_ends() else []
+  expect rows.flat_map(row => row.middle_marks).map(mark => mark[0].x)
+    == middles.map(_ => F64(model.stock.length * 5))
+  expect rows.flat_map(row => row.end_marks).map(mark => mark[0].x)
+    == ends.map(end => model.on_model(end.x).round_to(2))
+  for row in rows {
+    parts = row.cuts.map(cut => bounds(snip(cut).piece))
+    for mark in row.middle_marks + row.end_marks {
+      expect parts.any(part => part.left <= mark[0].x <= part.right)
     }
   }
+}
 
-  expect count == model.templates.size
+// With its tab, each part is on its paper, and clear of the heading, the margin's numbers and the
+// other parts.
+fn expect_apart(sheet: PrintedSheet, width: F64, height: F64) {
+  expect sheet.view_box == "0 0 {width} {height}"
+  expect not sheet.rows.is_empty()
+
+  // The heading's words end 11 mm down.
+  var used_to = 11.0
+  for row in sheet.rows {
+    expect row.margin.text == "{row.number}" and (row.at.x + row.margin.x).is_near(10.0, 0.001)
+    all = bounds(row.cuts.flat_map(cut => cut))
+
+    // A part's corners are rounded to a hundredth, so the margin's edge has to be too.
+    expect all.left >= (14.0 - row.at.x - 0.000001).round_to(2) and row.at.x + all.right < width
+    expect row.at.y + all.top >= used_to + 3.0 and row.at.y + all.bottom < height
+    if row.cuts is [stern, bow] { expect bounds(stern).right <= bounds(bow).left }
+    used_to = row.at.y + all.bottom
+  }
+}
+
+// Every piece of every layer is drawn once, whole or in parts, from the keel up. Stacked, the
+// pieces are as long as the page says.
+fn expect_fit_to_cut(design: Design, stock: Stock, chosen: Paper? = none) {
+  tab = open_boat(design, stock, chosen)
+  tab.click("Cardboard model")
+  model = Model(Hull(design), stock)
+  is_small = if chosen is some(choice) { choice is :small } else { stock.length <= 24 }
+  (width, height) = if is_small { (258.0, 188.0) } else { (398.0, 258.0) }
+  sheets = sheets_of(tab)
+  for sheet in sheets { expect_apart(sheet, width, height) }
+
+  rows = sheets.flat_map(sheet => sheet.rows)
+  numbers = rows.map(row => row.number)
+  expect numbers == numbers.sorted()
+    and numbers.first() == 1
+    and numbers.last() == model.templates.size
+  if chosen is none and stock.length <= 38 { expect rows.size == model.templates.size }
+  for template in model.templates {
+    own = rows.filter(row => row.number == template.number)
+    expect_true_size(own, template.pieces, model)
+    expect_marks(own, template, model)
+  }
+
+  stacked = rows.flat_map(row => row.cuts).flat_map(cut => snip(cut).piece)
 
   // The drawing rounds each end to a hundredth.
   quoted =
@@ -169,9 +278,10 @@ fn expect_fit_to_cut(design: Design, stock: Stock) {
 test "any boat's templates are at true size, apart, and on their paper" (
   design: Design,
   stock: Stock,
+  chosen: Paper?,
 ) {
   set_time_limit(120s)
-  expect_fit_to_cut(design, stock)
+  expect_fit_to_cut(design, stock, chosen)
 }
 
 test "the widest and longest templates stay on their paper" {
