@@ -37,10 +37,10 @@ pub fn Commission.from_query(query: fn(Str) -> Text?) -> Commission {
     design: read_design(query("shape") else "", number_in(query("kg")), usual.design),
     name: printable(query("name") else usual.name),
     finish: Finish.from_name(query("paper") else "") else usual.finish,
-    stock: Stock {
-      length: Centimeters.of(number_in(query("cm"))) else usual.stock.length,
-      thickness: TenthsOfMm.of(number_in(query("card"))) else usual.stock.thickness,
-    },
+    stock: Stock(
+      Centimeters.of(number_in(query("cm"))) else usual.stock.length,
+      TenthsOfMm.of(number_in(query("card"))) else usual.stock.thickness,
+    ),
     sheets: Paper.from_name(query("sheets") else ""),
   }
 }

@@ -18,7 +18,7 @@ pub fn Hull.new(design: Design) -> Hull {
 }
 
 pub fn Hull.half_beam(self) -> Int {
-  claim 8 * @length <= 100 * result <= 21 * @length
+  claim 80 * @length <= 1000 * result <= 202 * @length
 
   @full_size(@surface.half_beam)
 }

@@ -19,7 +19,7 @@ fn area_of(kit: Kit, outline: [Point]) -> F64 {
 }
 
 fn layer_length(kit: Kit, number: Int) -> F64 {
-  length_of(kit, kit.model.templates[number - 1].pieces[0]).round_to(1)
+  length_of(kit, kit.model.templates[number - 1].pieces[0]).round_to(2)
 }
 
 fn part_counts(kit: Kit) -> List<Int> { kit.layers.map(layer => layer.outlines().size) }
@@ -27,10 +27,32 @@ fn part_counts(kit: Kit) -> List<Int> { kit.layers.map(layer => layer.outlines()
 test "on small paper, the 30 cm cutter's layer of 236.0 mm is whole, and that of 240.3 mm is cut" {
   model = Model(Hull(fleet.design_of(:cutter)), Stock { length: 30, thickness: 30 })
   kit = Kit(model, :small)
-  expect layer_length(kit, 8) == 236.0 and layer_length(kit, 9) == 240.3
+  expect layer_length(kit, 8) == 236.03 and layer_length(kit, 9) == 240.33
   expect part_counts(kit) == List.filled(8, 1) + List.filled(12, 2) + List.filled(3, 1)
   expect kit.layers[19].joints().is_empty()
   expect Kit(model, :large).layers.all(layer => layer.joints().is_empty())
+}
+
+test "the 80 cm yacht has 74 parts on small paper, and 48 on large" {
+  model = Model(Hull(fleet.design_of(:yacht)), Stock { length: 80, thickness: 60 })
+  (small, large) = (Kit(model, :small), Kit(model, :large))
+  expect model.templates.size == 26 and model.stack_length() == 794
+  expect small.part_count() == 74 and large.part_count() == 48
+  for (kit, number, length, parts) in [
+    (small, 23, 767.58, 4),
+    (large, 7, 378.52, 1),
+    (large, 18, 667.34, 2),
+    (large, 19, 695.37, 3),
+  ] {
+    expect layer_length(kit, number) == length and part_counts(kit)[number - 1] == parts
+  }
+}
+
+test "the 60 cm cutter's layer 30 has a whole stern piece, and a bow piece in two parts" {
+  kit = Kit(Model(Hull(fleet.design_of(:cutter)), Stock { length: 60, thickness: 40 }), :small)
+  expect kit.model.templates[29].pieces.map(piece => length_of(kit, piece).round_to(2))
+    == [35.51, 259.9]
+  expect kit.layers[29].pieces.map(piece => piece.outlines.size) == [1, 2]
 }
 
 fn expect_parts_make(kit: Kit, parts: [List<Point>], whole: [Point]) {
@@ -91,4 +113,25 @@ fn expect_sound(model: Model) {
 
 test "any model's parts make its templates, with no weak seam" (design: Design, stock: Stock) {
   expect_sound(Model(Hull(design), stock))
+}
+
+test "so do the longest's, with every slider at either of its ends" {
+  set_time_limit(120s)
+
+  // The boat's length makes no difference to a model, so that slider chooses the cardboard.
+  for ends in 0..1 << Dial.all.size {
+    var design = fleet.design_of(:cutter)
+    for index, dial in Dial.all { design.set(dial, ((ends >> index) & 1) * 100) }
+    thickness = if design.setting(:length) == 0 { 20 } else { 60 }
+    expect_sound(Model(Hull(design), Stock { length: 80, thickness }))
+  }
+}
+
+test "so do those of the four boats, at every length" {
+  set_time_limit(120s)
+  for boat in fleet.Boat.all {
+    for length in 15..=80 {
+      expect_sound(Model(Hull(fleet.design_of(boat)), Stock { length }))
+    }
+  }
 }

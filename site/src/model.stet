@@ -5,11 +5,24 @@ import ./tracing { is_outline }
 // A stern piece needs to rest on this much of the layer below, or it couldn't be glued on.
 const least_overlap_mm = 4
 
-pub type Centimeters = Int where 15 <= it <= 38
+// A model that's longer than this needs stiff cardboard, which is at least so many tenths of a mm.
+pub const longest_thin_cm = 38
+pub const stiff_thickness = 20
+
+pub type Centimeters = Int where 15 <= it <= 80
 pub type TenthsOfMm = Int where 10 <= it <= 60
 
 // How long the model is, and how thick its cardboard.
 pub data Stock { length: Centimeters = 24, thickness: TenthsOfMm = 30 }
+  where length <= longest_thin_cm or thickness >= stiff_thickness
+
+// Cardboard that's too thin for the length is thickened.
+pub fn Stock.new(length: Centimeters, thickness: TenthsOfMm) -> Stock {
+  Stock {
+    length,
+    thickness: if length > longest_thin_cm { max(thickness, stiff_thickness) } else { thickness },
+  }
+}
 
 // A template is the hull's outline halfway up its layer. Above the dip in the deck, it may have one
 // piece for the stern and another for the bow.

@@ -4,7 +4,7 @@ import ./commission { Commission }
 import ./design { Dial, Kilograms, Setting }
 import ./finish { Finish }
 import ./fleet { Position }
-import ./model { Centimeters, TenthsOfMm }
+import ./model { Centimeters, Stock, TenthsOfMm }
 import ./paging
 import ./paper { Paper }
 import ./plan { Plan }
@@ -35,8 +35,12 @@ pub fn set_name(name: Str) { change("name", it => it.name = name) }
 
 pub fn set_finish(finish: Finish) { change("paper", it => it.finish = finish) }
 
-pub fn set_model_length(length: Centimeters) { change("model", it => it.stock.length = length) }
+pub fn set_model_length(length: Centimeters) {
+  change("model", it => it.stock = Stock(length, it.stock.thickness))
+}
 
-pub fn set_thickness(thickness: TenthsOfMm) { change("card", it => it.stock.thickness = thickness) }
+pub fn set_thickness(thickness: TenthsOfMm) {
+  change("card", it => it.stock = Stock(it.stock.length, thickness))
+}
 
 pub fn set_sheets(sheets: Paper) { change("sheets", it => it.sheets = sheets) }

@@ -11,9 +11,14 @@ pub const number_margin = 14
 const least_row_height = 5
 const row_gap = 4
 
+// The paper that's used until one is chosen.
 pub fn paper_for(stock: Stock) -> Paper {
-  // The whole length of the model fits beside the templates' numbers.
-  claim number_margin + stock.length * 10 < result.width
+  // Up to 38 cm, the whole length of the model fits beside the templates' numbers.
+  claim if stock.length <= 38 {
+    number_margin + stock.length * 10 < result.width
+  } else {
+    result is :large
+  }
 
   // Nobody is sent for large paper when the small would do.
   claim if number_margin + stock.length * 10 < Paper.small.width { result is :small }
@@ -91,7 +96,7 @@ fn Row.breadth(self) -> Int {
 
 fn row_height(model: Model, row: Row) -> Size {
   claim fits_within(row, model, result - row.headroom() - 3)
-  claim if row.breadth() <= model.hull.half_beam() { result <= 90 }
+  claim if row.breadth() <= model.hull.half_beam() { heading_height + result <= Paper.small.height }
 
   breadth = (row.breadth() * model.stock.length * 10).ceil_div(model.hull.length)
   row.headroom() + max(breadth, least_row_height) + row_gap

@@ -152,6 +152,12 @@ test "so are those of the tallest model, whose numbers have three digits" {
   expect_numbered(page)
 }
 
+test "so are those of the largest, and of the longest sliver" {
+  set_time_limit(120s)
+  design = Design { settings: [each(0, 100); 10], weight: 5_000 }
+  expect_numbered(open_model(design, Stock { length: 80, thickness: 20 }, :small))
+}
+
 test "so are those of the smallest and leanest" {
   expect_numbered(
     open_model(Design { settings: [0; 10], weight: 1_000 }, Stock { length: 15, thickness: 10 })
@@ -167,7 +173,11 @@ test "each part of a sliver of keel has its label on a tab" {
 }
 
 test "a wide name leaves a sheet's heading clear of its ruler" {
-  page = open_tab("/?name={each("⛵", "W").repeat(24)}&card=10")
+  set_time_limit(120s)
+
+  // The second model has over a hundred sheets.
+  materials = each("card=10", "cm=80&card=20&sheets=small")
+  page = open_tab("/?name={each("⛵", "W").repeat(24)}&{materials}")
   page.click("Cardboard model")
   heading = page.bounding_box(css(".paper:last-child svg > text:first-of-type"))
   expect heading.x + heading.width < page.bounding_box(css(".paper:last-child .ruler")).x

@@ -15,7 +15,7 @@
 
 h2 { margin-bottom: 0.375rem }
 ol { margin: 0; padding-inline-start: 1.25rem }
-.bill, .real-length, .part-count { margin-top: 0.375rem }
+.stiffness:not(:empty), .bill, .real-length, .part-count { margin-top: 0.375rem }
 
 .print-on { display: grid; grid-template-columns: 6rem minmax(0, 1fr); gap: 0.5rem; align-items: center; margin-block: 0.25rem }
 .print-on .segmented { width: 100% }

@@ -1,6 +1,6 @@
 // The tab for the cardboard model.
 import ./kit { Kit }
-import ./model { Model }
+import ./model { Model, longest_thin_cm, stiff_thickness }
 import ./office
 import ./paging { Row }
 import ./paper { Paper }
@@ -50,7 +50,7 @@ view Materials(kit: Kit, sheets: Int) {
         type="range"
         id="model-length"
         min="15"
-        max="38"
+        max="80"
         value={stock.length}
         aria-valuetext="{stock.length} cm"
         on.input={office.set_model_length(value)}
@@ -84,6 +84,11 @@ view Materials(kit: Kit, sheets: Int) {
         }
       </div>
     </div>
+    <p class="stiffness muted" role="status">
+      if stock.length > longest_thin_cm and stock.thickness == stiff_thickness {
+        "Over {longest_thin_cm} cm, the cardboard is at least {stiff_thickness / 10} mm, since anything thinner would be too flimsy."
+      }
+    </p>
     <p class="bill">
       "{layers} layers make a stack {F64(layers * stock.thickness) / 10.0} mm high, at a scale of 1:{scale.round_to(1)}. "
       "The templates take {sheets.with_noun("sheet", "sheets")} of {kit.paper.label}."

@@ -4,7 +4,7 @@ import ./fleet { Boat }
 import ./hull { Hull, Point }
 import ./model { Stock, Template }
 import ./outline { Spot }
-import ./printout { PrintedRow, PrintedSheet, sheets_of }
+import ./printout { PrintedRow, PrintedSheet, rows_of, sheets_of }
 import ./reading { bounds, drawn, number_in, open_boat, snip }
 
 with test_tabs
@@ -161,6 +161,82 @@ test "a joint is no square end, and has no dashed line" {
   expect tab.count(css(".end-mark")) == 0
 }
 
+test "the 60 cm cutter has 95 parts on small paper and 65 on large, and Back undoes the choice" {
+  tab = open_model("cm=60&card=40&sheets=small")
+  expect tab.has_text(css(".bill"), "35 layers make a stack 140 mm high, at a scale of 1:23.3.")
+  expect tab.has_text(css(".bill"), "of A4 or Letter.")
+    and tab.is_visible("She comes out 598 mm long.")
+  expect tab.is_visible("There are 95 parts to cut out.") and tab.count(css(".piece")) == 95
+  for layer in 1..=30 {
+    expect labels_of(tab, layer) == ["{layer}a", "{layer}b", "{layer}c"]
+  }
+
+  for layer in 31..=35 { expect labels_of(tab, layer) == ["{layer}"] }
+
+  tab.click("A3 or Tabloid")
+  expect tab.has_text(css(".bill"), "35 layers make a stack 140 mm high, at a scale of 1:23.3.")
+  expect tab.has_text(css(".bill"), "of A3 or Tabloid.")
+    and tab.is_visible("She comes out 598 mm long.")
+  expect tab.is_visible("There are 65 parts to cut out.") and tab.count(css(".piece")) == 65
+  for layer in 1..=29 { expect labels_of(tab, layer) == ["{layer}a", "{layer}b"] }
+  expect labels_of(tab, 30) == ["30", "30"]
+
+  tab.back()
+  expect tab.is_visible("There are 95 parts to cut out.")
+}
+
+test "the cardboard thickens past 38 cm and stays thick, and a chosen paper stays too" {
+  set_time_limit(120s)
+  tab = open_model("")
+  tab.type("Cardboard", "10")
+  tab.type("Model length", "38")
+  expect paper_shown(tab) == ["A3 or Tabloid"] and tab.value("Cardboard") == "10"
+  expect not says_why(tab)
+  tab.type("Model length", "39")
+  expect tab.value("Cardboard") == "20" and says_why(tab)
+  tab.type("Model length", "20")
+  expect tab.value("Cardboard") == "20" and paper_shown(tab) == ["A4 or Letter"]
+  expect not says_why(tab)
+
+  tab.click("A3 or Tabloid")
+  tab.click("Tug")
+  expect tab.has_text(css(".bill"), "of A3 or Tabloid.")
+  tab.click("Copy link")
+  friend = open_model(tab.copied()?.cut('?').1 else panic("a link was copied"))
+  tab.reload()
+  tab.click("Cardboard model")
+  for page in [tab, friend] {
+    expect paper_shown(page) == ["A3 or Tabloid"] and page.value("Model length") == "20"
+    expect page.attribute(css(".paper-large .paper:first-child svg"), "viewBox") == "0 0 398 258"
+  }
+}
+
+fn says_why(tab: BrowserTab) -> Bool {
+  tab.has_text(css(".bench"), "Over 38 cm, the cardboard is at least 2 mm")
+}
+
+test "a long model's cardboard is 2 mm if a link or the slider asks for less" {
+  tab = open_model("cm=39&card=19")
+  expect tab.value("Cardboard") == "20" and says_why(tab)
+  for (asked, given) in [("15", "20"), ("21", "21"), ("10", "20")] {
+    tab.type("Cardboard", asked)
+    expect tab.value("Cardboard") == given
+  }
+
+  shortened = open_model("cm=39&card=10")
+  shortened.type("Model length", "38")
+  expect shortened.value("Cardboard") == "20"
+}
+
+test "the length runs to 80 cm, and a link for more gets the usual length" {
+  tab = open_model("cm=81&card=60")
+  expect tab.value("Model length") == "24"
+  tab.click("Yacht")
+  tab.type("Model length", "80")
+  expect tab.is_visible("She comes out 794 mm long.")
+    and tab.is_visible("There are 48 parts to cut out.")
+}
+
 test "pressing the paper that's already shown chooses it, and Back takes the choice away" {
   tab = open_model("")
   expect paper_shown(tab) == ["A4 or Letter"]
@@ -289,6 +365,23 @@ test "the widest and longest templates stay on their paper" {
   var design = fleet.design_of(each(Boat.tug, :yacht))
   design.set(:width, 100)
   expect_fit_to_cut(design, Stock { length: each(24, 38), thickness: each(10, 30) })
+}
+
+test "the largest model has 120 layers of 2 mm, and its parts of 160 mm fit small paper" {
+  set_time_limit(120s)
+  tab = open_model("shape=100-100-100-100-100-100-100-100-100-100&cm=80&card=10&sheets=small")
+  expect tab.value("Cardboard") == "20" and tab.has_text(css(".bill"), "120 layers")
+  rows = rows_of(tab)
+  expect rows.map(row => bounds(row.cuts[0]).bottom).sorted().last() == 160.0
+  expect labels_of(tab, 89) == ["89a", "89b", "89c", "89d"]
+  own = rows.filter(row => row.number == 89)
+  expect butted(own).size == 2 and butted(own[1..]).size == 1
+}
+
+test "all of the largest model is fit to cut, on either paper" {
+  set_time_limit(120s)
+  design = Design { settings: [100; 10], weight: 5_000 }
+  expect_fit_to_cut(design, Stock { length: 80, thickness: 20 }, each(Paper.small, :large))
 }
 
 test "a swamped boat can still be built" {
