@@ -50,6 +50,21 @@ pub fn Camera.slab(self, model: Model, border: [Point]) -> Slab {
   Slab { face: outline.closed(near), edges, seam: outline.closed(far) }
 }
 
+// The line of a joint, which meets its piece's side at `corner`. It crosses the face that's in
+// sight, and goes on over the edge unless a broader stretch of the piece hides that.
+pub fn Camera.joint(self, model: Model, piece: [Point], corner: Point) -> Text {
+  to_face = model.layer_height / 2 * if @tilt >= 0.0 { 1 } else { -1 }
+  on_face = Point { ..corner, z: corner.z + to_face }
+  var line: List<Point> = [Point { ..on_face, y: 0 }, on_face]
+  across = @spot(model, corner).x
+  is_hidden = piece.any(
+    point => point.y > corner.y and (point.x > corner.x) != (@spot(model, point).x > across)
+  )
+
+  if not is_hidden { line.push(Point { ..corner, z: corner.z - to_face }) }
+  outline.open(line.map(point => @spot(model, point)))
+}
+
 // The light comes from off the bow.
 fn shade(from: Point, to: Point) -> Int {
   facing = F64(from.y - to.y).atan2(F64(to.x - from.x))

@@ -10,6 +10,12 @@ pub fn open_boat(design: Design, stock: Stock = Stock {}, sheets: Paper? = none)
   open_tab("/{Commission { design, stock, sheets }.address()}")
 }
 
+pub fn open_workshop(query: Str) -> BrowserTab {
+  tab = open_tab("/?{query}")
+  tab.click("Cardboard model")
+  tab
+}
+
 // The separate curves of an SVG path that has only straight segments.
 pub fn curves_in(path: Str) -> List<List<Spot>> {
   var curves = List<List<Spot>>()

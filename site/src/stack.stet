@@ -1,20 +1,21 @@
 // A picture of the model on its board, which can be turned and built up a layer at a time.
 import ./camera { Camera }
 import ./hull { Point }
+import ./kit { Kit }
 import ./model { Model, Template, border }
 import ./outline
 
 const degrees_per_pixel = 0.25
 const degrees_per_key = 5.0
 
-pub view Stack(model: Model) {
+pub view Stack(kit: Kit) {
   // This is none for the finished model, so that it stays whole if it gains layers.
   var stop_at: Int? = none
-  live count = model.templates.size
+  live count = kit.model.templates.size
   live glued = min(@stop_at else @count, @count)
 
   <div class="stack-picture">
-    <Turntable model={model} glued={@glued}/>
+    <Turntable kit={kit} glued={@glued}/>
     <div class="dial">
       <label for="glued">"Layers glued"</label>
       <input
@@ -31,10 +32,10 @@ pub view Stack(model: Model) {
   </div>
 }
 
-view Turntable(model: Model, glued: Int) {
+view Turntable(kit: Kit, glued: Int) {
   var camera = Camera {}
   var is_held = false
-  live length = model.on_model(model.hull.length)
+  live length = kit.model.on_model(kit.model.hull.length)
 
   <svg
     class="turntable"
@@ -56,12 +57,12 @@ view Turntable(model: Model, glued: Int) {
     on.keydown.up.prevent={@camera.swing(0.0, -degrees_per_key)}
     on.keydown.down.prevent={@camera.swing(0.0, degrees_per_key)}
   >
-    <Board model={model} camera={@camera}/>
+    <Board model={kit.model} camera={@camera}/>
 
     // The layers that are farther from the eye are painted first.
-    layers = model.templates.filter(template => template.number <= glued)
+    layers = kit.model.templates.filter(template => template.number <= glued)
     for template in (if @camera.tilt >= 0.0 { layers } else { layers.reversed() }) {
-      <Layer model={model} template={template} camera={@camera}/>
+      <Layer kit={kit} template={template} camera={@camera}/>
     }
   </svg>
 }
@@ -80,9 +81,11 @@ view Board(model: Model, camera: Camera) {
   <path d={outline.closed(front)} fill="#2c4a43"/>
 }
 
-view Layer(model: Model, template: Template, camera: Camera) {
+view Layer(kit: Kit, template: Template, camera: Camera) {
+  model = kit.model
+
   <g class="layer" data-layer={template.number} stroke-width={F64(model.stock.length) / 80.0}>
-    for part, piece in template.pieces key part {
+    for index, piece in template.pieces key index {
       slab = camera.slab(model, border(piece))
       <path
         d={slab.seam}
@@ -99,6 +102,9 @@ view Layer(model: Model, template: Template, camera: Camera) {
         fill={if camera.tilt >= 0.0 { "#e6c99b" } else { "#7a5730" }}
         stroke="#6b4c27"
       />
+      for at, part in kit.layers[template.number - 1].pieces[index].outlines if at > 0 key at {
+        <path class="joint" d={camera.joint(model, piece, part[0])} fill="none" stroke="#24160a"/>
+      }
     }
   </g>
 }

@@ -1,6 +1,7 @@
 import test_tabs { BrowserTab, css, open_tab }
 import ./outline { Spot }
-import ./reading { bounds, drawn, snip }
+import ./printout { rows_of }
+import ./reading { bounds, drawn, open_workshop, snip }
 
 with test_tabs
 
@@ -44,6 +45,44 @@ test "a piece's tab isn't in the stack" {
   tab = open_tug()
   keel = snip(drawn(tab, "[data-number='1'] .piece"))
   expect keel.tab is not none and face(tab, 1).size == keel.piece.size
+}
+
+test "each joint of the layers that are glued has a line, on either paper" {
+  expect open_tug().count(css(".joint")) == 0
+  tab = open_workshop("cm=60&card=40&sheets=small")
+  expect tab.count(css(".joint")) == 29 * 2 + 1
+  expect [29, 30, 31].map(layer => tab.count(css("[data-layer='{layer}'] .joint"))) == [2, 1, 0]
+  tab.click("A3 or Tabloid")
+  expect tab.count(css(".joint")) == 29
+  tab.type("Layers glued", "5")
+  expect tab.count(css(".joint")) == 5
+}
+
+test "seen square on, a joint is where its parts meet, across the face and down the edge" {
+  tab = open_workshop("cm=60&card=40")
+  for _ in 0..4 { tab.press_in(css(".turntable"), "right") }
+  rows = rows_of(tab)
+  for layer in [1, 14, 29] {
+    part = snip(rows.filter(row => row.number == layer)[1].cuts[0]).piece
+    [back, corner, foot] = drawn(tab, "[data-layer='{layer}'] .joint") else panic("it has a bend")
+    expect [back, corner, foot].all(spot => spot.x.is_near(part[0].x - 300.0, 0.011))
+    tilt = F64(12).to_radians()
+    expect (corner.y - back.y).is_near(part[1].y * tilt.sin(), 0.02)
+    expect (foot.y - corner.y).is_near(4.0 * tilt.cos(), 0.02)
+  }
+}
+
+test "all of the largest model stays in view, however she's turned" {
+  set_time_limit(120s)
+  tab = open_workshop("shape=100-100-100-100-100-100-100-100-100-100&cm=80&card=60&sheets=small")
+  for (key, presses) in [("left", 5), ("down", 2), ("right", 18), ("up", 8), ("left", 18)] {
+    for _ in 0..presses { tab.press_in(css(".turntable"), key) }
+    frame = tab.bounding_box(css(".turntable"))
+    for box in tab.bounding_boxes(css(".layer")) {
+      expect frame.x < box.x and box.x + box.width < frame.x + frame.width
+      expect frame.y < box.y and box.y + box.height < frame.y + frame.height
+    }
+  }
 }
 
 test "seen from below, the keel is painted last" {

@@ -14,7 +14,7 @@ pub view Workshop() {
   live places = paging.places(@kit, @rows)
 
   <div class="workshop">
-    <Stack model={@model}/>
+    <Stack kit={@kit}/>
     <div class="bench">
       <Materials kit={@kit} sheets={paging.sheet_count(@places)}/>
       <Instructions kit={@kit} rows={@rows}/>

@@ -5,7 +5,7 @@ import ./hull { Hull, Point }
 import ./model { Stock, Template }
 import ./outline { Spot }
 import ./printout { PrintedRow, PrintedSheet, rows_of, sheets_of }
-import ./reading { bounds, drawn, number_in, open_boat, snip }
+import ./reading { bounds, drawn, number_in, open_boat, open_workshop, snip }
 
 with test_tabs
 
@@ -117,12 +117,6 @@ test "those two steps come and go with the tabs and the dashed lines on the shee
   }
 }
 
-fn open_model(query: Str) -> BrowserTab {
-  tab = open_tab("/?{query}")
-  tab.click("Cardboard model")
-  tab
-}
-
 fn labels_of(tab: BrowserTab, layer: Int) -> List<Text> {
   tab.texts(css("[data-number='{layer}'] text:not(.layer-number)"))
 }
@@ -132,7 +126,7 @@ fn paper_shown(tab: BrowserTab) -> List<Text> {
 }
 
 test "the 30 cm cutter is whole on three large sheets, if no paper has been chosen" {
-  tab = open_model("cm=30&card=30{each("", "&sheets=huge", "&sheets=", "&sheets=Small")}")
+  tab = open_workshop("cm=30&card=30{each("", "&sheets=huge", "&sheets=", "&sheets=Small")}")
   expect tab.has_text(css(".bill"), "take 3 sheets of A3 or Tabloid.")
   expect paper_shown(tab) == ["A3 or Tabloid"]
   expect tab.texts(css(".template text")).all(label => label.to_int() is not none)
@@ -140,7 +134,7 @@ test "the 30 cm cutter is whole on three large sheets, if no paper has been chos
 }
 
 test "on small paper, the 30 cm cutter has 35 parts and a step on butting them" {
-  tab = open_model("cm=30&card=30&sheets=small")
+  tab = open_workshop("cm=30&card=30&sheets=small")
   expect tab.texts(css(".part-count")) == ["There are 35 parts to cut out."]
   expect tab.count(css(".piece")) == 35 and has_step(tab, "letter order, with a at the stern")
   expect labels_of(tab, 8) == ["8"] and labels_of(tab, 20) == ["20", "20"]
@@ -149,20 +143,20 @@ test "on small paper, the 30 cm cutter has 35 parts and a step on butting them" 
 }
 
 test "a model that's longer than its paper has no joints if each piece fits" {
-  tab = open_model("cm=25&card=60&sheets=small")
+  tab = open_workshop("cm=25&card=60&sheets=small")
   tab.click("Yacht")
   expect tab.count(css(".part-count")) == 0 and not has_step(tab, "letter order")
   expect_fit_to_cut(fleet.design_of(:yacht), Stock { length: 25, thickness: 60 }, :small)
 }
 
 test "a joint is no square end, and has no dashed line" {
-  tab = open_model("shape=0-0-0-0-0-0-0-0-0-0&kg=1000&cm=29&card=60&sheets=small")
+  tab = open_workshop("shape=0-0-0-0-0-0-0-0-0-0&kg=1000&cm=29&card=60&sheets=small")
   expect has_step(tab, "letter order") and not has_step(tab, "square end")
   expect tab.count(css(".end-mark")) == 0
 }
 
 test "the 60 cm cutter has 95 parts on small paper and 65 on large, and Back undoes the choice" {
-  tab = open_model("cm=60&card=40&sheets=small")
+  tab = open_workshop("cm=60&card=40&sheets=small")
   expect tab.has_text(css(".bill"), "35 layers make a stack 140 mm high, at a scale of 1:23.3.")
   expect tab.has_text(css(".bill"), "of A4 or Letter.")
     and tab.is_visible("She comes out 598 mm long.")
@@ -187,7 +181,7 @@ test "the 60 cm cutter has 95 parts on small paper and 65 on large, and Back und
 
 test "the cardboard thickens past 38 cm and stays thick, and a chosen paper stays too" {
   set_time_limit(120s)
-  tab = open_model("")
+  tab = open_workshop("")
   tab.type("Cardboard", "10")
   tab.type("Model length", "38")
   expect paper_shown(tab) == ["A3 or Tabloid"] and tab.value("Cardboard") == "10"
@@ -202,7 +196,7 @@ test "the cardboard thickens past 38 cm and stays thick, and a chosen paper stay
   tab.click("Tug")
   expect tab.has_text(css(".bill"), "of A3 or Tabloid.")
   tab.click("Copy link")
-  friend = open_model(tab.copied()?.cut('?').1 else panic("a link was copied"))
+  friend = open_workshop(tab.copied()?.cut('?').1 else panic("a link was copied"))
   tab.reload()
   tab.click("Cardboard model")
   for page in [tab, friend] {
@@ -216,20 +210,20 @@ fn says_why(tab: BrowserTab) -> Bool {
 }
 
 test "a long model's cardboard is 2 mm if a link or the slider asks for less" {
-  tab = open_model("cm=39&card=19")
+  tab = open_workshop("cm=39&card=19")
   expect tab.value("Cardboard") == "20" and says_why(tab)
   for (asked, given) in [("15", "20"), ("21", "21"), ("10", "20")] {
     tab.type("Cardboard", asked)
     expect tab.value("Cardboard") == given
   }
 
-  shortened = open_model("cm=39&card=10")
+  shortened = open_workshop("cm=39&card=10")
   shortened.type("Model length", "38")
   expect shortened.value("Cardboard") == "20"
 }
 
 test "the length runs to 80 cm, and a link for more gets the usual length" {
-  tab = open_model("cm=81&card=60")
+  tab = open_workshop("cm=81&card=60")
   expect tab.value("Model length") == "24"
   tab.click("Yacht")
   tab.type("Model length", "80")
@@ -238,7 +232,7 @@ test "the length runs to 80 cm, and a link for more gets the usual length" {
 }
 
 test "pressing the paper that's already shown chooses it, and Back takes the choice away" {
-  tab = open_model("")
+  tab = open_workshop("")
   expect paper_shown(tab) == ["A4 or Letter"]
   tab.click("A4 or Letter")
   tab.type("Model length", "38")
@@ -369,7 +363,7 @@ test "the widest and longest templates stay on their paper" {
 
 test "the largest model has 120 layers of 2 mm, and its parts of 160 mm fit small paper" {
   set_time_limit(120s)
-  tab = open_model("shape=100-100-100-100-100-100-100-100-100-100&cm=80&card=10&sheets=small")
+  tab = open_workshop("shape=100-100-100-100-100-100-100-100-100-100&cm=80&card=10&sheets=small")
   expect tab.value("Cardboard") == "20" and tab.has_text(css(".bill"), "120 layers")
   rows = rows_of(tab)
   expect rows.map(row => bounds(row.cuts[0]).bottom).sorted().last() == 160.0
