@@ -20,6 +20,8 @@ const a2 = { name: "A2", short: 420, long: 594 };
 const margin = 10;
 const tabGrey = "#d3d7dc";
 const wideTug = "/?shape=50-100-45-85-5-70-3-85-25-50";
+const cutter = "/?shape=30-40-70-35-65-40-15-20-55-100";
+const largest = "/?shape=100-100-100-100-100-100-100-100-100-100";
 
 // Chromium rounds a page and its margins to whole pixels, of about a quarter of a millimeter.
 const pageRounding = 0.5;
@@ -68,14 +70,18 @@ function checkSheet(page, sheet) {
   assert(tabs.every((tab) => tab.width >= 8 && tab.height >= 5), "a tab is too small");
 }
 
-// `loaded` is the printer's usual paper, `printed` is what should come out, and `promised` has the
-// papers that the bill of materials names.
-async function checkTemplates(tab, { cm, card, loaded, printed, promised, toPrinter }) {
-  console.log(`Templates for ${cm} cm in ${card / 10} mm card, with ${loaded.name} loaded`);
-  await tab.visit(`${wideTug}&cm=${cm}&card=${card}`);
+async function openWorkshop(tab, address) {
+  await tab.visit(address);
   await tab.waitFor(".sheet");
   await tab.run(() => document.querySelectorAll("[role=tab]")[1].click());
   await tab.waitFor(".template-sheet");
+}
+
+// `loaded` is the printer's usual paper, `printed` is what should come out, and `promised` has the
+// papers that the bill of materials names. `chosen` is the address's choice of sheets, if it has one.
+async function checkTemplates(tab, { boat = wideTug, cm, card, chosen, loaded, printed, promised, toPrinter }) {
+  console.log(`Templates for ${cm} cm in ${card / 10} mm card, with ${loaded.name} loaded`);
+  await openWorkshop(tab, `${boat}&cm=${cm}&card=${card}${chosen ? `&sheets=${chosen}` : ""}`);
 
   const bill = await tab.run(() => document.querySelector(".bill").textContent);
   const sheets = await tab.run(sheetsOnScreen);
@@ -128,6 +134,31 @@ async function checkFocusIsNotPrinted(tab, { position, drawing }) {
   assert(stops >= 6, "the focus should pass the tab, three buttons, the panel and its picture");
 }
 
+// This runs in the page. The second frame starts once the first has been painted.
+function slideAndTime(width) {
+  delete document.body.dataset.redrawMs;
+  const [slider, start] = [document.getElementById("dial-width"), performance.now()];
+  slider.value = width;
+  slider.dispatchEvent(new Event("input", { bubbles: true }));
+  requestAnimationFrame(() => requestAnimationFrame(() => (document.body.dataset.redrawMs = performance.now() - start)));
+}
+
+// This goes by the quickest of several slides, since other tests may be keeping the machine busy.
+async function checkLargestRedraws(tab) {
+  await openWorkshop(tab, `${largest}&cm=80&card=20&sheets=small`);
+  const times = [];
+  for (let width = 99; width >= 90; width--) {
+    const before = await tab.run(sheetsOnScreen);
+    await tab.run(slideAndTime, width);
+    await tab.waitFor("[data-redraw-ms]");
+    times.push(Math.round(await tab.run(() => document.body.dataset.redrawMs)));
+    assert.notDeepEqual(await tab.run(sheetsOnScreen), before, "the sheets should follow the slider");
+  }
+
+  console.log(`The largest model redrew in ${times.join(", ")} ms`);
+  assert(Math.min(...times) < 1000, "the largest model should redraw within a second");
+}
+
 await withTab(process.env.SITE, async (tab) => {
   const [small, large] = [[a4, letter], [a3, tabloid]];
   for (const job of [
@@ -136,15 +167,28 @@ await withTab(process.env.SITE, async (tab) => {
     { cm: 15, card: 30, loaded: a2, printed: a2, promised: small },
     { cm: 25, card: 30, loaded: a4, printed: eitherLarge, promised: large },
     { cm: 38, card: 10, loaded: letter, printed: eitherLarge, promised: large },
+    { boat: largest, cm: 80, card: 20, chosen: "small", loaded: a4, printed: a4, promised: small },
+    { cm: 24, card: 30, chosen: "large", loaded: a4, printed: eitherLarge, promised: large },
   ]) {
     await checkTemplates(tab, job);
   }
 
-  // A model of any length is at its true size on each paper that its bill of materials names.
+  // A model of up to 38 cm is at its true size on each paper that its bill of materials names.
   for (let cm = 15; cm <= 38; cm++) {
     const promised = cm <= 24 ? small : large;
     for (const paper of promised) {
       await checkTemplates(tab, { cm, card: 30, loaded: paper, printed: paper, promised, toPrinter: true });
+    }
+  }
+
+  // So is a model in parts, and one on a paper that was chosen for it.
+  for (const job of [
+    { boat: cutter, cm: 60, card: 40, chosen: "small", promised: small },
+    { cm: 80, card: 60, promised: large },
+    { cm: 20, card: 30, chosen: "large", promised: large },
+  ]) {
+    for (const paper of job.promised) {
+      await checkTemplates(tab, { ...job, loaded: paper, printed: paper, toPrinter: true });
     }
   }
 
@@ -154,4 +198,5 @@ await withTab(process.env.SITE, async (tab) => {
 
   await checkFocusIsNotPrinted(tab, { position: 0, drawing: ".sheet" });
   await checkFocusIsNotPrinted(tab, { position: 1, drawing: ".template-sheet" });
+  await checkLargestRedraws(tab);
 });
