@@ -135,3 +135,8 @@ test "so do those of the four boats, at every length" {
     }
   }
 }
+
+test "so do those of the model that left a joint the fewest places, of 240,000 random ones" {
+  design = Design { settings: [69, 21, 18, 26, 1, 18, 98, 80, 0, 86], weight: 5_000 }
+  expect_sound(Model(Hull(design), Stock { length: 80, thickness: 60 }))
+}
