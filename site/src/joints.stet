@@ -20,6 +20,11 @@ pub fn joints_for(
   piece: [Point],
   below: [Int],
 ) -> List<Int> {
+  claim divide_well(result, piece, model, paper)
+  claim every x in result {
+    is_well_placed(x, model, number) and is_clear_of(x, below, model)
+  }
+
   (first, last) = (piece[0].x, piece[piece.size - 1].x)
   shortest = model.on_boat(10 * shortest_part_mm)
   longest = paper.longest_part * model.hull.length / (model.stock.length * 10)
@@ -27,8 +32,15 @@ pub fn joints_for(
 
   count = ((last - first) * model.stock.length * 10).ceil_div(paper.usual_part * model.hull.length)
   lean = model.on_boat(10 * lean_mm) * if number % 2 == 0 { 1 } else { -1 }
+  prove count >= 2 and model.is_at_most(last - first, count * paper.usual_part)
+  prove not model.is_at_most(last - first, (count - 1) * paper.usual_part)
+  prove every length in shortest..=longest { is_fit_part(length, model, paper) }
   var joints = List<Int>()
   for behind in 1..count {
+    invariant joints.size == behind - 1
+    invariant every at, x in joints { shortest <= x - (joints.get(at - 1) else first) <= longest }
+    invariant if behind == count { shortest <= last - joints[joints.size - 1] <= longest }
+
     (start, ahead) = (joints.last() else first, count - behind)
 
     // Between these, the part that ends here has a fit length, and so can all those ahead of it.
@@ -43,6 +55,9 @@ pub fn joints_for(
 
 // This tries each millimeter, farther and farther to either side of `wanted`.
 fn nearest_sound(model: Model, number: Int, below: [Int], wanted: Int, from: Int, to: Int) -> Int {
+  claim from <= result <= to
+  claim is_well_placed(result, model, number) and is_clear_of(result, below, model)
+
   step = model.on_boat(10)
   for steps in 0..=max(wanted - from, to - wanted) / step {
     for x in [wanted - steps * step, wanted + steps * step] {
@@ -66,4 +81,43 @@ fn reaches_across(model: Model, number: Int, x: Int) -> Bool {
   template = model.templates.get(number - 1) else return false
   reach = model.on_boat(10 * bridge_mm)
   template.pieces.any(piece => piece[0].x <= x - reach and x + reach <= piece[piece.size - 1].x)
+}
+
+// A piece that fits its paper has no joints. Any other has the fewest parts that average no more
+// than the usual length, and each is from 40 mm to the longest that fits.
+pub spec fn divide_well(joints: [Int], piece: [Point], model: Model, paper: Paper) -> Bool {
+  if piece.is_empty() { return false }
+  (first, last) = (piece[0].x, piece[piece.size - 1].x)
+  if model.is_at_most(last - first, paper.longest_part) { return joints.is_empty() }
+  model.is_at_most(last - first, (joints.size + 1) * paper.usual_part)
+    and not model.is_at_most(last - first, joints.size * paper.usual_part)
+    and every at in 0..=joints.size {
+      is_fit_part((joints.get(at) else last) - (joints.get(at - 1) else first), model, paper)
+    }
+}
+
+spec fn is_fit_part(length: Int, model: Model, paper: Paper) -> Bool {
+  model.is_at_least(length, 40) and model.is_at_most(length, paper.longest_part)
+}
+
+// It's 5 mm from its layer's red marks, and a neighboring layer reaches 20 mm to each side of it.
+pub spec fn is_well_placed(x: Int, model: Model, number: Int) -> Bool {
+  (every mark: Int {
+    if model.has_red_mark(number, mark) { model.is_at_least((x - mark).abs(), 5) }
+  }) and (is_spanned(x, model, number - 1) or is_spanned(x, model, number + 1))
+}
+
+pub spec fn is_clear_of(x: Int, others: [Int], model: Model) -> Bool {
+  every other in others { model.is_at_least((x - other).abs(), 20) }
+}
+
+pub spec fn is_spanned(x: Int, model: Model, number: Int) -> Bool {
+  1 <= number <= model.templates.size
+    and any piece in model.templates[number - 1].pieces { bridges(piece, x, model) }
+}
+
+pub spec fn bridges(outline: [Point], x: Int, model: Model) -> Bool {
+  outline.size > 0
+    and model.is_at_least(x - outline[0].x, 20)
+    and model.is_at_least(outline[outline.size - 1].x - x, 20)
 }

@@ -18,6 +18,9 @@ pub data Stock { length: Centimeters = 24, thickness: TenthsOfMm = 30 }
 
 // Cardboard that's too thin for the length is thickened.
 pub fn Stock.new(length: Centimeters, thickness: TenthsOfMm) -> Stock {
+  claim result.length == length
+  claim result.thickness == if length > 38 and thickness < 20 { 20 } else { thickness }
+
   Stock {
     length,
     thickness: if length > longest_thin_cm { max(thickness, stiff_thickness) } else { thickness },
@@ -70,11 +73,10 @@ pub fn Model.new(hull: Hull, stock: Stock) -> Model {
   claim identical(result.hull, hull) and result.stock == stock
 
   layer_height = hull.length * stock.thickness / (stock.length * 100)
-  least_overlap = (hull.length * least_overlap_mm).ceil_div(stock.length * 10)
   var templates = List<Template>()
   for index in 0..hull.height() / layer_height {
     var template = cut(hull, index + 1, layer_height)
-    if templates.last() is some(below) and template.has_loose_stern(below, least_overlap) {
+    if templates.last() is some(below) and template.has_loose_stern(below, hull, stock) {
       _ = template.pieces.remove(0)
     }
 
@@ -95,8 +97,11 @@ fn cut(hull: Hull, number: Int, layer_height: Int) -> Template {
   Template { number, pieces }
 }
 
-fn Template.has_loose_stern(self, below: Template, least_overlap: Int) -> Bool {
+fn Template.has_loose_stern(self, below: Template, hull: Hull, stock: Stock) -> Bool {
+  claim result == (@pieces.size == 2 and not rests_on_4_mm(@pieces[0], below, hull, stock))
+
   [stern, _] = @pieces else return false
+  least_overlap = (hull.length * least_overlap_mm).ceil_div(stock.length * 10)
   below.pieces.all(under => overlap(stern, under) < least_overlap)
 }
 
@@ -113,6 +118,15 @@ pub fn Model.on_model(self, length: Int) -> F64 {
 // The length on the boat that comes to so many tenths of a millimeter on the model, rounded up.
 pub fn Model.on_boat(self, tenths_of_mm: Int) -> Int {
   (tenths_of_mm * @hull.length).ceil_div(@stock.length * 100)
+}
+
+// Whether a length on the boat comes to at least, or at most, so many millimeters on the model.
+pub spec fn Model.is_at_least(self, length: Int, mm: Int) -> Bool {
+  length * @stock.length * 10 >= mm * @hull.length
+}
+
+pub spec fn Model.is_at_most(self, length: Int, mm: Int) -> Bool {
+  length * @stock.length * 10 <= mm * @hull.length
 }
 
 // How long the finished stack is, to the nearest millimeter.
@@ -158,11 +172,32 @@ pub fn widest_point(piece: [Point]) -> Point {
 
 // Where the deck cuts this template's pieces off square. The layer below is marked there.
 pub fn Template.square_ends(self) -> List<Point> {
+  claim every piece in @pieces {
+    if piece[0].y > 0 { result.has(piece[0]) }
+  }
+
+  claim every piece in @pieces {
+    if piece[piece.size - 1].y > 0 { result.has(piece[piece.size - 1]) }
+  }
+
   @pieces.flat_map(piece => [piece[0], piece[piece.size - 1]]).filter(point => point.y > 0)
 }
 
 // A layer is marked amidships, and where each square end of the layer above will stand.
 pub fn Model.red_marks(self, number: Int) -> List<Int> {
+  claim every x: Int {
+    if @has_red_mark(number, x) { result.has(x) }
+  }
+
   ends = @templates.get(number)?.square_ends() else []
   [@hull.length / 2] + ends.map(end => end.x)
 }
+
+pub spec fn Model.has_red_mark(self, number: Int, x: Int) -> Bool {
+  x == @hull.length / 2
+    or (0 <= number < @templates.size and any piece in @templates[number].pieces {
+      piece.size > 0 and (is_square_at(piece[0], x) or is_square_at(piece[piece.size - 1], x))
+    })
+}
+
+spec fn is_square_at(end: Point, x: Int) -> Bool { end.x == x and end.y > 0 }

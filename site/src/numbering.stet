@@ -26,6 +26,17 @@ pub data Part { name: Text, outline: List<Point>, label: Label }
 
 // All that there is to cut for layer `number`, from the stern forward.
 pub fn parts_of(kit: Kit, number: Int) -> List<Part> {
+  require 1 <= number <= kit.layers.size
+  claim result.map(part => part.outline) == kit.layers[number - 1].outlines()
+  claim every part in result { part.label.suits(part.name, part.outline, kit.model) }
+  claim every index, part in result {
+    if kit.layers[number - 1].joints().is_empty() {
+      part.name == "{number}"
+    } else {
+      part.name == "{number}{letter(index)}"
+    }
+  }
+
   layer = kit.layers[number - 1]
   var parts = List<Part>()
   for index, outline in layer.outlines() {
@@ -36,13 +47,14 @@ pub fn parts_of(kit: Kit, number: Int) -> List<Part> {
   parts
 }
 
-fn letter(index: Int) -> Char { Char(u8('a') + u8(index)) }
+fn letter(index: Int) -> Char {
+  claim Int(result) == Int('a') + index
+
+  Char(u8('a') + u8(index))
+}
 
 fn label_for(model: Model, number: Int, name: Str, piece: [Point]) -> Label {
-  claim match result {
-    :on_piece(room) => room.is_inside(piece, model.hull) and room.can_hold(name, model)
-    :on_tab(tab) => tab.suits(piece, model)
-  }
+  claim result.suits(name, piece, model)
 
   marks = model.red_marks(number)
   for size in type_sizes {
@@ -104,6 +116,13 @@ fn tab_for(model: Model, piece: [Point]) -> Tab {
   Tab { from, to: from + length }
 }
 
+pub spec fn Label.suits(self, name: Str, piece: [Point], model: Model) -> Bool {
+  match self {
+    :on_piece(room) => room.is_inside(piece, model.hull) and room.can_hold(name, model)
+    :on_tab(tab) => tab.suits(piece, model)
+  }
+}
+
 // The box is between the piece's ends, and its two outer corners are in the hull.
 spec fn Room.is_inside(self, piece: [Point], hull: Hull) -> Bool {
   piece.size > 0
@@ -119,12 +138,13 @@ spec fn Room.can_hold(self, name: Str, model: Model) -> Bool {
     and (@to - @from) * model.stock.length * 1000 >= 6 * name.size * @type_size * model.hull.length
 }
 
-// A tab is at least 8 mm long. It's joined along all of its own length or all of its piece's, and
+// A tab is 8 to 11 mm long. It's joined along all of its own length or all of its piece's, and
 // passes neither end of the model unless its piece does.
 spec fn Tab.suits(self, piece: [Point], model: Model) -> Bool {
   if piece.is_empty() { return false }
   (first, last) = (piece[0].x, piece[piece.size - 1].x)
-  (@to - @from) * model.stock.length * 10 >= 8 * model.hull.length
+  model.is_at_least(@to - @from, 8)
+    and model.is_at_most(@to - @from, 11)
     and ((first <= @from and @to <= last) or (@from <= first and last <= @to))
     and (if 0 <= first <= last <= model.hull.length { 0 <= @from and @to <= model.hull.length })
 }

@@ -1,5 +1,5 @@
 // Lays the templates out on sheets of paper, at their true size. Lengths are in millimeters.
-import ./kit { Kit }
+import ./kit { Kit, parts_are_short }
 import ./model { Model, Stock, widest_point }
 import ./numbering { Part, parts_of, tab_height_mm }
 import ./paper { Paper }
@@ -30,20 +30,41 @@ pub fn paper_for(stock: Stock) -> Paper {
 // her own size, that's set against the margin.
 pub data Row { number: Int, start: Int, parts: List<Part> }
 
-// If the model's length fits across the paper, a layer's pieces share a row, and lie as they do on
-// the boat. Otherwise each thing to cut has a row of its own.
 pub fn rows(kit: Kit) -> List<Row> {
+  // Everything to cut is in just one row, from the keel up and from stern to bow.
+  claim result.flat_map(row => row.parts) == parts_up_to(kit, kit.layers.size)
+  claim every row in result { row.is_sound(kit) }
+
   var all = List<Row>()
-  for number in 1..=kit.layers.size {
-    parts = parts_of(kit, number)
-    if kit.model.stock.length * 10 <= kit.paper.longest_part {
-      all.push(Row { number, start: 0, parts })
-    } else {
-      all.extend(parts.map(part => Row { number, start: part.aftmost(), parts: [part] }))
-    }
+  for index in 0..kit.layers.size {
+    invariant all.flat_map(row => row.parts) == parts_up_to(kit, index)
+
+    all.append(rows_of(kit, index + 1))
   }
 
   all
+}
+
+// If the model's length fits across the paper, a layer's pieces share a row, and lie as they do on
+// the boat. Otherwise each thing to cut has a row of its own.
+fn rows_of(kit: Kit, number: Int) -> List<Row> {
+  require 1 <= number <= kit.layers.size
+  claim result.flat_map(row => row.parts) == parts_of(kit, number)
+  claim every row in result { row.is_sound(kit) }
+
+  parts = parts_of(kit, number)
+  if kit.model.stock.length * 10 <= kit.paper.longest_part {
+    prove every part in parts { fits_across(part, 0, kit) } by { part_fits_across(part, kit) }
+    return [Row { number, start: 0, parts }]
+  }
+
+  proof parts_are_short(kit, number - 1)
+  prove every part in parts { kit.is_short(part.outline) }
+  prove every part in parts { fits_across(part, part.aftmost(), kit) } by {
+    part_fits_across(part, kit)
+  }
+
+  parts.map(part => Row { number, start: part.aftmost(), parts: [part] })
 }
 
 // `sheet` counts from 1, and `top` is where a row begins on it.
@@ -121,6 +142,37 @@ fn pack(heights: [Size], paper_height: Int) -> List<Place> {
   }
 
   packed
+}
+
+spec fn parts_up_to(kit: Kit, number: Int) -> [Part] {
+  if number < 1 or number > kit.layers.size { return [] }
+  parts_up_to(kit, number - 1) + parts_of(kit, number)
+}
+
+// A row's parts belong to the layer that it names, and fit across the sheet.
+spec fn Row.is_sound(self, kit: Kit) -> Bool {
+  1 <= @number <= kit.layers.size and every part in @parts {
+    parts_of(kit, @number).has(part) and fits_across(part, @start, kit)
+  }
+}
+
+proof fn part_fits_across(part: Part, kit: Kit) {
+  require part.label.suits(part.name, part.outline, kit.model)
+  claim if kit.model.stock.length * 10 <= kit.paper.longest_part { fits_across(part, 0, kit) }
+  claim if kit.is_short(part.outline) { fits_across(part, part.aftmost(), kit) }
+}
+
+// If a part lies along the hull, its ends and its tab are between the margin and the sheet's edge.
+spec fn fits_across(part: Part, start: Int, kit: Kit) -> Bool {
+  if part.outline.is_empty() { return false }
+  (first, last) = (part.outline[0].x, part.outline[part.outline.size - 1].x)
+  if not (0 <= first <= last <= kit.model.hull.length) { return true }
+  is_across(first, last, start, kit)
+    and (if part.label is :on_tab(tab) { is_across(tab.from, tab.to, start, kit) })
+}
+
+spec fn is_across(from: Int, to: Int, start: Int, kit: Kit) -> Bool {
+  start <= from and kit.model.is_at_most(to - start, kit.paper.width - number_margin - 1)
 }
 
 // The model is `stock.length * 10` millimeters long, and this scales each breadth to match.
