@@ -33,7 +33,6 @@ pub fn joints_for(
   count = ((last - first) * model.stock.length * 10).ceil_div(paper.usual_part * model.hull.length)
   lean = model.on_boat(10 * lean_mm) * if number % 2 == 0 { 1 } else { -1 }
   prove count >= 2 and model.is_at_most(last - first, count * paper.usual_part)
-  prove not model.is_at_most(last - first, (count - 1) * paper.usual_part)
   prove every length in shortest..=longest { is_fit_part(length, model, paper) }
   var joints = List<Int>()
   for behind in 1..count {

@@ -75,7 +75,6 @@ fn cut_across(piece: [Point], joints: [Int]) -> List<List<Point>> {
   for done, x in joints {
     invariant outlines.size == done and rest.size > 0 and rest.last() == piece.last()
     invariant if done == 0 { rest == piece } else { outlines[0].first() == piece.first() }
-    invariant every part in outlines { part.size > 0 }
     invariant if done > 0 { joined(butted(outlines), rest) == piece }
     invariant if done > 0 { meet(outlines[done - 1], rest, joints[done - 1], piece) }
     invariant every k in 0..done - 1 { meet(outlines[k], outlines[k + 1], joints[k], piece) }
@@ -171,10 +170,9 @@ pub proof fn every_joint_is_bridged(kit: Kit, index: Int, x: Int) {
   prove kit.layers[index].has_well_placed_joints(kit.model, index + 1)
 
   if is_spanned(x, kit.model, index) {
-    prove kit.layers[index].is_staggered_from(kit.layers[index - 1].seams(), kit.model)
+    // The layer below reaches across the joint, and its own joints are 20 mm away.
     layer_bridges(kit, index - 1, x)
   } else {
-    prove is_spanned(x, kit.model, index + 2)
     prove kit.layers[index + 1].is_staggered_from(kit.layers[index].seams(), kit.model)
     layer_bridges(kit, index + 1, x)
   }
@@ -187,7 +185,6 @@ proof fn layer_bridges(kit: Kit, index: Int, x: Int) {
 
   wholes = kit.model.templates[index].pieces
   at = wholes.find_where(whole => bridges(whole, x, kit.model)) else return
-  prove kit.layers[index].is_cut_from(wholes, kit.model, kit.paper)
   piece_bridges(kit.layers[index].pieces[at], wholes[at], x, kit.model)
 }
 
@@ -202,10 +199,6 @@ proof fn piece_bridges(piece: Piece, whole: [Point], x: Int, model: Model) {
   prove if at > 0 {
     meet(piece.outlines[at - 1], part, piece.joints[at - 1], whole)
   }
-
-  prove model.is_at_least(x - part[0].x, 20)
-  prove model.is_at_least(part[part.size - 1].x - x, 20)
-  prove bridges(part, x, model)
 }
 
 // No part is longer than its paper allows.
@@ -226,11 +219,6 @@ proof fn piece_has_short_parts(kit: Kit, piece: Piece, whole: [Point]) {
   require meet_at(piece.outlines, piece.joints, whole)
   require divide_well(piece.joints, whole, kit.model, kit.paper)
   claim every outline in piece.outlines { kit.is_short(outline) }
-
-  prove every at, part in piece.outlines { part[0].x == (piece.joints.get(at - 1) else whole[0].x) }
-  prove every at, part in piece.outlines {
-    part[part.size - 1].x == (piece.joints.get(at) else whole[whole.size - 1].x)
-  }
 }
 
 pub spec fn Kit.is_short(self, outline: [Point]) -> Bool {

@@ -82,6 +82,10 @@ fn find_room(model: Model, name: Str, piece: [Point], size: TypeSize, marks: [In
 
   length = model.on_boat((size * (3 * name.size + 2)).ceil_div(5))
   least_breadth = model.on_boat((size * 6).ceil_div(5))
+
+  // Stating this before the search keeps the proof short.
+  prove length * model.stock.length * 1000 >= 6 * name.size * size * model.hull.length
+
   (first, widest, last) = (piece[0], widest_point(piece), piece[piece.size - 1])
   if widest.y < least_breadth { return none }
 

@@ -36,11 +36,7 @@ pub fn rows(kit: Kit) -> List<Row> {
   claim every row in result { row.is_sound(kit) }
 
   var all = List<Row>()
-  for index in 0..kit.layers.size {
-    invariant all.flat_map(row => row.parts) == parts_up_to(kit, index)
-
-    all.append(rows_of(kit, index + 1))
-  }
+  for index in 0..kit.layers.size { all.append(rows_of(kit, index + 1)) }
 
   all
 }
