@@ -31,23 +31,33 @@ The proofs are about the geometry, and cover calls that return. They take the hu
 - Proved, given those measurements: she's swamped just when she outweighs all of that water, which is just when she's over the capacity that's worked out for her. Otherwise her draft is the first millimeter that displaces her weight. It's never above the deck, and less weight never makes it deeper. A plan has one waterline just when she floats, and has it at that draft.
 - Only tested: the measuring itself, which is held to within 1% of a second method, and that the page stamps her as swamped and draws no sea.
 
-**There's one template for each cardboard layer, numbered from the keel up** (model.stet and paging.stet).
+**There's one template for each cardboard layer, numbered from the keel up** (model.stet).
 - Proved of the templates: there are as many as there are whole layers in the hull's height. They're numbered 1, 2, 3 and so on, and each is cut halfway up its own layer, to the micrometer. Up to the dip in the deck each is one piece, and above it one or two, of at least three points each. Each has all of the outline that's traced at its height, except that a stern piece is left off just when less than 4 mm of it would rest on the layer below.
 - Checked on every call: that a layer above the dip has a piece at all. The code panics if it hasn't, which no test has seen.
-- Proved of the sheets: each template gets one row, which is at least 3 mm higher than the template and any tabs. The rows are in order, and no two overlap. The model's length fits across the sheet, and a row stays on its sheet if its template is no broader than half the hull's beam.
-- Only tested: that no template is broader than that, that the traced outline has the hull's shape and misses no piece above the dip, that every piece rests on the layer below and has a mark to line it up by, and that the page draws each piece in its row at true size.
-- Only tested, by printing to PDF in test/print.mjs: each sheet comes out whole and at true size, with its tabs, on a page of its own, for each length of model on both of the papers that are offered for it. The plan takes one page. Nothing has been printed on real paper.
+- Only tested: that the traced outline has the hull's shape, runs from stern to bow and misses no piece above the dip, and that every piece rests on the layer below and has a mark to line it up by.
 
-**Butted together in letter order, a layer's parts make exactly its one template, on either paper.**
+**Butted together in letter order, a layer's parts make exactly its one template, on either paper** (kit.stet and joints.stet).
+- Proved: each part shares a corner with the next, which is on the template's own line, to a micrometer at the boat's size. Without those corners, the parts' points are just the piece's, in order, with none lost or doubled.
+- Proved: a piece is whole just when it's no longer than its paper allows. Any other has the number of parts given below, each from 40 mm to that length.
+- Only tested: that the papers' table has the right lengths, and that the parts as they're drawn are cut square and butt into their template at true size.
 
-**She has no weak seam: every joint is bridged by a neighboring layer, and is never within 20 mm of that layer's joints.**
+**She has no weak seam** (kit.stet and joints.stet).
+- Proved: every joint is at least 20 mm from every joint in the layers just above and below, and in one of them a single part reaches 20 mm to each side of it. It's at least 5 mm from its own layer's red marks.
+- Checked on every call: that each joint has such a place at all. The code panics if it hasn't, which no test has seen. In a one-off run of 240,000 random models on both papers, every joint had at least 17 places to choose from, a millimeter apart.
 
-**Everything to cut is whole on one sheet.**
+**Everything to cut is whole on one sheet** (paging.stet).
+- Proved: each part is in just one row, in order from the keel up and from stern to bow. A row is at least 3 mm higher than its parts and any tabs. No two rows overlap, and none covers the heading. A row stays on its sheet if it's no broader than half the hull's beam. A part's ends and its tab are between the margin and the sheet's edge if those ends are within the hull's length.
+- Only tested: that every part is within that breadth and that length, that two pieces in one row are apart, and that the page draws each part in its row, with the red marks that fall on it.
+- Only tested, by printing to PDF in test/print.mjs: each sheet comes out whole and at true size, with its tabs, on a page of its own. That's tried for each length up to 38 cm on its usual papers, for a model in parts on each of the four papers, and for the largest model on A4. The plan takes one page. Nothing has been printed on real paper.
 
 **Everything to cut has its own label just once, on itself or on its tab** (numbering.stet).
-- Proved: each piece gets one place for its number, which is a box on the piece or else a tab. A box is large enough for its digits in type of at least 2.5 mm, taking each to be 0.6 em wide. It's between the piece's ends, and has its two outer corners in the hull. A tab is at least 8 mm long, and is joined along all of its own length or all of its piece's. It passes neither end of the model's length unless its piece does, and its row has room for it above the straight edge.
-- Only tested: that a piece under 2.5 mm broad always gets a tab and one of 10 by 10 mm never does, and that a tab is clear of its layer's other piece and of the lettering.
-- Only tested, by reading the sheets back: that each cutting line has the right number wholly inside it, once, and that a piece has its true shape when its tab is snipped off.
+- Proved: each part's label is its layer's number, with a, b, c and so on in order just when that layer has a joint. It gets one place, which is a box on the part or else a tab. A box is large enough for the label in type of at least 2.5 mm, taking each character to be 0.6 em wide. It's between the part's ends, and has its two outer corners in the hull. A tab is 8 to 11 mm long, and is joined along all of its own length or all of its part's. It passes neither end of the model's length unless its part does, and its row has room for it above the straight edge.
+- Only tested: that a part under 2.5 mm broad always gets a tab and one of 10 by 10 mm never does, and that a tab is clear of the other parts and of the lettering.
+- Only tested, by reading the sheets back: that each cutting line has the right label wholly inside it, once, and that a part has its true shape when its tab is snipped off.
+
+**A model over 38 cm has cardboard of at least 2 mm** (model.stet).
+- Proved: given a length and a thickness, thinner cardboard becomes 2 mm just when she's over 38 cm, and nothing else changes.
+- Only tested: that the sliders and links go by that, and that the page says why.
 
 **The length that's quoted is that of the stack** (model.stet).
 - Proved: it's the distance from the aftmost point of any template's pieces to the foremost, at the model's scale, to the nearest millimeter.
@@ -64,6 +74,7 @@ The proofs are about the geometry, and cover calls that return. They take the hu
 - If the model's length fits across the paper, a layer has one row, with its pieces where they lie along the boat. Otherwise each thing to cut has a row of its own, and starts at the margin. Rows run from the keel up, and from stern to bow.
 - Only a model that has joints gets a count of its parts, a step on butting them, and lines for them in the picture of the stack.
 - The layers, the scale, the quoted length and the rule for a stern piece don't depend on the paper.
+- Even the largest model, of over 200 sheets, redraws within a second. test/print.mjs times that, and goes by the quickest of ten slides.
 
 ## What the brief left open
 
@@ -86,7 +97,7 @@ It's all in site/src, but for the printing test in test/.
 | Part | Files |
 |-|-|
 | The hull | design, fleet, weight, surface, hull |
-| The rules | tracing, lines, flotation, plan, model, numbering, paging |
+| The rules | tracing, lines, flotation, plan, model, paper, joints, kit, numbering, paging |
 | From geometry to drawings and words | layout, outline, camera, crossing, figures, finish |
 | The state | commission, office |
 | The views | app, controls, gallery, sheet, three_views, workshop, stack, template_sheet, outputs |
