@@ -76,6 +76,16 @@ The proofs are about the geometry, and cover calls that return. They take the hu
 - The layers, the scale, the quoted length and the rule for a stern piece don't depend on the paper.
 - Even the largest model, of over 200 sheets, redraws within a second. test/print.mjs times that, and goes by the quickest of ten slides.
 
+## Where to paint her
+
+- The model's waterline is her draft at the model's scale. It's quoted to the nearest millimeter, with a half going up.
+- A layer belongs to the bottom if its middle is at or below the exact waterline. That's measured in the cardboard itself, so the middle of layer 7 in 5 mm is 32.5 mm up. If the sea would reach the middle of a layer above her topmost, the bottom is just the layers that she has.
+- **To build her** gives the waterline and the layers to paint dark red, just before the step on the board. If no layer belongs to the bottom, it gives the waterline alone.
+- The same words are a third line in each sheet's heading, in black, and at least 1 mm clear of the parts.
+- In the picture of the stack, the bottom's layers are dark red on their faces and edges.
+- A swamped boat has no waterline, so her model has no such step, no such line and no red.
+- Her weight never changes what's cut out, or where it is on the sheets.
+
 ## What the brief left open
 
 - She floats level, in sea water of 1,025 kg to the cubic meter. Trim and stability aren't worked out, so don't build a real boat from this.
