@@ -79,7 +79,7 @@ The proofs are about the geometry, and cover calls that return. They take the hu
 ## Where to paint her
 
 - The model's waterline is her draft at the model's scale. It's quoted to the nearest millimeter, with a half going up.
-- A layer belongs to the bottom if its middle is at or below the exact waterline. That's measured in the cardboard itself, so the middle of layer 7 in 5 mm is 32.5 mm up. If the sea would reach the middle of a layer above her topmost, the bottom is just the layers that she has.
+- A layer belongs to the bottom if its middle is at or below the exact waterline. That's measured in the cardboard itself, so the middle of layer 7 in 5 mm is 32.5 mm up.
 - **To build her** gives the waterline and the layers to paint dark red, just before the step on the board. If no layer belongs to the bottom, it gives the waterline alone.
 - The same words are a third line in each sheet's heading, in black, and at least 1 mm clear of the parts.
 - In the picture of the stack, the bottom's layers are dark red on their faces and edges.
@@ -107,7 +107,7 @@ It's all in site/src, but for the printing test in test/.
 | Part | Files |
 |-|-|
 | The hull | design, fleet, weight, surface, hull |
-| The rules | tracing, lines, flotation, plan, model, paper, joints, kit, numbering, paging |
+| The rules | tracing, lines, flotation, plan, model, paper, joints, kit, numbering, paging, paint |
 | From geometry to drawings and words | layout, outline, camera, crossing, figures, finish |
 | The state | commission, office |
 | The views | app, controls, gallery, sheet, three_views, workshop, stack, template_sheet, outputs |
