@@ -3,6 +3,7 @@ import ./kit { Kit }
 import ./model { Model, longest_thin_cm, stiff_thickness }
 import ./office
 import ./paging { Row }
+import ./paint { Waterline, waterline_on }
 import ./paper { Paper }
 import ./stack { Stack }
 import ./template_sheet { TemplateSheet }
@@ -12,12 +13,13 @@ pub view Workshop() {
   live kit = Kit(@model, office.sheets)
   live rows = paging.rows(@kit)
   live places = paging.places(@kit, @rows)
+  live waterline = waterline_on(@model, office.plan)
 
   <div class="workshop">
     <Stack kit={@kit}/>
     <div class="bench">
       <Materials kit={@kit} sheets={paging.sheet_count(@places)}/>
-      <Instructions kit={@kit} rows={@rows}/>
+      <Instructions kit={@kit} rows={@rows} waterline={@waterline}/>
     </div>
     <div class="sheets paper-{@kit.paper.name}">
       for sheet in 1..=paging.sheet_count(@places) {
@@ -100,7 +102,7 @@ view Materials(kit: Kit, sheets: Int) {
   </section>
 }
 
-view Instructions(kit: Kit, rows: [Row]) {
+view Instructions(kit: Kit, rows: [Row], waterline: Waterline?) {
   <section>
     <h2>"To build her"</h2>
     <ol>
@@ -121,6 +123,7 @@ view Instructions(kit: Kit, rows: [Row]) {
           "The top layers are just bow and stern. Set each square end on the dashed line below it."
         </li>
       }
+      if waterline is some(afloat) { <li>{afloat.words()}</li> }
       <li>"Glue the flat back to a board, and hang her up."</li>
     </ol>
   </section>

@@ -1,0 +1,93 @@
+// Reads back all that the page says and shows of where to paint her.
+import test_tabs { BrowserTab, css }
+import ./design { Design }
+import ./model { Stock }
+import ./reading { open_boat, open_workshop }
+
+with test_tabs
+
+fn expect_paint(tab: BrowserTab, words: Str) {
+  steps = tab.texts(css(".bench li"))
+  expect steps[steps.size - 2..] == [words, "Glue the flat back to a board, and hang her up."]
+}
+
+fn expect_no_waterline(tab: BrowserTab) {
+  expect tab.has_text(css(".verdict"), "Swamped")
+  expect not tab.has_text(css(".workshop"), "waterline")
+    and not tab.has_text(css(".workshop"), "Paint")
+  expect tab.texts(css(".bench li")).all(step => not step.is_blank())
+}
+
+fn set_tonnes(tab: BrowserTab, tonnes: Str) {
+  tab.type("Weight in tonnes", tonnes)
+  tab.press("enter")
+}
+
+test "on a fresh page, 11 of the cutter's 18 layers are painted" {
+  tab = open_workshop("")
+  words = "Her waterline is 33 mm above the keel. Paint layers 1 to 11 dark red."
+  expect_paint(tab, words)
+  tab.type("Layers glued", "5")
+  expect_paint(tab, words)
+}
+
+test "at 12 t she has 9 painted, and Back brings 11 again" {
+  tab = open_workshop("")
+  set_tonnes(tab, "12")
+  expect_paint(tab, "Her waterline is 26 mm above the keel. Paint layers 1 to 9 dark red.")
+  tab.back()
+  expect_paint(tab, "Her waterline is 33 mm above the keel. Paint layers 1 to 11 dark red.")
+}
+
+test "in 5 mm cardboard, the middle of layer 7 is just under water" {
+  tab = open_workshop("card=50")
+  expect tab.is_visible("11 of 11")
+  expect_paint(tab, "Her waterline is 33 mm above the keel. Paint layers 1 to 7 dark red.")
+}
+
+test "the tug's waterline wets the foot of layer 10, but not its middle" {
+  tab = open_workshop("")
+  tab.click("Tug")
+  expect_paint(tab, "Her waterline is 27 mm above the keel. Paint layers 1 to 9 dark red.")
+}
+
+test "the 60 cm cutter has 21 layers painted, on either paper" {
+  tab = open_workshop("cm=60&card=40&sheets=small")
+  expect tab.count(css(".piece")) == 95 and tab.count(css(".template-sheet")) == 31
+  words = "Her waterline is 83 mm above the keel. Paint layers 1 to 21 dark red."
+  expect_paint(tab, words)
+  tab.click("A3 or Tabloid")
+  expect_paint(tab, words)
+}
+
+test "a light little tug has one layer painted, or none" {
+  tab = open_workshop("")
+  tab.click("Tug")
+  tab.type("Model length", "15")
+  tab.type("Cardboard", "60")
+  set_tonnes(tab, "5")
+  expect_paint(tab, "Her waterline is 4 mm above the keel. Paint layer 1 dark red.")
+  set_tonnes(tab, "1")
+  expect_paint(tab, "Her waterline is 2 mm above the keel.")
+}
+
+test "the paint follows the model's length, the cardboard and her shape" {
+  tab = open_workshop("")
+  tab.type("Model length", "18")
+  expect_paint(tab, "Her waterline is 25 mm above the keel. Paint layers 1 to 8 dark red.")
+  tab.type("Cardboard", "20")
+  expect_paint(tab, "Her waterline is 25 mm above the keel. Paint layers 1 to 12 dark red.")
+
+  // 1.67 m of her 14 comes to 21.4 mm of 180.
+  tab.type("Width", "100")
+  expect tab.has_text(css(".verdict"), "Afloat, 1.67 m deep.")
+  expect_paint(tab, "Her waterline is 21 mm above the keel. Paint layers 1 to 11 dark red.")
+}
+
+test "a swamped boat's model has no waterline and no paint, until she's lightened" {
+  tab = open_workshop("")
+  set_tonnes(tab, "51.72")
+  expect_no_waterline(tab)
+  set_tonnes(tab, "51.71")
+  expect_paint(tab, "Her waterline is 46 mm above the keel. Paint layers 1 to 15 dark red.")
+}
