@@ -2,6 +2,7 @@
 import test_tabs { BrowserTab, css }
 import ./design { Design }
 import ./model { Stock }
+import ./printout { PrintedRow, sheets_of }
 import ./reading { open_boat, open_workshop }
 
 with test_tabs
@@ -9,6 +10,9 @@ with test_tabs
 fn expect_paint(tab: BrowserTab, words: Str) {
   steps = tab.texts(css(".bench li"))
   expect steps[steps.size - 2..] == [words, "Glue the flat back to a board, and hang her up."]
+  sheets = tab.count(css(".template-sheet"))
+  expect tab.texts(css(".template-sheet > .paint")) == List<Text>.filled(sheets, words)
+  expect sheets_of(tab).map(sheet => sheet.paint?.text else "") == List.filled(sheets, words)
 }
 
 fn expect_no_waterline(tab: BrowserTab) {
@@ -16,6 +20,7 @@ fn expect_no_waterline(tab: BrowserTab) {
   expect not tab.has_text(css(".workshop"), "waterline")
     and not tab.has_text(css(".workshop"), "Paint")
   expect tab.texts(css(".bench li")).all(step => not step.is_blank())
+  expect sheets_of(tab).all(sheet => sheet.paint is none)
 }
 
 fn set_tonnes(tab: BrowserTab, tonnes: Str) {
@@ -25,16 +30,23 @@ fn set_tonnes(tab: BrowserTab, tonnes: Str) {
 
 test "on a fresh page, 11 of the cutter's 18 layers are painted" {
   tab = open_workshop("")
+  expect tab.count(css(".template-sheet")) == 3
   words = "Her waterline is 33 mm above the keel. Paint layers 1 to 11 dark red."
   expect_paint(tab, words)
   tab.type("Layers glued", "5")
   expect_paint(tab, words)
 }
 
-test "at 12 t she has 9 painted, and Back brings 11 again" {
+fn rows_by_sheet(tab: BrowserTab) -> List<List<PrintedRow>> {
+  sheets_of(tab).map(sheet => sheet.rows)
+}
+
+test "at 12 t she has 9 painted and the same parts, and Back brings 11 again" {
   tab = open_workshop("")
+  before = rows_by_sheet(tab)
   set_tonnes(tab, "12")
   expect_paint(tab, "Her waterline is 26 mm above the keel. Paint layers 1 to 9 dark red.")
+  expect rows_by_sheet(tab) == before
   tab.back()
   expect_paint(tab, "Her waterline is 33 mm above the keel. Paint layers 1 to 11 dark red.")
 }
@@ -90,4 +102,32 @@ test "a swamped boat's model has no waterline and no paint, until she's lightene
   expect_no_waterline(tab)
   set_tonnes(tab, "51.71")
   expect_paint(tab, "Her waterline is 46 mm above the keel. Paint layers 1 to 15 dark red.")
+}
+
+test "her weight changes no part's shape, label or place, even if it swamps her" {
+  tab = open_workshop("cm=30&card=60&sheets={each("small", "large")}")
+  before = rows_by_sheet(tab)
+  for tonnes in ["1", "51.71", "2000"] {
+    set_tonnes(tab, tonnes)
+    expect tab.value("Weight in tonnes") == tonnes and rows_by_sheet(tab) == before
+  }
+}
+
+test "as the browser lays them out, the words are on their sheet and touch nothing else" {
+  set_time_limit(120s)
+
+  // The first model starts with a tab, and the second has the longest words, at 104 mm and 52
+  // layers.
+  tab = open_workshop(
+    each(
+      "shape=45-10-50-25-95-15-95-30-95-80&kg=19000&cm=15&card=10",
+      "shape=0-0-100-0-0-0-0-0-0-0&kg=3000&cm=80&card=20&sheets=small",
+    )
+  )
+  tab.set_printing(true)
+  sheet = ".paper:first-child svg"
+  (paper, words) = (tab.bounding_box(css(sheet)), tab.bounding_box(css("{sheet} .paint")))
+  expect paper.x < words.x and words.x + words.width < tab.bounding_box(css("{sheet} .ruler")).x
+  others = tab.bounding_boxes(css("{sheet} :is(path, rect, text):not(.paint)"))
+  expect others.size > 5 and others.all(other => not other.overlaps(words))
 }

@@ -18,7 +18,7 @@ pub data PrintedRow {
   end_marks: List<List<Spot>>,
 }
 
-pub data PrintedSheet { view_box: Text, rows: List<PrintedRow> }
+pub data PrintedSheet { view_box: Text, paint: Lettering?, rows: List<PrintedRow> }
 
 pub fn sheets_of(tab: BrowserTab) -> List<PrintedSheet> {
   tab.click("Download SVG")
@@ -42,7 +42,8 @@ fn read_sheet(source: Str) -> PrintedSheet {
     starts.size,
     at => read_row(tags[starts[at]..(starts.get(at + 1) else tags.size)]),
   )
-  PrintedSheet { view_box: attribute(tags[0], "viewBox"), rows }
+  paint = tags.first_where(tag => has_class(tag, "paint")).map(read_lettering)
+  PrintedSheet { view_box: attribute(tags[0], "viewBox"), paint, rows }
 }
 
 fn read_row(tags: [Str]) -> PrintedRow {

@@ -5,11 +5,19 @@ import ./model { Model, border }
 import ./numbering { Label, Part, Tab, tab_height_mm }
 import ./outline { Spot }
 import ./paging { Place, Row, number_margin }
+import ./paint { Waterline }
 
 const mark_color = "#b3201a"
 const cut_width = 0.3
 
-pub view TemplateSheet(kit: Kit, rows: [Row], places: [Place], sheet: Int, name: Str) {
+pub view TemplateSheet(
+  kit: Kit,
+  rows: [Row],
+  places: [Place],
+  sheet: Int,
+  name: Str,
+  waterline: Waterline?,
+) {
   model = kit.model
   paper = kit.paper
   count = paging.sheet_count(places)
@@ -29,6 +37,9 @@ pub view TemplateSheet(kit: Kit, rows: [Row], places: [Place], sheet: Int, name:
       "For {F64(model.stock.thickness) / 10.0} mm cardboard. Layer 1 is the keel. "
       "Stack face up, with the straight edges and the red lines together."
     </text>
+    if waterline is some(afloat) {
+      <text class="paint" x="2" y="13.8" font-size="3.2">{afloat.words()}</text>
+    }
     <path
       class="ruler"
       d="M{paper.width - 52} 8v2h50v-2"

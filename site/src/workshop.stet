@@ -30,6 +30,7 @@ pub view Workshop() {
             places={@places}
             sheet={sheet}
             name={office.title}
+            waterline={@waterline}
           />
         </div>
       }

@@ -300,7 +300,7 @@ fn expect_apart(sheet: PrintedSheet, width: F64, height: F64) {
   expect sheet.view_box == "0 0 {width} {height}"
   expect not sheet.rows.is_empty()
 
-  // The heading's words end 11 mm down.
+  // The heading's first two lines end 11 mm down.
   var used_to = 11.0
   for row in sheet.rows {
     expect row.margin.text == "{row.number}" and (row.at.x + row.margin.x).is_near(10.0, 0.001)
@@ -309,6 +309,12 @@ fn expect_apart(sheet: PrintedSheet, width: F64, height: F64) {
     // A part's corners are rounded to a hundredth, so the margin's edge has to be too.
     expect all.left >= (14.0 - row.at.x - 0.000001).round_to(2) and row.at.x + all.right < width
     expect row.at.y + all.top >= used_to + 3.0 and row.at.y + all.bottom < height
+
+    // The tails of letters hang less than a quarter of their size below the line.
+    if sheet.paint is some(words) {
+      expect row.at.y + all.top >= words.y + words.size / 4.0 + 1.0
+    }
+
     if row.cuts is [stern, bow] { expect bounds(stern).right <= bounds(bow).left }
     used_to = row.at.y + all.bottom
   }
