@@ -82,7 +82,7 @@ The proofs are about the geometry, and cover calls that return. They take the hu
 - A layer belongs to the bottom if its middle is at or below the exact waterline. That's measured in the cardboard itself, so the middle of layer 7 in 5 mm is 32.5 mm up.
 - **To build her** gives the waterline and the layers to paint dark red, just before the step on the board. If no layer belongs to the bottom, it gives the waterline alone.
 - The same words are a third line in each sheet's heading, in black, and at least 1 mm clear of the parts.
-- In the picture of the stack, the bottom's layers are dark red on their faces and edges.
+- In the picture of the stack, the bottom's layers are dark red on their faces and edges. Their joints are pale, since a dark line would be lost there.
 - A swamped boat has no waterline, so her model has no such step, no such line and no red.
 - Her weight never changes what's cut out, or where it is on the sheets.
 

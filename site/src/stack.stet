@@ -8,14 +8,29 @@ import ./outline
 const degrees_per_pixel = 0.25
 const degrees_per_key = 5.0
 
-pub view Stack(kit: Kit) {
+// A layer's colors. A dark line would be lost on dark red, so a joint there is pale.
+table Coat | top: Literal | underside: Literal | rim: Literal | seam: Literal | joint: Literal {
+  bare     | "#e6c99b"    | "#7a5730"          | "#6b4c27"    | "#4a3218"     | "#24160a"
+  red      | "#a83434"    | "#771c1c"          | "#2e0606"    | "#1c0303"     | "#f6dcc8"
+}
+
+// The hue, saturation and lightness of an edge.
+fn Coat.edge(self, shade: Int) -> (Int, Int, Int) {
+  match self {
+    :bare => (33, 44, 33 + 3 * shade)
+    :red => (0, 64, 28 + shade)
+  }
+}
+
+// The layers from 1 to `painted` are her bottom.
+pub view Stack(kit: Kit, painted: Int) {
   // This is none for the finished model, so that it stays whole if it gains layers.
   var stop_at: Int? = none
   live count = kit.model.templates.size
   live glued = min(@stop_at else @count, @count)
 
   <div class="stack-picture">
-    <Turntable kit={kit} glued={@glued}/>
+    <Turntable kit={kit} glued={@glued} painted={painted}/>
     <div class="dial">
       <label for="glued">"Layers glued"</label>
       <input
@@ -32,7 +47,7 @@ pub view Stack(kit: Kit) {
   </div>
 }
 
-view Turntable(kit: Kit, glued: Int) {
+view Turntable(kit: Kit, glued: Int, painted: Int) {
   var camera = Camera {}
   var is_held = false
   live length = kit.model.on_model(kit.model.hull.length)
@@ -62,7 +77,8 @@ view Turntable(kit: Kit, glued: Int) {
     // The layers that are farther from the eye are painted first.
     layers = kit.model.templates.filter(template => template.number <= glued)
     for template in (if @camera.tilt >= 0.0 { layers } else { layers.reversed() }) {
-      <Layer kit={kit} template={template} camera={@camera}/>
+      coat = if template.number <= painted { Coat.red } else { Coat.bare }
+      <Layer kit={kit} template={template} coat={coat} camera={@camera}/>
     }
   </svg>
 }
@@ -81,7 +97,7 @@ view Board(model: Model, camera: Camera) {
   <path d={outline.closed(front)} fill="#2c4a43"/>
 }
 
-view Layer(kit: Kit, template: Template, camera: Camera) {
+view Layer(kit: Kit, template: Template, coat: Coat, camera: Camera) {
   model = kit.model
 
   <g class="layer" data-layer={template.number} stroke-width={F64(model.stock.length) / 80.0}>
@@ -90,20 +106,31 @@ view Layer(kit: Kit, template: Template, camera: Camera) {
       <path
         d={slab.seam}
         fill="none"
-        stroke="#4a3218"
+        stroke={coat.seam}
         stroke-width={F64(model.stock.length) / 28.0}
       />
       for shade, edge in slab.edges if not edge.is_empty() key shade {
-        <path d={edge} fill="hsl(33 44% {33 + 3 * shade}%)" stroke="hsl(33 44% {33 + 3 * shade}%)"/>
+        (hue, saturation, lightness) = coat.edge(shade)
+        <path
+          class="edge"
+          d={edge}
+          fill="hsl({hue} {saturation}% {lightness}%)"
+          stroke="hsl({hue} {saturation}% {lightness}%)"
+        />
       }
       <path
         class="face"
         d={slab.face}
-        fill={if camera.tilt >= 0.0 { "#e6c99b" } else { "#7a5730" }}
-        stroke="#6b4c27"
+        fill={if camera.tilt >= 0.0 { coat.top } else { coat.underside }}
+        stroke={coat.rim}
       />
       for at, part in kit.layers[template.number - 1].pieces[index].outlines if at > 0 key at {
-        <path class="joint" d={camera.joint(model, piece, part[0])} fill="none" stroke="#24160a"/>
+        <path
+          class="joint"
+          d={camera.joint(model, piece, part[0])}
+          fill="none"
+          stroke={coat.joint}
+        />
       }
     }
   </g>

@@ -16,7 +16,7 @@ pub view Workshop() {
   live waterline = waterline_on(@model, office.plan)
 
   <div class="workshop">
-    <Stack kit={@kit}/>
+    <Stack kit={@kit} painted={@waterline?.bottom_layers else 0}/>
     <div class="bench">
       <Materials kit={@kit} sheets={paging.sheet_count(@places)}/>
       <Instructions kit={@kit} rows={@rows} waterline={@waterline}/>
