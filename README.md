@@ -12,7 +12,7 @@ A web page that draws the lines of a boat, floats her, and gives you a framed pl
 - Slide from **tug to yacht**, and then adjust her bow, stern, width and fullness. The first slider sets all the others, and the weight too.
 - Set her **weight**, and she settles to the depth that it demands.
 - On the **framed plan**, point at a crossing of two slices, or choose it under **Find a crossing**, to see the same point in all three views. Give her a name, and choose a paper.
-- Under **Cardboard model**, set the model's length, from 15 to 80 cm, your cardboard's thickness and the paper to print on. Long layers come in parts, which are laid like bricks. Print at 100%, and check the 50 mm ruler on each sheet.
+- Under **Cardboard model**, set the model's length, from 15 to 80 cm, your cardboard's thickness and the paper to print on. Long layers come in parts, which are laid like bricks. Each sheet says which layers to paint as her bottom. Print at 100%, and check the 50 mm ruler on each sheet.
 - **Print** and **Download SVG** take whichever tab is open. The boat is kept in the address, so a link shares her and Back undoes a change.
 
 ## The rules that it keeps
@@ -63,6 +63,15 @@ The proofs are about the geometry, and cover calls that return. They take the hu
 - Proved: it's the distance from the aftmost point of any template's pieces to the foremost, at the model's scale, to the nearest millimeter.
 - Only tested: that the page prints that figure, and that it matches the pieces as they're drawn.
 
+**The model's waterline is the plan's, at the model's scale** (paint.stet).
+- Proved: a model has a waterline just when its plan has. The height that's quoted is that of the plan's own slice, at the model's scale, to the nearest millimeter with a half going up. A layer belongs to the bottom just when its middle is at or below the exact height, and no layer is named that she hasn't got. The paint ends within half a layer and half a millimeter of the quoted height, unless she runs out of layers below there.
+- Only tested, by reading them back: the wording, and that the step, every sheet and the picture agree on it and on the layers. The height is also measured on the plan as it's drawn, for generated boats and models.
+- Only tested: that the words are in the download, and are clear of the ruler and the parts under the print styles. That layers and joints can be made out on the red was judged by eye.
+
+**Her weight never changes what's cut out** (hull.stet).
+- Proved: at any weight she has the very same hull, and that's all of her that the templates are made from.
+- Only tested: that each part keeps its shape, its label and its place on the sheets, from 1 t to swamped.
+
 ## Size, paper and parts
 
 - Over 38 cm, the cardboard is at least 2 mm. Anything thinner, from a slider or a link, becomes 2 mm, and stays so if she's shortened again. **Materials** says why whenever she's over 38 cm in 2 mm.
@@ -84,7 +93,6 @@ The proofs are about the geometry, and cover calls that return. They take the hu
 - The same words are a third line in each sheet's heading, in black, and at least 1 mm clear of the parts.
 - In the picture of the stack, the bottom's layers are dark red on their faces and edges. Their joints are pale, since a dark line would be lost there.
 - A swamped boat has no waterline, so her model has no such step, no such line and no red.
-- Her weight never changes what's cut out, or where it is on the sheets.
 
 ## What the brief left open
 

@@ -2,7 +2,7 @@
 //
 // Lengths are whole micrometers. That's far finer than any drawing shows, and it lets two slices
 // share a point exactly, with no tolerance.
-import ./design { Design }
+import ./design { Design, Kilograms }
 import ./surface { Surface }
 
 pub const millimeter = 1_000
@@ -15,6 +15,11 @@ pub type Hull { pub readonly length: Int, surface: Surface } where 8 * meter <= 
 
 pub fn Hull.new(design: Design) -> Hull {
   Hull { length: 8 * meter + design.setting(:length) * meter / 5, surface: Surface(design) }
+}
+
+// A model and its parts are made from the hull alone, so her weight never changes what's cut out.
+pub proof fn weight_leaves_hull_alone(design: Design, weight: Kilograms) {
+  claim identical(Hull(Design { ..design, weight }), Hull(design))
 }
 
 pub fn Hull.half_beam(self) -> Int {

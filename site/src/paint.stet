@@ -6,8 +6,22 @@ import ./plan { Plan }
 // `height_mm` is rounded, for quoting. The bottom is the layers from 1 to `bottom_layers`.
 pub data Waterline { height_mm: Int, bottom_layers: Int }
 
-// A swamped boat has none.
 pub fn waterline_on(model: Model, plan: Plan) -> Waterline? {
+  require model.hull.length == plan.lines.hull.length
+
+  // The model has a waterline just when the plan has, and it's that slice at the model's scale.
+  claim (result is none) == not plan.names.has(:waterline)
+  claim every index, name in plan.names {
+    if name is :waterline {
+      plan.lines.slices[index].plane is :level(z)
+        and result is some(found)
+        and found.is_at(z, model)
+    }
+  }
+
+  // Nobody is told to paint a layer that she hasn't got.
+  claim if result is some(found) { 0 <= found.bottom_layers <= model.templates.size }
+
   :afloat(draft_mm) = plan.flotation else return none
 
   // Heights here are in tenths of a millimeter times the hull's length, which keeps them exact.
@@ -15,9 +29,33 @@ pub fn waterline_on(model: Model, plan: Plan) -> Waterline? {
   height = draft_mm * millimeter * model.stock.length * 100
   layer = model.stock.thickness * model.hull.length
   one_mm = 10 * model.hull.length
+  first_dry = model.templates.find_where(it => (2 * it.number - 1) * layer > 2 * height)
   Waterline {
     height_mm: (2 * height + one_mm) / (2 * one_mm),
-    bottom_layers: model.templates.count(it => (2 * it.number - 1) * layer <= 2 * height),
+    bottom_layers: first_dry else model.templates.size,
+  }
+}
+
+// A height of `z` on the boat is `z * cm * 10 / length` millimeters on the model. Both sides of
+// each comparison are multiplied up, so that nothing is rounded.
+spec fn Waterline.is_at(self, z: Int, model: Model) -> Bool {
+  (cm, length) = (model.stock.length, model.hull.length)
+  (2 * @height_mm - 1) * length <= 2 * z * cm * 10 < (2 * @height_mm + 1) * length
+    and every number in 1..=model.templates.size {
+      (foot, top) = ((number - 1) * model.stock.thickness, number * model.stock.thickness)
+      (number <= @bottom_layers) == ((foot + top) * length <= 2 * z * cm * 100)
+    }
+}
+
+// The paint ends within half a layer and half a millimeter of the height that's quoted, unless she
+// runs out of layers below there.
+pub proof fn paint_meets_waterline(model: Model, plan: Plan) {
+  require model.hull.length == plan.lines.hull.length
+  claim if waterline_on(model, plan) is some(found) {
+    tenths_over = found.bottom_layers * model.stock.thickness - found.height_mm * 10
+    2 * tenths_over <= model.stock.thickness + 10
+      and (found.bottom_layers == model.templates.size
+        or -2 * tenths_over <= model.stock.thickness + 10)
   }
 }
 
