@@ -147,7 +147,9 @@ test "as the browser lays them out, the words are on their sheet and touch nothi
     )
   )
   tab.set_printing(true)
-  sheet = ".paper:first-child svg"
+
+  // With no tab in its first row, a later sheet has the margin's number right under the words too.
+  sheet = ".paper:{each("first", "last")}-child svg"
   (paper, words) = (tab.bounding_box(css(sheet)), tab.bounding_box(css("{sheet} .paint")))
   expect paper.x < words.x and words.x + words.width < tab.bounding_box(css("{sheet} .ruler")).x
   others = tab.bounding_boxes(css("{sheet} :is(path, rect, text):not(.paint)"))
