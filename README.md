@@ -17,60 +17,62 @@ A web page that draws the lines of a boat, floats her, and gives you a framed pl
 
 ## The rules that it keeps
 
-The proofs are about the geometry, and cover calls that return. They take the hull's surface as its formula gives it, and of that formula only the proportions of beam, depth and height are proved. That it never panics, never narrows on the way up or widens toward an end, and joins smoothly amidships is only tested. So is all that's drawn, worded or printed, by reading it back from the page.
+The proofs are about the geometry, before anything is drawn. These gaps hold for every rule below:
+- All that's drawn, worded, printed or downloaded is only tested, by reading it back from the page. So is the way from the sliders and links to the geometry.
+- Of the hull's shape, only the proportions of beam, depth and height are proved. It's only tested that she never narrows on the way up, never widens toward an end, and joins smoothly amidships.
+- It isn't proved that the code never stops with an error, which Stet calls a panic. No test has seen one.
 
 **The three views agree wherever their slices cross** (plan.stet, lines.stet and layout.stet).
-- Proved of the plan: the hull that's sliced is the design's. It has each station, level and buttock just once, and each is cut in the plane that its name and number say.
-- Proved of the slices: each point is in its slice's plane and on the hull's one surface, since any traced point that isn't is left out. If it's in another slice's plane too, that slice has exactly the same point. If the line in which two planes cross is inside the hull where she's fullest, which is at the center, the deck or the widest section, both slices have a point where it comes out, unless that's above the deck. No point of the surface that was traced for a slice is lost.
-- Proved of the views: a point of the hull has a place in each that gives two of its three measurements, all at one scale, so any two views agree on the one that they share. The room set aside for each view is on the paper, and clear of the others.
-- Only tested: that every plane does meet the hull, and that each curve is whole, in order, stops at the deck and has no further crossing without a point. That's tried on generated hulls and on all 1,024 combinations of the shape sliders' ends.
-- Only tested: that the lines on the page go through those places. Every point of every slice is measured in all three views, for generated and extreme boats, afloat and swamped.
+- Proved: the plan has each station, level and buttock just once, cut from your boat where its number says. Every point of a slice is on her surface.
+- Proved: where one slice has a point in another's plane, the other has exactly the same point. If she has the shape described above, two slices do have such a point where they cross below the deck.
+- Proved: the views have one scale, and any two agree on the measurement that they share. The space for each is on the paper, and clear of the others.
+- Only tested: that every slice meets the hull, and that its curve is whole, in order, stops at the deck and misses no crossing. That's tried on generated hulls, and on all 1,024 combinations of the shape sliders' ends.
 
 **A hull that can't carry its weight is swamped, and gets no waterline** (flotation.stet and plan.stet).
-- Proved: the water that each millimeter displaces is measured on the same hull that's sliced.
-- Proved, given those measurements: she's swamped just when she outweighs all of that water, which is just when she's over the capacity that's worked out for her. Otherwise her draft is the first millimeter that displaces her weight. It's never above the deck, and less weight never makes it deeper. A plan has one waterline just when she floats, and has it at that draft.
-- Only tested: the measuring itself, which is held to within 1% of a second method, and that the page stamps her as swamped and draws no sea.
+- Only tested: how much water she displaces at each depth, which is held to within 1% of a second method. The proofs take those figures as right.
+- Proved: the hull that's floated is the one that's sliced. She's swamped just when she outweighs the water that she'd displace up to the lowest point of her deck, and that's the capacity that's worked out for her.
+- Proved: otherwise her draft is the first millimeter that displaces her weight. It's never above the deck, and less weight never makes it deeper. The plan has one waterline, at that draft, and has none if she's swamped.
 
 **There's one template for each cardboard layer, numbered from the keel up** (model.stet).
-- Proved of the templates: there are as many as there are whole layers in the hull's height. They're numbered 1, 2, 3 and so on, and each is cut halfway up its own layer, to the micrometer. Up to the dip in the deck each is one piece, and above it one or two, of at least three points each. Each has all of the outline that's traced at its height, except that a stern piece is left off just when less than 4 mm of it would rest on the layer below.
-- Checked on every call: that a layer above the dip has a piece at all. The code panics if it hasn't, which no test has seen.
-- Only tested: that the traced outline has the hull's shape, runs from stern to bow and misses no piece above the dip, and that every piece rests on the layer below and has a mark to line it up by.
+- Proved: there are as many templates as there are whole layers in her height. They're numbered 1, 2, 3 and so on, and each is cut halfway up its own layer.
+- Proved: a template is one piece up to the dip in the deck, and one or two above it. It keeps all of the outline that was traced for it, but for a stern piece that would rest on less than 4 mm of the layer below.
+- Checked on every call, with a panic if it fails: that a layer above the dip has a piece at all.
+- Only tested: that the traced outline has the hull's shape, runs from stern to bow and misses no piece, and that every piece rests on the layer below and has a mark to line it up by.
 
-**Butted together in letter order, a layer's parts make exactly its one template, on either paper** (kit.stet and joints.stet).
-- Proved: each part shares a corner with the next, which is on the template's own line, to a micrometer at the boat's size. Without those corners, the parts' points are just the piece's, in order, with none lost or doubled.
-- Proved: a piece is whole just when it's no longer than its paper allows. Any other has the number of parts given below, each from 40 mm to that length.
-- Only tested: that the papers' table has the right lengths, and that the parts as they're drawn are cut square and butt into their template at true size.
+**A layer's parts make exactly its one template, on either paper** (kit.stet and joints.stet).
+- Proved: the parts of each piece, butted in order, make that piece, with nothing lost or doubled. A separate stern piece is lettered along with the bow's parts, but isn't butted to them.
+- Proved: a piece stays whole just when it's no longer than its paper allows. Any other has the number of parts given under "Size, paper and parts", each from 40 mm to that length.
+- Only tested: that the lengths allowed for each paper are the right ones.
 
 **She has no weak seam** (kit.stet and joints.stet).
-- Proved: every joint is at least 20 mm from every joint in the layers just above and below, and in one of them a single part reaches 20 mm to each side of it. It's at least 5 mm from its own layer's red marks.
-- Checked on every call: that each joint has such a place at all. The code panics if it hasn't, which no test has seen. In a one-off run of 240,000 random models on both papers, every joint had at least 17 places to choose from, a millimeter apart.
+- Proved: every joint is at least 20 mm from every joint in the layers just above and below. In one of those layers, a single part reaches 20 mm to each side of it. It's at least 5 mm from its own layer's red marks.
+- Checked on every call, with a panic if it fails: that each joint has such a place at all. In a one-off run of 240,000 random models on both papers, every joint had at least 17 places to choose from, a millimeter apart.
 
 **Everything to cut is whole on one sheet** (paging.stet).
-- Proved: each part is in just one row, in order from the keel up and from stern to bow. A row is at least 3 mm higher than its parts and any tabs. No two rows overlap, and none covers the heading. A row stays on its sheet if it's no broader than half the hull's beam. A part's ends and its tab are between the margin and the sheet's edge if those ends are within the hull's length.
-- Only tested: that every part is within that breadth and that length, that two pieces in one row are apart, and that the page draws each part in its row, with the red marks that fall on it.
-- Only tested, by printing to PDF in test/print.mjs: each sheet comes out whole and at true size, with its tabs, on a page of its own. That's tried for each length up to 38 cm on its usual papers, for a model in parts on each of the four papers, and for the largest model on A4. The plan takes one page. Nothing has been printed on real paper.
+- Proved: each part is in just one row, in order from the keel up and from stern to bow. A row is at least 3 mm higher than its parts and their tabs. No two rows overlap, and all are below the space that's kept for the heading.
+- Proved: a part's ends, its breadth and its tab all fit on its sheet, provided that the parts stay within the hull's length and half her beam.
+- Only tested: that they do stay within those, and that two pieces in one row are apart.
+- Only tested, by printing to PDF in test/print.mjs: that each sheet comes out whole and at true size, on a page of its own. That's tried for each length up to 38 cm on its usual papers, for a model in parts on each of the four papers, and for the largest model on A4. The plan takes one page. Nothing has been printed on real paper.
 
-**Everything to cut has its own label just once, on itself or on its tab** (numbering.stet).
-- Proved: each part's label is its layer's number, with a, b, c and so on in order just when that layer has a joint. It gets one place, which is a box on the part or else a tab. A box is large enough for the label in type of at least 2.5 mm, taking each character to be 0.6 em wide. It's between the part's ends, and has its two outer corners in the hull. A tab is 8 to 11 mm long, and is joined along all of its own length or all of its part's. It passes neither end of the model's length unless its part does, and its row has room for it above the straight edge.
-- Only tested: that a part under 2.5 mm broad always gets a tab and one of 10 by 10 mm never does, and that a tab is clear of the other parts and of the lettering.
-- Only tested, by reading the sheets back: that each cutting line has the right label wholly inside it, once, and that a part has its true shape when its tab is snipped off.
+**Everything to cut is labeled just once, on itself or on its tab** (numbering.stet).
+- Proved: the label is the layer's number. In a layer that has a joint, it also has a letter, in order from a. In any other, a stern piece and a bow piece have the same label.
+- Proved: each label has either a box or a tab. A box is between its part's ends, has its corners in the hull, and holds type of at least 2.5 mm, if a character is no wider than 0.6 of the type's size. A tab is 8 to 11 mm long, is joined to its part, and has room in its row.
+- Only tested: that a label really lies inside the line that's cut along, that a part under 2.5 mm broad always gets a tab and one of 10 by 10 mm never does, and that a tab touches nothing else and can be snipped off to leave the true shape.
 
 **A model over 38 cm has cardboard of at least 2 mm** (model.stet).
-- Proved: given a length and a thickness, thinner cardboard becomes 2 mm just when she's over 38 cm, and nothing else changes.
-- Only tested: that the sliders and links go by that, and that the page says why.
+- Proved: thinner cardboard becomes 2 mm just when she's over 38 cm, and nothing else changes.
 
 **The length that's quoted is that of the stack** (model.stet).
-- Proved: it's the distance from the aftmost point of any template's pieces to the foremost, at the model's scale, to the nearest millimeter.
-- Only tested: that the page prints that figure, and that it matches the pieces as they're drawn.
+- Proved: it's the distance from the aftmost point of any piece to the foremost, at the model's scale, to the nearest millimeter.
 
 **The model's waterline is the plan's, at the model's scale** (paint.stet).
-- Proved: a model has a waterline just when its plan has. The height that's quoted is that of the plan's own slice, at the model's scale, to the nearest millimeter with a half going up. A layer belongs to the bottom just when its middle is at or below the exact height, and no layer is named that she hasn't got. The paint ends within half a layer and half a millimeter of the quoted height, unless she runs out of layers below there.
-- Only tested, by reading them back: the wording, and that the step, every sheet and the picture agree on it and on the layers. The height is also measured on the plan as it's drawn, for generated boats and models.
-- Only tested: that the words are in the download, and are clear of the ruler and the parts under the print styles. That layers and joints can be made out on the red was judged by eye.
+- Proved: a model has a waterline just when its plan has. Its height is the plan's at the model's scale, to the nearest millimeter with a half going up.
+- Proved: a layer belongs to the bottom just when its middle is at or below the exact height, and only layers that she has are counted. The paint ends within half a layer, plus half a millimeter, of the quoted height, unless she runs out of layers below there.
+- Only tested: that the step, every sheet and the picture agree on which layers to paint, and that the words are clear of the ruler and the parts. That layers and joints can be made out on the red was judged by eye.
 
 **Her weight never changes what's cut out** (hull.stet).
-- Proved: at any weight she has the very same hull, and that's all of her that the templates are made from.
-- Only tested: that each part keeps its shape, its label and its place on the sheets, from 1 t to swamped.
+- Proved: at any weight she has the very same hull.
+- Only tested: that her weight doesn't reach the templates in some other way. Each part keeps its shape, its label and its place on the sheets, from 1 t to swamped.
 
 ## Size, paper and parts
 
