@@ -98,6 +98,27 @@ async function checkTemplates(tab, { boat = wideTug, cm, card, chosen, loaded, p
   }
 }
 
+// A PDF has no spaces where lines break, so text is compared without any.
+const squeezed = (text) => text.replace(/\s/g, "");
+
+async function checkSteps(tab, page, name) {
+  const steps = await tab.run(() => [...document.querySelectorAll(".bench li")].map((step) => step.textContent));
+  const words = [name, "To build her", ...steps.map((step, index) => `${index + 1}. ${step}`)].join(" ");
+  assert.equal(squeezed(page.text()), squeezed(words), "the first page should have just her name and her steps");
+}
+
+async function checkPages(tab, { address, name = "Marigold", paper, sheets }) {
+  console.log(`The steps and ${sheets} sheets of ${address}, on ${paper.name}`);
+  await openWorkshop(tab, address);
+  const pages = pagesOf(await tab.print(paper));
+  assert.equal(pages.length, 1 + sheets, "there should be a page of steps, and one for each sheet");
+  await checkSteps(tab, pages[0], name);
+  for (const [index, page] of pages.entries()) {
+    checkPaper(page, paper);
+    if (index > 0) assert(page.text().startsWith(`${name}, sheet ${index} of ${sheets}`), page.text());
+  }
+}
+
 async function checkPlan(tab, paper) {
   console.log(`The plan, with ${paper.name} loaded`);
   const pages = pagesOf(await tab.print(paper));
@@ -161,6 +182,8 @@ async function checkLargestRedraws(tab) {
 
 await withTab(process.env.SITE, async (tab) => {
   const [small, large] = [[a4, letter], [a3, tabloid]];
+  for (const paper of small) await checkPages(tab, { address: "/", paper, sheets: 3 });
+
   for (const job of [
     { cm: 24, card: 30, loaded: a4, printed: a4, promised: small },
     { cm: 24, card: 10, loaded: letter, printed: letter, promised: small },

@@ -20,13 +20,22 @@ pub data PrintedRow {
 
 pub data PrintedSheet { view_box: Text, paint: Lettering?, rows: List<PrintedRow> }
 
-pub fn sheets_of(tab: BrowserTab) -> List<PrintedSheet> {
+pub fn download(tab: BrowserTab) -> Text {
   tab.click("Download SVG")
   files = tab.downloads()
-  text = files[files.size - 1].text()
+  files[files.size - 1].text()
+}
 
-  // The first of these drawings holds the others.
-  text.split_text("<svg ").list()[2..].map(read_sheet)
+pub fn sheets_of(tab: BrowserTab) -> List<PrintedSheet> {
+  file = download(tab)
+  file.split_text("<svg ").list().filter(svg => has_class(svg, "template-sheet")).map(read_sheet)
+}
+
+// All that the file says before its first sheet, with one space between words.
+pub fn words_above_sheets(tab: BrowserTab) -> Text {
+  file = download(tab)
+  tags = file.cut_text(` class="template-sheet"`).0.split('<').list()
+  tags.filter_map(tag => tag.cut('>').1).join(" ").words().list().join(" ")
 }
 
 pub fn rows_of(tab: BrowserTab) -> List<PrintedRow> { sheets_of(tab).flat_map(sheet => sheet.rows) }

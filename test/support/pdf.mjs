@@ -1,18 +1,53 @@
-// Reads just enough of a PDF that Chromium wrote to measure the shapes on each page.
+// Reads just enough of a PDF that Chromium wrote to measure the shapes on each page, and read it.
 import { inflateSync } from "node:zlib";
 
 const mmPerPoint = 25.4 / 72;
 
-// Each page has a width, a height and its shapes, all in millimeters.
+// Each page has a width, a height and its shapes, all in millimeters, and can give its text.
 export function pagesOf(pdf) {
   const text = pdf.toString("latin1");
   const pages = text.matchAll(/\/Type \/Page\s.*?\/MediaBox \[0 0 (\S+) (\S+)\].*?\/Contents (\d+) 0 R/gs);
   return [...pages].map(([, width, height, contents]) => {
-    const head = new RegExp(`\\n${contents} 0 obj\\s.*?/Length (\\d+)>> stream\\n`, "s").exec(text);
-    const start = head.index + head[0].length;
-    const commands = inflateSync(pdf.subarray(start, start + Number(head[1]))).toString("latin1");
-    return { width: width * mmPerPoint, height: height * mmPerPoint, shapes: shapesIn(commands) };
+    const commands = streamOf(text, contents);
+    return {
+      width: width * mmPerPoint,
+      height: height * mmPerPoint,
+      shapes: shapesIn(commands),
+      text: () => textIn(commands, text),
+    };
   });
+}
+
+function streamOf(text, number) {
+  const head = new RegExp(`\\n${number} 0 obj\\s.*?/Length (\\d+)>> stream\\n`, "s").exec(text);
+  const start = head.index + head[0].length;
+  return inflateSync(Buffer.from(text.slice(start, start + Number(head[1])), "latin1")).toString("latin1");
+}
+
+// The letters are in the order that they're drawn, with nothing between one line and the next.
+function textIn(commands, text) {
+  let font, letters = "";
+  for (const [, number, codes] of commands.matchAll(/\/F(\d+) \S+ Tf|<(\w+)> Tj/g)) {
+    if (number) font = fontOf(text, number);
+    else for (const code of codes.match(font.code)) letters += font.letters.get(parseInt(code, 16));
+  }
+
+  return letters;
+}
+
+// A font has its own codes, and a table of the letters that single codes and ranges stand for.
+function fontOf(text, number) {
+  const table = streamOf(text, new RegExp(`\\n${number} 0 obj\\s.*?/ToUnicode (\\d+) 0 R`, "s").exec(text)[1]);
+  const [heading, rows] = table.split("endcodespacerange");
+  const letters = new Map();
+  for (const [, first, last = first, units] of rows.matchAll(/^<(\w+)> (?:<(\w+)> )?<(\w+)>$/gm)) {
+    const start = Buffer.from(units, "hex").swap16().toString("utf16le");
+    for (let step = 0; step <= parseInt(last, 16) - parseInt(first, 16); step++) {
+      letters.set(parseInt(first, 16) + step, step ? String.fromCodePoint(start.codePointAt(0) + step) : start);
+    }
+  }
+
+  return { letters, code: heading.includes("<FFFF>") ? /..../g : /../g };
 }
 
 // Each shape has its bounds, and its color if it's filled.
