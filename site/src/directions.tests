@@ -1,7 +1,10 @@
 // Reads back what a builder is told to do, on the screen, on paper and in the download.
 import test_tabs { BrowserTab, css }
-import ./printout { words_above_sheets }
-import ./reading { open_workshop }
+import ./design { Design }
+import ./model { Stock }
+import ./paper { Paper }
+import ./printout { download, rows_in, words_above_sheets }
+import ./reading { open_boat, open_workshop }
 
 with test_tabs
 
@@ -32,8 +35,46 @@ test "a fresh page's download begins with her name and six steps, which aren't c
     "Her waterline is 33 mm above the keel. Paint layers 1 to 11 dark red.",
     "Glue the flat back to a board, and hang her up.",
   ]
-  expect words_above_sheets(tab) == as_a_page("Marigold", steps)
+  expect words_above_sheets(download(tab)) == as_a_page("Marigold", steps)
   expect tab.has_text(css(".bill"), "take 3 sheets")
   expect tab.texts(css(".template-sheet > text:first-of-type"))
     == List.filled_by(3, index => "Marigold, sheet {index + 1} of 3")
+}
+
+// The screen, the paper and the download each have all of the steps, just once.
+fn expect_same_steps(tab: BrowserTab, file: Str, name: Str) {
+  steps = steps_on_screen(tab)
+  expect words_above_sheets(file) == as_a_page(name, steps)
+  expect tab.texts(css(".step")).is_empty()
+  tab.set_printing(true)
+  expect tab.texts(css(".step")) == steps and steps_on_screen(tab).is_empty()
+  tab.set_printing(false)
+}
+
+// Whichever red lines she's told to keep together, they're all at one place along the boat. A
+// layer that has none of those is placed by the step on dashed lines.
+fn expect_lined_up(file: Str) {
+  rows = rows_in(file)
+  is_solid_only = not file.contains("the red lines")
+  lines = rows.flat_map(row => row.middle_marks + if is_solid_only { [] } else { row.end_marks })
+  expect lines.all(line => line[0].x == lines[0][0].x)
+  for row in rows {
+    if not rows.any(own => own.number == row.number and not own.middle_marks.is_empty()) {
+      expect rows.any(below => below.number == row.number - 1 and not below.end_marks.is_empty())
+      expect words_above_sheets(file).contains("Set each square end on the dashed line below it.")
+    }
+  }
+}
+
+test "any model can be built from its paper or its download alone" (
+  design: Design,
+  stock: Stock,
+  chosen: Paper?,
+) {
+  set_time_limit(120s)
+  tab = open_boat(design, stock, chosen)
+  tab.click("Cardboard model")
+  file = download(tab)
+  expect_lined_up(file)
+  expect_same_steps(tab, file, "Marigold")
 }

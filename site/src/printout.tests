@@ -26,19 +26,21 @@ pub fn download(tab: BrowserTab) -> Text {
   files[files.size - 1].text()
 }
 
-pub fn sheets_of(tab: BrowserTab) -> List<PrintedSheet> {
-  file = download(tab)
+pub fn sheets_of(tab: BrowserTab) -> List<PrintedSheet> { sheets_in(download(tab)) }
+
+fn sheets_in(file: Str) -> List<PrintedSheet> {
   file.split_text("<svg ").list().filter(svg => has_class(svg, "template-sheet")).map(read_sheet)
 }
 
 // All that the file says before its first sheet, with one space between words.
-pub fn words_above_sheets(tab: BrowserTab) -> Text {
-  file = download(tab)
+pub fn words_above_sheets(file: Str) -> Text {
   tags = file.cut_text(` class="template-sheet"`).0.split('<').list()
   tags.filter_map(tag => tag.cut('>').1).join(" ").words().list().join(" ")
 }
 
-pub fn rows_of(tab: BrowserTab) -> List<PrintedRow> { sheets_of(tab).flat_map(sheet => sheet.rows) }
+pub fn rows_of(tab: BrowserTab) -> List<PrintedRow> { rows_in(download(tab)) }
+
+pub fn rows_in(file: Str) -> List<PrintedRow> { sheets_in(file).flat_map(sheet => sheet.rows) }
 
 fn read_sheet(source: Str) -> PrintedSheet {
   tags = source.split('<').list()
