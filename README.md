@@ -74,6 +74,14 @@ The proofs are about the geometry, before anything is drawn. These gaps hold for
 - Proved: at any weight she has the very same hull.
 - Only tested: that her weight doesn't reach the templates in some other way. Each part keeps its shape, its label and its place on the sheets, from 1 t to swamped.
 
+**The steps are the same on the screen, on paper and in the download** (directions.stet).
+- Only tested: that all three have the same words, that the page of steps is whole and clear of sheet 1, and that the solid red lines are all at one place along the boat.
+
+## The directions
+
+- Print gives **To build her**, with her name and all its steps, on a page of its own before sheet 1, on the same paper. The download has that page above sheet 1. It isn't counted as a sheet, and the screen has the steps only beside the picture of the stack.
+- Layers are stacked by their solid red lines, as the steps and each sheet's heading say. A dashed line shows where a square end of the layer above goes.
+
 ## Size, paper and parts
 
 - Over 38 cm, the cardboard is at least 2 mm. Anything thinner, from a slider or a link, becomes 2 mm, and stays so if she's shortened again. **Materials** says why whenever she's over 38 cm in 2 mm.
@@ -117,10 +125,10 @@ It's all in site/src, but for the printing test in test/.
 | Part | Files |
 |-|-|
 | The hull | design, fleet, weight, surface, hull |
-| The rules | tracing, lines, flotation, plan, model, paper, joints, kit, numbering, paging, paint |
+| The rules | tracing, lines, flotation, plan, model, paper, joints, kit, numbering, paging, paint, directions |
 | From geometry to drawings and words | layout, outline, camera, crossing, figures, finish |
 | The state | commission, office |
-| The views | app, controls, gallery, sheet, three_views, workshop, stack, template_sheet, outputs |
+| The views | app, controls, gallery, sheet, three_views, workshop, stack, steps_page, template_sheet, outputs |
 
 Of Stet's parts, it uses the look, icons, tabs, toasts, combobox and extra/zoomable. These were left:
 - extra/undo, since each change is already a step in the browser's history.

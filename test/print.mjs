@@ -86,7 +86,9 @@ async function checkTemplates(tab, { boat = wideTug, cm, card, chosen, loaded, p
   const bill = await tab.run(() => document.querySelector(".bill").textContent);
   const sheets = await tab.run(sheetsOnScreen);
   if (cm === 15) assert(sheets[0].tabCount > 0, "the smallest model's keel should have a tab");
-  const pages = pagesOf(await tab.print(loaded, { toPrinter }));
+  const [steps, ...pages] = pagesOf(await tab.print(loaded, { toPrinter }));
+  checkPaper(steps, printed);
+  await checkSteps(tab, steps, "Marigold");
   assert.equal(pages.length, sheets.length, "there should be one page for each sheet");
   assert(bill.endsWith(` ${pages.length} sheets of ${promised.map((paper) => paper.name).join(" or ")}.`), bill);
   for (const [index, sheet] of sheets.entries()) {
@@ -183,6 +185,12 @@ async function checkLargestRedraws(tab) {
 await withTab(process.env.SITE, async (tab) => {
   const [small, large] = [[a4, letter], [a3, tabloid]];
   for (const paper of small) await checkPages(tab, { address: "/", paper, sheets: 3 });
+  await checkPages(tab, { address: "/?cm=60&card=40&sheets=small", paper: a4, sheets: 31 });
+  await checkPages(tab, { address: "/?cm=60&card=40&sheets=large", paper: eitherLarge, sheets: 17 });
+  await checkPages(tab, { address: "/?kg=60000", paper: a4, sheets: 3 });
+
+  const boats = "🚤".repeat(24);
+  await checkPages(tab, { address: `/?name=${boats}`, name: boats, paper: letter, sheets: 3 });
 
   for (const job of [
     { cm: 24, card: 30, loaded: a4, printed: a4, promised: small },

@@ -48,7 +48,21 @@ fn expect_same_steps(tab: BrowserTab, file: Str, name: Str) {
   expect tab.texts(css(".step")).is_empty()
   tab.set_printing(true)
   expect tab.texts(css(".step")) == steps and steps_on_screen(tab).is_empty()
+  expect_whole_page(tab)
   tab.set_printing(false)
+}
+
+// As the browser lays it out, each line is on the page, and below the one before.
+fn expect_whole_page(tab: BrowserTab) {
+  page = tab.bounding_box(css(".steps-page"))
+  expect page.y + page.height <= tab.bounding_box(css(".paper:first-child svg")).y
+  var used_to = page.y
+  for box in tab.bounding_boxes(css(".steps-page > :is([font-weight], .step)")) {
+    expect page.x < box.x and box.x + box.width < page.x + page.width and box.y >= used_to
+    used_to = box.y + box.height
+  }
+
+  expect used_to < page.y + page.height
 }
 
 // Whichever red lines she's told to keep together, they're all at one place along the boat. A
@@ -77,4 +91,29 @@ test "any model can be built from its paper or its download alone" (
   file = download(tab)
   expect_lined_up(file)
   expect_same_steps(tab, file, "Marigold")
+}
+
+test "a swamped boat has five steps everywhere, and none on a waterline or paint" {
+  tab = open_workshop("kg=60000")
+  file = download(tab)
+  expect steps_on_screen(tab).size == 5
+  expect not file.contains("waterline") and not file.contains("Paint")
+  expect_same_steps(tab, file, "Marigold")
+}
+
+test "the page of steps has all of a wide name" {
+  name = each("🚤", "W").repeat(24)
+  tab = open_workshop("name={name}")
+  expect_same_steps(tab, download(tab), name)
+}
+
+test "the 60 cm cutter's download has her steps, and below them 31 sheets at true size" {
+  tab = open_workshop("cm=60&card=40&sheets=small")
+  file = download(tab)
+  expect_same_steps(tab, file, "Marigold")
+  expect file.contains("viewBox='0 0 258 6016' width='258mm' height='6016mm'")
+  pages = file.split_text("<g transform='translate(0 ").list()[1..]
+  expect pages.map(page => page.cut(')').0.to_int() else -1) == List.filled_by(32, at => at * 188)
+  expect pages.all(page => page.contains(`viewBox="0 0 258 188" width="258" height="188"`))
+  expect pages[1].contains("sheet 1 of 31")
 }

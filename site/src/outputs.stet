@@ -26,13 +26,13 @@ pub view TakeAway(output: Output) {
 fn download(output: Output) {
   (picture, kind) = match output {
     :plan => (drawings(".sheet").join(""), "plan")
-    :model => (one_under_another(drawings(".template-sheet")), "templates")
+    :model => (one_under_another(drawings(".steps-page, .template-sheet")), "templates")
   }
 
   Files.download(Files.from_bytes("{office.title} {kind}.svg", "image/svg+xml", picture))
 }
 
-// A file is copied from what's on the screen, so the two can't differ.
+// A file is copied from what the page prints, so the two can't differ.
 fn drawings(selector: Str) -> List<Text> {
   var found = List<Text>()
   for svg in document.query_selector_all(selector) {

@@ -1,4 +1,4 @@
-import test_tabs { css, open_tab, wait }
+import test_tabs { css, open_tab, role, wait }
 
 with test_tabs
 
@@ -38,8 +38,8 @@ test "the templates' file is in millimeters, and has each layer once" {
   [file] = tab.downloads() else panic("there should be one file")
   text = file.text()
   expect file.name == "Marigold templates.svg"
-  expect text.contains("viewBox='0 0 258 940' width='258mm' height='940mm'")
-  expect text.contains("translate(0 752)")
+  expect text.contains("viewBox='0 0 258 1128' width='258mm' height='1128mm'")
+  expect text.contains("translate(0 940)")
   numbers =
     text.split_text(`data-number="`).list()[1..].filter_map(rest => rest.cut('"').0.to_int())
   expect numbers == List.filled_by(18, index => index + 1)
@@ -53,7 +53,8 @@ test "the templates' file is on the paper that's chosen" {
   tab.click(paper)
   tab.click("Download SVG")
   [file] = tab.downloads() else panic("there should be one file")
-  expect file.text().contains("width='{width}mm' height='{height * tab.count(css(".paper"))}mm'")
+  pages = 1 + tab.count(css(".paper"))
+  expect file.text().contains("width='{width}mm' height='{height * pages}mm'")
 }
 
 test "the templates' file has the tabs that are on the screen" {
@@ -79,9 +80,9 @@ test "templates are printed at their true size, without the controls" {
   tab = open_tab("/")
   tab.click("Cardboard model")
   tab.type("Model length", each("24", "38"))
-  expect tab.is_visible("Print")
+  expect tab.is_visible(role(:button, "Print"))
   tab.set_printing(true)
-  expect not tab.is_visible("Print") and not tab.is_visible("Width")
+  expect not tab.is_visible(role(:button, "Print")) and not tab.is_visible("Width")
 
   // CSS has 96 pixels to the inch.
   ruler = tab.bounding_box(css(".paper:first-child .ruler"))

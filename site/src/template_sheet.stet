@@ -35,7 +35,7 @@ pub view TemplateSheet(
     <text x="2" y="5" font-size="4.5" font-weight="bold">"{name}, sheet {sheet} of {count}"</text>
     <text x="2" y="10" font-size="3.2">
       "For {F64(model.stock.thickness) / 10.0} mm cardboard. Layer 1 is the keel. "
-      "Stack face up, with the straight edges and the red lines together."
+      "Stack face up, with the straight edges and the solid red lines together."
     </text>
     if waterline is some(afloat) {
       <text class="paint" x="2" y="13.8" font-size="3.2">{afloat.words()}</text>

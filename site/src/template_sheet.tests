@@ -182,3 +182,9 @@ test "a wide name leaves a sheet's heading clear of its ruler" {
   heading = page.bounding_box(css(".paper:last-child svg > text:first-of-type"))
   expect heading.x + heading.width < page.bounding_box(css(".paper:last-child .ruler")).x
 }
+
+test "the heading's line on how to stack is clear of the ruler too" {
+  page = open_model(fleet.design_of(:cutter), Stock { length: 24, thickness: 55 })
+  line = page.bounding_box(css(".paper:first-child svg > text:nth-of-type(2)"))
+  expect line.x + line.width < page.bounding_box(css(".paper:first-child .ruler")).x
+}

@@ -29,7 +29,10 @@ ol { margin: 0; padding-inline-start: 1.25rem }
 }
 
 .paper { padding: 3.5%; background: white; box-shadow: 0 2px 8px #0003 }
-.paper :global(svg) { display: block; width: 100%; height: auto }
+.paper :global(svg), .front-page :global(svg) { display: block; width: 100%; height: auto }
+
+/* The screen has the steps on the bench already. */
+.front-page { display: none }
 
 /* These widths are those of paging.stet, which makes a unit of the drawing one millimeter. */
 @media print {
@@ -37,6 +40,7 @@ ol { margin: 0; padding-inline-start: 1.25rem }
   .bench, .workshop :global(.stack-picture) { display: none }
   .paper { padding: 0; box-shadow: none; break-inside: avoid }
   .paper + .paper { break-before: page }
-  .paper-small .paper { width: 258mm }
-  .paper-large .paper { width: 398mm }
+  .front-page { display: block; break-after: page }
+  .paper-small :global(svg) { width: 258mm }
+  .paper-large :global(svg) { width: 398mm }
 }

@@ -1,11 +1,13 @@
 // The tab for the cardboard model.
+import ./directions { steps_for }
 import ./kit { Kit }
 import ./model { Model, longest_thin_cm, stiff_thickness }
 import ./office
-import ./paging { Row }
-import ./paint { Waterline, waterline_on }
+import ./paging
+import ./paint { waterline_on }
 import ./paper { Paper }
 import ./stack { Stack }
+import ./steps_page { StepsPage }
 import ./template_sheet { TemplateSheet }
 
 pub view Workshop() {
@@ -14,12 +16,16 @@ pub view Workshop() {
   live rows = paging.rows(@kit)
   live places = paging.places(@kit, @rows)
   live waterline = waterline_on(@model, office.plan)
+  live steps = steps_for(@kit, @rows, @waterline)
 
   <div class="workshop">
     <Stack kit={@kit} painted={@waterline?.bottom_layers else 0}/>
     <div class="bench">
       <Materials kit={@kit} sheets={paging.sheet_count(@places)}/>
-      <Instructions kit={@kit} rows={@rows} waterline={@waterline}/>
+      <Instructions steps={@steps}/>
+    </div>
+    <div class="front-page paper-{@kit.paper.name}">
+      <StepsPage name={office.title} steps={@steps} paper={@kit.paper}/>
     </div>
     <div class="sheets paper-{@kit.paper.name}">
       for sheet in 1..=paging.sheet_count(@places) {
@@ -103,29 +109,11 @@ view Materials(kit: Kit, sheets: Int) {
   </section>
 }
 
-view Instructions(kit: Kit, rows: [Row], waterline: Waterline?) {
+view Instructions(steps: [Text]) {
   <section>
     <h2>"To build her"</h2>
     <ol>
-      <li>"Print the templates at 100%, paste them on cardboard and cut them out."</li>
-      <li>
-        "Glue them face up, starting with 1 at the keel. Keep the straight edges and the red lines together."
-      </li>
-      if kit.has_joints() {
-        <li>"Butt each layer’s parts together in letter order, with a at the stern."</li>
-      }
-      if rows.any(row => row.parts.any(part => part.has_tab())) {
-        <li>
-          "Leave each grey tab on until you glue its piece. Then snip it off along the black dots."
-        </li>
-      }
-      if kit.model.templates.any(template => not template.square_ends().is_empty()) {
-        <li>
-          "The top layers are just bow and stern. Set each square end on the dashed line below it."
-        </li>
-      }
-      if waterline is some(afloat) { <li>{afloat.words()}</li> }
-      <li>"Glue the flat back to a board, and hang her up."</li>
+      for index, step in steps key index { <li>{step}</li> }
     </ol>
   </section>
 }
