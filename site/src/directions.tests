@@ -117,3 +117,26 @@ test "the 60 cm cutter's download has her steps, and below them 31 sheets at tru
   expect pages.all(page => page.contains(`viewBox="0 0 258 188" width="258" height="188"`))
   expect pages[1].contains("sheet 1 of 31")
 }
+
+const butt_step = "Butt each layer’s parts together in letter order, with a at the stern."
+
+test "the step on butting names each separate stern piece that has a letter" {
+  set_time_limit(120s)
+  (query, gaps) = each(
+    ("cm=60&card=40&sheets=small", " But leave a gap after 30a, which is a separate stern piece."),
+    ("cm=60&card=40&sheets=large", ""),
+    (
+      "cm=60&card=20&sheets=small",
+      " But leave a gap after 58a, 59a and 60a, which are separate stern pieces.",
+    ),
+    (
+      "cm=80&card=20&sheets=large",
+      " But leave a gap after 77a and 78a, which are separate stern pieces.",
+    ),
+    (
+      "cm=80&card=20&sheets=small",
+      " But leave a gap after 77a, 78a, 79a and 80a, which are separate stern pieces.",
+    ),
+  )
+  expect steps_on_screen(open_workshop(query))[2] == "{butt_step}{gaps}"
+}
