@@ -4,7 +4,7 @@ import ./design { Design }
 import ./model { Stock }
 import ./paper { Paper }
 import ./printout { download, rows_in, words_above_sheets }
-import ./reading { open_boat, open_workshop }
+import ./reading { bounds, open_boat, open_workshop, snip }
 
 with test_tabs
 
@@ -80,6 +80,24 @@ fn expect_lined_up(file: Str) {
   }
 }
 
+// Two lettered parts in a row are to be butted unless the steps name the first. So they have to
+// name just those that don't reach the next, from the keel up.
+fn expect_butted_parts_meet(file: Str) {
+  rows = rows_in(file)
+  labels = rows.flat_map(row => row.labels).map(label => label.text)
+  parts = rows.flat_map(row => row.cuts).map(cut => bounds(snip(cut).piece))
+  var apart = List<Text>()
+  for next in 1..labels.size {
+    follows_in_layer = labels[next].to_int() is none and not labels[next].ends_with("a")
+    if follows_in_layer and parts[next - 1].right != parts[next].left {
+      apart.push(labels[next - 1])
+    }
+  }
+
+  words = words_above_sheets(file).replace(",", "").words().list().map(word => copy word)
+  expect words.filter(word => word.to_int() is none and labels.has(word)) == apart
+}
+
 test "any model can be built from its paper or its download alone" (
   design: Design,
   stock: Stock,
@@ -90,6 +108,7 @@ test "any model can be built from its paper or its download alone" (
   tab.click("Cardboard model")
   file = download(tab)
   expect_lined_up(file)
+  expect_butted_parts_meet(file)
   expect_same_steps(tab, file, "Marigold")
 }
 
