@@ -74,13 +74,16 @@ The proofs are about the geometry, before anything is drawn. These gaps hold for
 - Proved: at any weight she has the very same hull.
 - Only tested: that her weight doesn't reach the templates in some other way. Each part keeps its shape, its label and its place on the sheets, from 1 t to swamped.
 
-**The steps are the same on the screen, on paper and in the download** (directions.stet).
-- Only tested: that all three have the same words, that the page of steps is whole and clear of sheet 1, and that the solid red lines are all at one place along the boat.
+**The steps are the same everywhere, and never butt two parts that don't meet** (directions.stet and kit.stet).
+- Proved: in a layer that has letters, each part ends at the very corner where the next one starts, unless its label is in the list of gaps. All that's in that list is the last part of a separate stern piece.
+- Only tested: that the step quotes that list, with each label once and from the keel up.
+- Only tested: that the screen, the paper and the download have the same steps, that the page of steps is whole and clear of sheet 1, and that the solid red lines are all at one place along the boat.
 
 ## The directions
 
 - Print gives **To build her**, with her name and all its steps, on a page of its own before sheet 1, on the same paper. The download has that page above sheet 1. It isn't counted as a sheet, and the screen has the steps only beside the picture of the stack.
 - Layers are stacked by their solid red lines, as the steps and each sheet's heading say. A dashed line shows where a square end of the layer above goes.
+- The step on butting goes on to name each separate stern piece that has a letter, from the keel up, as in "But leave a gap after 30a, which is a separate stern piece."
 
 ## Size, paper and parts
 

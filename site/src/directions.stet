@@ -1,5 +1,6 @@
 // The steps of "To build her". The screen, the paper and the download all take them from here.
-import ./kit { Kit }
+import ./kit { Kit, meets_next, parts_meet }
+import ./numbering { lettered }
 import ./paging { Row }
 import ./paint { Waterline }
 
@@ -9,10 +10,7 @@ pub fn steps_for(kit: Kit, rows: [Row], waterline: Waterline?) -> List<Text> {
     "Glue them face up, starting with 1 at the keel. Keep the straight edges and the solid red lines together.",
   ]
 
-  if kit.has_joints() {
-    steps.push("Butt each layer’s parts together in letter order, with a at the stern.")
-  }
-
+  if kit.has_joints() { steps.push(butting_step(gaps_after(kit))) }
   if rows.any(row => row.parts.any(part => part.has_tab())) {
     steps.push(
       "Leave each grey tab on until you glue its piece. Then snip it off along the black dots."
@@ -28,4 +26,51 @@ pub fn steps_for(kit: Kit, rows: [Row], waterline: Waterline?) -> List<Text> {
   if waterline is some(afloat) { steps.push(afloat.words()) }
   steps.push("Glue the flat back to a board, and hang her up.")
   steps
+}
+
+fn butting_step(gaps: [Text]) -> Text {
+  butt = "Butt each layer’s parts together in letter order, with a at the stern."
+  last = gaps.last() else return butt
+  if gaps.size == 1 {
+    return "{butt} But leave a gap after {last}, which is a separate stern piece."
+  }
+
+  others = gaps[..gaps.size - 1].join(", ")
+  "{butt} But leave a gap after {others} and {last}, which are separate stern pieces."
+}
+
+// The labels of the separate stern pieces that have a letter, from the keel up.
+fn gaps_after(kit: Kit) -> List<Text> {
+  // Nobody is told to butt two parts that don't meet.
+  claim every index, layer in kit.layers {
+    layer.joints().is_empty() or every at in 0..layer.outlines().size - 1 {
+      meets_next(layer.outlines(), at) or result.has(lettered(index + 1, at))
+    }
+  }
+
+  // Nor to leave a gap anywhere but at the end of a stern piece.
+  claim every name in result {
+    any index, layer in kit.layers {
+      layer.pieces.size == 2
+        and not layer.joints().is_empty()
+        and name == lettered(index + 1, layer.pieces[0].outlines.size - 1)
+    }
+  }
+
+  var names = List<Text>()
+  for index, layer in kit.layers {
+    invariant every below in 0..index {
+      kit.layers[below].joints().is_empty()
+        or every at in 0..kit.layers[below].outlines().size - 1 {
+          meets_next(kit.layers[below].outlines(), at) or names.has(lettered(below + 1, at))
+        }
+    }
+
+    proof parts_meet(kit, index)
+    if layer.pieces is [stern, _] and not layer.joints().is_empty() {
+      names.push(lettered(index + 1, stern.outlines.size - 1))
+    }
+  }
+
+  names
 }

@@ -159,3 +159,11 @@ test "the step on butting names each separate stern piece that has a letter" {
   )
   expect steps_on_screen(open_workshop(query))[2] == "{butt_step}{gaps}"
 }
+
+test "the longest list of gaps is right, and fits the page of steps" {
+  set_time_limit(120s)
+  tab = open_workshop("shape=100-100-100-100-100-100-100-100-100-100&cm=80&card=20&sheets=small")
+  file = download(tab)
+  expect_butted_parts_meet(file)
+  expect_same_steps(tab, file, "Marigold")
+}

@@ -201,6 +201,42 @@ proof fn piece_bridges(piece: Piece, whole: [Point], x: Int, model: Model) {
   }
 }
 
+// Each of a layer's parts meets the next, unless it ends a separate stern piece.
+pub proof fn parts_meet(kit: Kit, index: Int) {
+  require 0 <= index < kit.layers.size
+
+  spec layer = kit.layers[index]
+  claim every at in 0..layer.outlines().size - 1 {
+    meets_next(layer.outlines(), at)
+      or (layer.pieces.size == 2 and at == layer.pieces[0].outlines.size - 1)
+  }
+
+  wholes = kit.model.templates[index].pieces
+  prove layer.is_cut_from(wholes, kit.model, kit.paper)
+  prove 1 <= layer.pieces.size <= 2
+  prove every nth, piece in layer.pieces {
+    every at in 0..piece.outlines.size - 1 { meets_next(piece.outlines, at) }
+  } by {
+    piece_parts_meet(piece, wholes[nth])
+  }
+
+  if layer.pieces.size == 1 {
+    prove layer.outlines() == layer.pieces[0].outlines
+  } else {
+    prove layer.outlines() == layer.pieces[0].outlines + layer.pieces[1].outlines
+  }
+}
+
+proof fn piece_parts_meet(piece: Piece, whole: [Point]) {
+  require meet_at(piece.outlines, piece.joints, whole)
+  claim every at in 0..piece.outlines.size - 1 { meets_next(piece.outlines, at) }
+}
+
+// The part at `at` ends at the very corner where the next one starts.
+pub spec fn meets_next(parts: [List<Point>], at: Int) -> Bool {
+  0 <= at < parts.size - 1 and parts[at].size > 0 and parts[at].last() == parts[at + 1].first()
+}
+
 // No part is longer than its paper allows.
 pub proof fn parts_are_short(kit: Kit, index: Int) {
   require 0 <= index < kit.layers.size

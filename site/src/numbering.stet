@@ -40,12 +40,15 @@ pub fn parts_of(kit: Kit, number: Int) -> List<Part> {
   layer = kit.layers[number - 1]
   var parts = List<Part>()
   for index, outline in layer.outlines() {
-    name = if layer.joints().is_empty() { "{number}" } else { "{number}{letter(index)}" }
+    name = if layer.joints().is_empty() { "{number}" } else { lettered(number, index) }
     parts.push(Part { name, outline, label: label_for(kit.model, number, name, outline) })
   }
 
   parts
 }
+
+// In a layer that has a joint, this names the part at `index` from the stern.
+pub fn lettered(number: Int, index: Int) -> Text { "{number}{letter(index)}" }
 
 fn letter(index: Int) -> Char {
   claim Int(result) == Int('a') + index
