@@ -167,3 +167,11 @@ test "the longest list of gaps is right, and fits the page of steps" {
   expect_butted_parts_meet(file)
   expect_same_steps(tab, file, "Marigold")
 }
+
+const print_step = "Print the templates at 100% with the page’s Print button, not from a downloaded file. Paste them on cardboard and cut them out."
+
+test "the 60 cm cutter's download warns against printing it" {
+  tab = open_workshop("cm=60&card=40&sheets=small")
+  expect steps_on_screen(tab)[0] == print_step
+  expect words_above_sheets(download(tab)).starts_with("Marigold To build her 1. {print_step} 2. ")
+}
