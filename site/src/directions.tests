@@ -8,6 +8,8 @@ import ./reading { bounds, open_boat, open_workshop, snip }
 
 with test_tabs
 
+const print_step = "Print the templates at 100% with the page’s Print button, not from a downloaded file. Paste them on cardboard and cut them out."
+
 fn steps_on_screen(tab: BrowserTab) -> List<Text> { tab.texts(css(".bench li")) }
 
 fn as_a_page(name: Str, steps: [Text]) -> Text {
@@ -107,6 +109,7 @@ test "any model can be built from its paper or its download alone" (
   tab = open_boat(design, stock, chosen)
   tab.click("Cardboard model")
   file = download(tab)
+  expect words_above_sheets(file).contains(" 1. {print_step} 2. ")
   expect_lined_up(file)
   expect_butted_parts_meet(file)
   expect_same_steps(tab, file, "Marigold")
@@ -167,8 +170,6 @@ test "the longest list of gaps is right, and fits the page of steps" {
   expect_butted_parts_meet(file)
   expect_same_steps(tab, file, "Marigold")
 }
-
-const print_step = "Print the templates at 100% with the page’s Print button, not from a downloaded file. Paste them on cardboard and cut them out."
 
 test "the 60 cm cutter's download warns against printing it" {
   tab = open_workshop("cm=60&card=40&sheets=small")
