@@ -82,6 +82,7 @@ The proofs are about the geometry, before anything is drawn. These gaps hold for
 ## The directions
 
 - Print gives **To build her**, with her name and all its steps, on a page of its own before sheet 1, on the same paper. The download has that page above sheet 1. It isn't counted as a sheet, and the screen has the steps only beside the picture of the stack.
+- The downloaded templates are one long picture, for a drawing program or a cutter. Printing that file runs page breaks through parts, even when the ruler measures 50 mm. So the first step says to use the page's Print button.
 - Layers are stacked by their solid red lines, as the steps and each sheet's heading say. A dashed line shows where a square end of the layer above goes.
 - The step on butting goes on to name each separate stern piece that has a letter, from the keel up, as in "But leave a gap after 30a, which is a separate stern piece."
 

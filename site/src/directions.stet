@@ -6,7 +6,7 @@ import ./paint { Waterline }
 
 pub fn steps_for(kit: Kit, rows: [Row], waterline: Waterline?) -> List<Text> {
   var steps: List<Text> = [
-    "Print the templates at 100%, paste them on cardboard and cut them out.",
+    "Print the templates at 100% with the page’s Print button, not from a downloaded file. Paste them on cardboard and cut them out.",
     "Glue them face up, starting with 1 at the keel. Keep the straight edges and the solid red lines together.",
   ]
 
