@@ -4,6 +4,7 @@
 import assert from "node:assert/strict";
 import { withTab } from "./support/chromium.mjs";
 import { pagesOf } from "./support/pdf.mjs";
+import { openWorkshop } from "./support/workshop.mjs";
 
 const a4 = { name: "A4", short: 210, long: 297 };
 const letter = { name: "Letter", short: 215.9, long: 279.4 };
@@ -68,13 +69,6 @@ function checkSheet(page, sheet) {
   const tabs = page.shapes.filter((shape) => shape.fill === tabGrey);
   assert.equal(tabs.length, sheet.tabCount, "a page should have each of its sheet's tabs");
   assert(tabs.every((tab) => tab.width >= 8 && tab.height >= 5), "a tab is too small");
-}
-
-async function openWorkshop(tab, address) {
-  await tab.visit(address);
-  await tab.waitFor(".sheet");
-  await tab.run(() => document.querySelectorAll("[role=tab]")[1].click());
-  await tab.waitFor(".template-sheet");
 }
 
 // `loaded` is the printer's usual paper, `printed` is what should come out, and `promised` has the

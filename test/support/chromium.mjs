@@ -95,6 +95,13 @@ async function openTab(send, origin) {
     async waitFor(selector) {
       while (!(await run((it) => document.querySelector(it) !== null, selector))) await sleep(50);
     },
+    async setTheme({ scheme, forced }) {
+      const features = [
+        { name: "prefers-color-scheme", value: scheme },
+        { name: "forced-colors", value: forced ? "active" : "none" },
+      ];
+      await call("Emulation.setEmulatedMedia", { features });
+    },
     async pressTab() {
       for (const type of ["keyDown", "keyUp"]) {
         await call("Input.dispatchKeyEvent", { type, key: "Tab", windowsVirtualKeyCode: 9 });
