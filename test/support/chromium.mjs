@@ -1,11 +1,12 @@
 // Serves the built site on the loopback address, and drives one tab of Chromium on it.
 import { spawn } from "node:child_process";
 import { once } from "node:events";
-import { mkdtemp, readFile, rm } from "node:fs/promises";
+import { mkdtemp, readFile, readdir, rm } from "node:fs/promises";
 import { createServer } from "node:http";
 import { tmpdir } from "node:os";
 import { extname, join } from "node:path";
 import { setTimeout as sleep } from "node:timers/promises";
+import { pathToFileURL } from "node:url";
 
 const types = { ".html": "text/html", ".css": "text/css", ".js": "text/javascript" };
 const longestRunMs = 300_000;
@@ -26,7 +27,7 @@ export async function withTab(site, use) {
   const exited = once(chromium, "exit");
   const send = connect(chromium, exited);
   try {
-    await use(await openTab(send, `http://127.0.0.1:${server.address().port}`));
+    await use(await openTab(send, `http://127.0.0.1:${server.address().port}`, profile));
   } finally {
     server.close();
     chromium.kill();
@@ -73,7 +74,7 @@ function connect(chromium, exited) {
   };
 }
 
-async function openTab(send, origin) {
+async function openTab(send, origin, profile) {
   const { targetId } = await send("Target.createTarget", { url: "about:blank" });
   const { sessionId } = await send("Target.attachToTarget", { targetId, flatten: true });
   const call = (method, params) => send(method, params, sessionId);
@@ -91,7 +92,7 @@ async function openTab(send, origin) {
 
   return {
     run,
-    visit: (address) => call("Page.navigate", { url: origin + address }),
+    visit: (address) => call("Page.navigate", { url: new URL(address, origin).href }),
     async waitFor(selector) {
       while (!(await run((it) => document.querySelector(it) !== null, selector))) await sleep(50);
     },
@@ -101,6 +102,22 @@ async function openTab(send, origin) {
         { name: "forced-colors", value: forced ? "active" : "none" },
       ];
       await call("Emulation.setEmulatedMedia", { features });
+    },
+
+    // Returns a picture of the top left corner of the page, as a PNG in base 64.
+    async screenshot(width, height) {
+      const clip = { x: 0, y: 0, width, height, scale: 1 };
+      return (await call("Page.captureScreenshot", { clip, captureBeyondViewport: true })).data;
+    },
+
+    // Presses a button that downloads an SVG file, and returns that file's address.
+    async download(button) {
+      const folder = await mkdtemp(join(profile, "download-"));
+      await send("Browser.setDownloadBehavior", { behavior: "allow", downloadPath: folder });
+      await run((it) => document.querySelector(it).click(), button);
+      let file;
+      while (!(file = (await readdir(folder)).find((name) => name.endsWith(".svg")))) await sleep(50);
+      return pathToFileURL(join(folder, file)).href;
     },
     async pressTab() {
       for (const type of ["keyDown", "keyUp"]) {
