@@ -5,7 +5,7 @@ A web page that draws the lines of a boat, floats her, and gives you a framed pl
     stet run --watch     # serves it, and needs Node 22.15 or later
     stet prove           # proves the claims
     stet test            # runs the tests, some of them in Chromium
-    stet test --scripts  # also prints the built page to PDF, and measures it
+    stet test --scripts  # also prints the built page to PDF, and looks at it in each theme
 
 ## Using it
 
@@ -96,6 +96,7 @@ The proofs are about the geometry, before anything is drawn. These gaps hold for
 - In a layer that has a joint, everything to cut is lettered from the stern, as 7a, 7b, 7c. Any other layer keeps its plain number.
 - If the model's length fits across the paper, a layer has one row, with its pieces where they lie along the boat. Otherwise each thing to cut has a row of its own, and starts at the margin. Rows run from the keel up, and from stern to bow.
 - Only a model that has joints gets a count of its parts, a step on butting them, and lines for them in the picture of the stack.
+- In any theme, even with forced colors, a sheet is white paper with its usual inks, on the screen and in the download. test/themes.mjs compares their pixels.
 - The layers, the scale, the quoted length and the rule for a stern piece don't depend on the paper.
 - Even the largest model, of over 200 sheets, redraws within a second. test/print.mjs times that, and goes by the quickest of ten slides.
 
@@ -124,7 +125,7 @@ The proofs are about the geometry, before anything is drawn. These gaps hold for
 
 ## The code
 
-It's all in site/src, but for the printing test in test/.
+It's all in site/src, but for the scripts in test/, which drive the built page in Chromium.
 
 | Part | Files |
 |-|-|

@@ -28,7 +28,8 @@ ol { margin: 0; padding-inline-start: 1.25rem }
   gap: 1.25rem;
 }
 
-.paper { padding: 3.5%; background: white; box-shadow: 0 2px 8px #0003 }
+/* Forced colors would change the paper, but not the inks on it. */
+.paper { padding: 3.5%; background: white; forced-color-adjust: none; box-shadow: 0 2px 8px #0003 }
 .paper :global(svg), .front-page :global(svg) { display: block; width: 100%; height: auto }
 
 /* The screen has the steps on the bench already. */
