@@ -113,3 +113,25 @@ test "leaving a bad weight doesn't move the sliders out from under the pointer" 
   weigh(tab, "heavy")
   expect tab.bounding_box(css("#dial-width")) == before
 }
+
+fn expect_name(tab: BrowserTab, name: Str) {
+  expect tab.value("Name") == name and tab.texts(css(".boat-name")) == [name]
+}
+
+test "the Name field keeps 24 of 25 emoji, and then refuses a letter at its start" {
+  tab = open_tab("/")
+  tab.type("Name", "🚤".repeat(25))
+  expect_name(tab, "🚤".repeat(24))
+  tab.reload()
+  expect_name(tab, "🚤".repeat(24))
+  tab.press_in("Name", "home")
+  tab.press("x")
+  expect_name(tab, "🚤".repeat(24))
+}
+
+test "a paste of 30 emoji is cut to 24" {
+  tab = open_tab("/")
+  tab.type("Name", "")
+  tab.paste("Name", "🚤".repeat(30))
+  expect_name(tab, "🚤".repeat(24))
+}
