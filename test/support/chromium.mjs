@@ -119,6 +119,11 @@ async function openTab(send, origin, profile) {
       while (!(file = (await readdir(folder)).find((name) => name.endsWith(".svg")))) await sleep(50);
       return pathToFileURL(join(folder, file)).href;
     },
+
+    // An input method shows a draft in the focused field, and then commits some text in its place.
+    compose: (text) => call("Input.imeSetComposition", { text, selectionStart: text.length, selectionEnd: text.length }),
+    commit: (text) => call("Input.insertText", { text }),
+    undo: () => call("Input.dispatchKeyEvent", { type: "keyDown", commands: ["undo"] }),
     async pressTab() {
       for (const type of ["keyDown", "keyUp"]) {
         await call("Input.dispatchKeyEvent", { type, key: "Tab", windowsVirtualKeyCode: 9 });
