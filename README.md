@@ -5,7 +5,7 @@ A web page that draws the lines of a boat, floats her, and gives you a framed pl
     stet run --watch     # serves it, and needs Node 22.15 or later
     stet prove           # proves the claims
     stet test            # runs the tests, some of them in Chromium
-    stet test --scripts  # also prints the built page to PDF, and looks at it in each theme
+    stet test --scripts  # also prints the built page to PDF, and tries its themes and input methods
 
 ## Using it
 
@@ -121,7 +121,8 @@ The proofs are about the geometry, before anything is drawn. These gaps hold for
 - Any other piece has its number on a grey tab of 10 by 6 mm, which is snipped off along a black dotted line. The tab is at the middle of the straight edge. On a piece that's shorter than the tab, it starts at the tip and juts out past the square end.
 - Above the dip in the deck, one template may have two pieces, for the stern and the bow. A stern piece is left off if less than 4 mm of it would rest on the layer below. The bow's piece is always kept, so that every layer has a template, though the topmost may rest on only about 1 mm.
 - **To build her** has a step on tabs only if the model has a tab, and one on square ends only if it has one of those.
-- A name has up to 24 characters. Each ASCII character is taken to be 1 em wide, and any other 1.4 em, which is enough for emoji. If that wouldn't fit inside the ruled border, the name is lettered just small enough to fit. So a name in ASCII, or of up to 17 characters, is always at full size. A long name of signs that the reader's font draws wider than 1.4 em, such as ﷽, can still cross the border. The fit is only tested, in Chromium with the fonts at hand.
+- A name has up to 24 characters, whether it's typed, pasted or in a link. A character is a Unicode code point, so 🚤 is one, and a flag is two. A 25th is refused wherever it's typed, and a paste is cut to fit.
+- On the plan, each of the name's ASCII characters is taken to be 1 em wide, and any other 1.4 em, which is enough for emoji. If that wouldn't fit inside the ruled border, the name is lettered just small enough to fit. So a name in ASCII, or of up to 17 characters, is always at full size. A long name of signs that the reader's font draws wider than 1.4 em, such as ﷽, can still cross the border, or run off a printed page. The fit is only tested, in Chromium with the fonts at hand.
 
 ## The code
 

@@ -174,3 +174,9 @@ test "whatever is typed or pasted anywhere in a name, just as much goes in as a 
   fitting = added.letters()[..min(added.length, 24 - name.size + to - from)]
   expect_name(tab, (name[..from] + fitting + name[to..]).join(""))
 }
+
+test "a pasted line break counts as the one space that it becomes" {
+  tab = open_tab("/?name=")
+  tab.paste("Name", "🚤{each("\n", "\r\n")}🚤".repeat(10))
+  expect_name(tab, "🚤 🚤".repeat(8))
+}
