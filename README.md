@@ -79,6 +79,10 @@ The proofs are about the geometry, before anything is drawn. These gaps hold for
 - Only tested: that the step quotes that list, with each label once and from the keel up.
 - Only tested: that the screen, the paper and the download have the same steps, that the page of steps is whole and clear of sheet 1, and that the solid red lines are all at one place along the boat.
 
+**A name has up to 24 characters** (commission.stet).
+- Proved: the name that's read from the address, which is the only place where it's kept, has no more than 24.
+- Only tested: that all 24 are let in, and that it's the new characters that are refused or cut. That's tried with typing, pasting and an emulated input method.
+
 ## The directions
 
 - Print gives **To build her**, with her name and all its steps, on a page of its own before sheet 1, on the same paper. The download has that page above sheet 1. It isn't counted as a sheet, and the screen has the steps only beside the picture of the stack.

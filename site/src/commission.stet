@@ -32,6 +32,8 @@ pub fn Commission.address(self) -> Href {
 
 // Anyone can edit an address, so each part that's missing or makes no sense keeps its default.
 pub fn Commission.from_query(query: fn(Str) -> Text?) -> Commission {
+  claim result.name.char_count() <= 24
+
   usual = Commission {}
   Commission {
     design: read_design(query("shape") else "", number_in(query("kg")), usual.design),
@@ -61,8 +63,12 @@ fn number_in(text: Str?) -> Int { text?.to_int() else -1 }
 
 // XML forbids control characters and two others, and one would make a downloaded SVG unreadable.
 fn printable(name: Str) -> Text {
+  claim result.char_count() <= 24
+
   var short = ""
   for letter in name.chars {
+    invariant short.char_count() <= 24
+
     if short.char_count() == longest_name { break }
     if letter >= ' ' and letter is not '\u{fffe}' | '\u{ffff}' { short.push_char(letter) }
   }
