@@ -12,12 +12,12 @@ A web page that draws the lines of a boat, floats her, and gives you a framed pl
 - Slide from **tug to yacht**, and then adjust her bow, stern, width and fullness. The first slider sets all the others, and the weight too.
 - Set her **weight**, and she settles to the depth that it demands.
 - On the **framed plan**, point at a crossing of two slices, or choose it under **Find a crossing**, to see the same point in all three views. Give her a name, and choose a paper.
-- Under **Cardboard model**, set the model's length, from 15 to 80 cm, your cardboard's thickness and the paper to print on. Long layers come in parts, which are laid like bricks. Each sheet says which layers to paint as her bottom. Print at 100%, and check the 50 mm ruler on each sheet.
+- Under **Cardboard model**, set the model's length, from 15 to 80 cm, your cardboard's thickness and the paper to print on. Long layers come in parts, which are laid like bricks. Each sheet says which layers to paint as her bottom. Print at 100% with the page's Print button, and check the 50 mm ruler on each sheet. The steps come first, on a page of their own.
 - **Print** and **Download SVG** take whichever tab is open. The boat is kept in the address, so a link shares her and Back undoes a change.
 
 ## The rules that it keeps
 
-The proofs are about the geometry, before anything is drawn. These gaps hold for every rule below:
+The proofs are about the geometry and the name, before anything is drawn. These gaps hold for every rule below:
 - All that's drawn, worded, printed or downloaded is only tested, by reading it back from the page. So is the way from the sliders and links to the geometry.
 - Of the hull's shape, only the proportions of beam, depth and height are proved. It's only tested that she never narrows on the way up, never widens toward an end, and joins smoothly amidships.
 - It isn't proved that the code never stops with an error, which Stet calls a panic. No test has seen one.
@@ -127,6 +127,15 @@ The proofs are about the geometry, before anything is drawn. These gaps hold for
 - **To build her** has a step on tabs only if the model has a tab, and one on square ends only if it has one of those.
 - A name has up to 24 characters, whether it's typed, pasted or in a link. A character is a Unicode code point, so 🚤 is one, and a flag is two. A 25th is refused wherever it's typed, and a paste is cut to fit.
 - On the plan, each of the name's ASCII characters is taken to be 1 em wide, and any other 1.4 em, which is enough for emoji. If that wouldn't fit inside the ruled border, the name is lettered just small enough to fit. So a name in ASCII, or of up to 17 characters, is always at full size. A long name of signs that the reader's font draws wider than 1.4 em, such as ﷽, can still cross the border, or run off a printed page. The fit is only tested, in Chromium with the fonts at hand.
+
+## Known limits
+
+- Some pieces are too small to cut, and a keel can be under 1 mm broad.
+- The templates don't say that she's swamped. The plan and the weight's panel do.
+- Back undoes one control's changes in a row all at once.
+- Turned far toward the stern, the stack's picture can show a far piece over a near one.
+- On a phone, a scroll that starts on a slider moves it, and the boat's sliders are below all the sheets.
+- The finder takes a crossing's name only as it's listed.
 
 ## The code
 
