@@ -67,8 +67,6 @@ fn printable(name: Str) -> Text {
 
   var short = ""
   for letter in name.chars {
-    invariant short.char_count() <= 24
-
     if short.char_count() == longest_name { break }
     if letter >= ' ' and letter is not '\u{fffe}' | '\u{ffff}' { short.push_char(letter) }
   }

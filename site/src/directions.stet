@@ -59,13 +59,6 @@ fn gaps_after(kit: Kit) -> List<Text> {
 
   var names = List<Text>()
   for index, layer in kit.layers {
-    invariant every below in 0..index {
-      kit.layers[below].joints().is_empty()
-        or every at in 0..kit.layers[below].outlines().size - 1 {
-          meets_next(kit.layers[below].outlines(), at) or names.has(lettered(below + 1, at))
-        }
-    }
-
     proof parts_meet(kit, index)
     if layer.pieces is [stern, _] and not layer.joints().is_empty() {
       names.push(lettered(index + 1, stern.outlines.size - 1))

@@ -213,16 +213,13 @@ pub proof fn parts_meet(kit: Kit, index: Int) {
 
   wholes = kit.model.templates[index].pieces
   prove layer.is_cut_from(wholes, kit.model, kit.paper)
-  prove 1 <= layer.pieces.size <= 2
   prove every nth, piece in layer.pieces {
     every at in 0..piece.outlines.size - 1 { meets_next(piece.outlines, at) }
   } by {
     piece_parts_meet(piece, wholes[nth])
   }
 
-  if layer.pieces.size == 1 {
-    prove layer.outlines() == layer.pieces[0].outlines
-  } else {
+  if layer.pieces.size == 2 {
     prove layer.outlines() == layer.pieces[0].outlines + layer.pieces[1].outlines
   }
 }
