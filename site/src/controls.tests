@@ -1,12 +1,8 @@
 import test_tabs { BrowserTab, css, open_tab }
-import ./reading { bounds, drawn, slice }
+import ./test_helpers/drawings { bounds, drawn, slice }
+import ./test_helpers/page { set_tonnes }
 
 with test_tabs
-
-fn weigh(tab: BrowserTab, tonnes: Str) {
-  tab.type("Weight in tonnes", tonnes)
-  tab.press("enter")
-}
 
 test "a boat's button sets every slider" {
   tab = open_tab("/")
@@ -59,7 +55,7 @@ test "she floats at the capacity that's quoted, and past it is swamped and has n
   tab.click("Tug")
   expect tab.texts(css(".verdict")) == ["Afloat, 2.06 m deep. She can weigh up to 182.23 t."]
 
-  weigh(tab, "182.24")
+  set_tonnes(tab, "182.24")
   expect tab.texts(css(".verdict")) == ["Swamped. Lighten her to 182.23 t, or give her more hull."]
   expect tab.texts(css(".stamp text")) == ["SWAMPED", "She can weigh no more than 182.23 t"]
   expect tab.count(css("[data-slice='the waterline'], .sea")) == 0
@@ -67,7 +63,7 @@ test "she floats at the capacity that's quoted, and past it is swamped and has n
   expect tab.texts(css(".particulars text")).count(text => text == "none") == 3
   expect not tab.has_text(css(".key"), "Waterline")
 
-  weigh(tab, "182.23")
+  set_tonnes(tab, "182.23")
   expect tab.texts(css(".verdict")) == ["Afloat, 2.97 m deep. She can weigh up to 182.23 t."]
   expect tab.count(css("[data-slice='the waterline'], .sea")) == 4 and tab.count(css(".stamp")) == 0
   expect tab.has_text(css(".key"), "Waterline")
@@ -81,14 +77,14 @@ test "shrinking the hull swamps her too" {
 
 test "a weight that can't be used is pointed out, until it's corrected or the boat changes" {
   tab = open_tab("/")
-  weigh(tab, each("", "heavy", "0", "2001", "1,000", "1,000.5", "1,2,3", "12,", "0,5"))
+  set_tonnes(tab, each("", "heavy", "0", "2001", "1,000", "1,000.5", "1,2,3", "12,", "0,5"))
   expect tab.texts(css(".load [role=alert]"))
     == ["Type a number from 1 to 2000, such as 12.5 or 1200."]
   expect tab.texts(css(".particulars text")).last() == "24 t"
-  weigh(tab, "24")
+  set_tonnes(tab, "24")
   expect tab.count(css(".load [role=alert]")) == 0
 
-  weigh(tab, "heavy")
+  set_tonnes(tab, "heavy")
   tab.type("Weight", "100")
   expect tab.count(css(".load [role=alert]")) == 0 and tab.value("Weight in tonnes") == "10"
 }
@@ -96,21 +92,21 @@ test "a weight that can't be used is pointed out, until it's corrected or the bo
 test "a weight can have a decimal comma" {
   (typed, taken) = each(("12,5", "12.5"), ("12,35", "12.35"))
   tab = open_tab("/")
-  weigh(tab, typed)
+  set_tonnes(tab, typed)
   expect tab.value("Weight in tonnes") == taken and tab.count(css(".load [role=alert]")) == 0
   expect tab.texts(css(".particulars text")).last() == "{taken} t"
 }
 
 test "the field shows the weight that was used, even if rounding leaves the boat as she was" {
   tab = open_tab("/")
-  weigh(tab, "24.004")
+  set_tonnes(tab, "24.004")
   expect tab.value("Weight in tonnes") == "24"
 }
 
 test "leaving a bad weight doesn't move the sliders out from under the pointer" {
   tab = open_tab("/")
   before = tab.bounding_box(css("#dial-width"))
-  weigh(tab, "heavy")
+  set_tonnes(tab, "heavy")
   expect tab.bounding_box(css("#dial-width")) == before
 }
 

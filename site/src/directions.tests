@@ -3,14 +3,13 @@ import test_tabs { BrowserTab, css }
 import ./design { Design }
 import ./model { Stock }
 import ./paper { Paper }
-import ./printout { download, rows_in, words_above_sheets }
-import ./reading { bounds, open_boat, open_workshop, snip }
+import ./test_helpers/downloads { download, rows_in, words_above_sheets }
+import ./test_helpers/drawings { bounds, snip }
+import ./test_helpers/page { open_workshop, open_workshop_with, steps_on_screen }
 
 with test_tabs
 
 const print_step = "Print the templates at 100% with the page’s Print button, not from a downloaded file. Paste them on cardboard and cut them out."
-
-fn steps_on_screen(tab: BrowserTab) -> List<Text> { tab.texts(css(".bench li")) }
 
 fn as_a_page(name: Str, steps: [Text]) -> Text {
   var words = "{name} To build her"
@@ -19,7 +18,7 @@ fn as_a_page(name: Str, steps: [Text]) -> Text {
 }
 
 test "a fresh page says to stack by the solid red lines, on each sheet and in the step on gluing" {
-  tab = open_workshop("")
+  tab = open_workshop()
   expect tab.texts(css(".template-sheet > text:nth-of-type(2)")) == List<Text>.filled(
     3,
     "For 3 mm cardboard. Layer 1 is the keel. Stack face up, with the straight edges and the solid red lines together.",
@@ -29,7 +28,7 @@ test "a fresh page says to stack by the solid red lines, on each sheet and in th
 }
 
 test "a fresh page's download begins with her name and six steps, which aren't counted as a sheet" {
-  tab = open_workshop("")
+  tab = open_workshop()
   steps = steps_on_screen(tab)
   expect steps[2..] == [
     "Leave each grey tab on until you glue its piece. Then snip it off along the black dots.",
@@ -106,8 +105,7 @@ test "any model can be built from its paper or its download alone" (
   chosen: Paper?,
 ) {
   set_time_limit(120s)
-  tab = open_boat(design, stock, chosen)
-  tab.click("Cardboard model")
+  tab = open_workshop_with(design, stock, chosen)
   file = download(tab)
   expect words_above_sheets(file).contains(" 1. {print_step} 2. ")
   expect_lined_up(file)

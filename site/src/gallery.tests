@@ -1,6 +1,7 @@
 import test_tabs { BrowserTab, css, open_tab, wait }
 import ./design { Design }
-import ./reading { number_in, open_boat, slice }
+import ./test_helpers/drawings { number_in, slice }
+import ./test_helpers/page { open_boat }
 
 with test_tabs
 

@@ -2,6 +2,7 @@ import ./design { Design, Dial }
 import ./fleet
 import ./hull { Hull }
 import ./model { Stock }
+import ./test_helpers/designs { extreme_designs }
 
 // These measure in millimeters on the model.
 fn length_of(kit: Kit, outline: [Point]) -> F64 {
@@ -119,9 +120,7 @@ test "so do the longest's, with every slider at either of its ends" {
   set_time_limit(120s)
 
   // The boat's length makes no difference to a model, so that slider chooses the cardboard.
-  for ends in 0..1 << Dial.all.size {
-    var design = fleet.design_of(:cutter)
-    for index, dial in Dial.all { design.set(dial, ((ends >> index) & 1) * 100) }
+  for design in extreme_designs() {
     thickness = if design.setting(:length) == 0 { 20 } else { 60 }
     expect_sound(Model(Hull(design), Stock { length: 80, thickness }))
   }

@@ -1,5 +1,6 @@
 import ./design { Design, Dial }
 import ./fleet
+import ./test_helpers/designs { extreme_designs }
 
 test "the tug is 54.48 mm high at 24 cm, so it takes 18 layers of 3 mm or 9 of 6 mm" {
   hull = Hull(fleet.design_of(:tug))
@@ -64,9 +65,7 @@ test "any model can be built" (design: Design, stock: Stock) {
 
 test "so can the coarsest, with every slider at either of its ends" {
   set_time_limit(120s)
-  for ends in 0..1 << Dial.all.size {
-    var design = fleet.design_of(:cutter)
-    for index, dial in Dial.all { design.set(dial, ((ends >> index) & 1) * 100) }
+  for design in extreme_designs() {
     expect_buildable(Model(Hull(design), Stock { length: 15, thickness: 60 }))
   }
 }

@@ -2,6 +2,7 @@ import ./design { Design, Dial }
 import ./fleet
 import ./model { Stock }
 import ./paper { Paper }
+import ./test_helpers/designs { extreme_designs }
 
 fn names(kit: Kit, number: Int) -> List<Text> { parts_of(kit, number).map(part => part.name) }
 
@@ -54,9 +55,7 @@ test "so it is with every slider at either of its ends" {
   set_time_limit(120s)
 
   // The boat's length makes no difference to a model, so that slider chooses the materials.
-  for ends in 0..1 << Dial.all.size {
-    var design = fleet.design_of(:cutter)
-    for index, dial in Dial.all { design.set(dial, ((ends >> index) & 1) * 100) }
+  for design in extreme_designs() {
     thickness = if design.setting(:length) == 0 { 10 } else { 60 }
     expect_sound_tabs(Model(Hull(design), Stock { length: 15, thickness }), :small)
   }

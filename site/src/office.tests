@@ -1,5 +1,6 @@
 import test_tabs { BrowserTab, css, open_tab }
-import ./reading { slice }
+import ./test_helpers/drawings { slice }
+import ./test_helpers/page { go_to_workshop }
 
 with test_tabs
 
@@ -11,7 +12,7 @@ test "a boat's address brings back all that was chosen" {
   tab.type("Name", "Salt & <Pépper> #2+ 100%")
   tab.click("Blueprint")
   waterline = slice(tab, "half_breadth", "the waterline")
-  tab.click("Cardboard model")
+  go_to_workshop(tab)
   tab.type("Model length", "31")
   tab.type("Cardboard", "45")
 
@@ -20,7 +21,7 @@ test "a boat's address brings back all that was chosen" {
   expect friend.value("Stern shape") == "77" and friend.value("Weight in tonnes") == "39.8"
   expect slice(friend, "half_breadth", "the waterline") == waterline
   expect friend.count(css(".sheet > g[fill='#17406f']")) == 1
-  friend.click("Cardboard model")
+  go_to_workshop(friend)
   expect friend.value("Model length") == "31" and friend.value("Cardboard") == "45"
 }
 
@@ -42,7 +43,7 @@ test "a mangled address keeps the parts that make sense" {
   tab = open_tab("/?shape=100-101-x-7&kg=5&paper=vellum&cm=99&card=0&name=%07{"W".repeat(50)}")
   expect Dial.all[..5].map(dial => tab.value(dial.label)) == ["100", "40", "70", "7", "65"]
   expect tab.value("Weight in tonnes") == "24" and tab.value("Name") == "W".repeat(24)
-  tab.click("Cardboard model")
+  go_to_workshop(tab)
   expect tab.value("Model length") == "24" and tab.value("Cardboard") == "30"
 }
 

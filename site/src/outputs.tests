@@ -1,4 +1,5 @@
 import test_tabs { css, open_tab, role, wait }
+import ./test_helpers/page { open_workshop, open_workshop_with_tug }
 
 with test_tabs
 
@@ -31,9 +32,7 @@ test "the plan's file has all of a wide name, in the screen's smaller lettering"
 }
 
 test "the templates' file is in millimeters, and has each layer once" {
-  tab = open_tab("/")
-  tab.click("Tug")
-  tab.click("Cardboard model")
+  tab = open_workshop_with_tug()
   tab.click("Download SVG")
   [file] = tab.downloads() else panic("there should be one file")
   text = file.text()
@@ -48,8 +47,7 @@ test "the templates' file is in millimeters, and has each layer once" {
 test "the templates' file is on the paper that's chosen" {
   (length, paper, width, height) =
     each((30, "A4 or Letter", 258, 188), (20, "A3 or Tabloid", 398, 258))
-  tab = open_tab("/?cm={length}")
-  tab.click("Cardboard model")
+  tab = open_workshop("cm={length}")
   tab.click(paper)
   tab.click("Download SVG")
   [file] = tab.downloads() else panic("there should be one file")
@@ -58,9 +56,7 @@ test "the templates' file is on the paper that's chosen" {
 }
 
 test "the templates' file has the tabs that are on the screen" {
-  tab = open_tab("/")
-  tab.click("Tug")
-  tab.click("Cardboard model")
+  tab = open_workshop_with_tug()
   tab.click("Download SVG")
   [file] = tab.downloads() else panic("there should be one file")
   keel = tab.attribute(css("[data-number='1'] .piece"), "d") else panic("she has a keel")
@@ -77,8 +73,7 @@ test "a file has no character that XML forbids, though the boat's link had one" 
 }
 
 test "templates are printed at their true size, without the controls" {
-  tab = open_tab("/")
-  tab.click("Cardboard model")
+  tab = open_workshop()
   tab.type("Model length", each("24", "38"))
   expect tab.is_visible(role(:button, "Print"))
   tab.set_printing(true)

@@ -3,8 +3,9 @@ import test_tabs { BrowserTab, css }
 import ./design { Design, Setting }
 import ./model { Stock }
 import ./plan { Plan }
-import ./printout { PrintedRow, sheets_of }
-import ./reading { bounds, open_boat, open_workshop, slice }
+import ./test_helpers/downloads { PrintedRow, sheets_of }
+import ./test_helpers/drawings { bounds, slice }
+import ./test_helpers/page { go_to_workshop, open_boat, open_workshop, set_tonnes, steps_on_screen }
 
 with test_tabs
 
@@ -23,7 +24,7 @@ fn expect_red(tab: BrowserTab, painted: Int) {
 
 // The step, every sheet, the download and the picture all agree.
 fn expect_paint(tab: BrowserTab, words: Str, painted: Int) {
-  steps = tab.texts(css(".bench li"))
+  steps = steps_on_screen(tab)
   expect steps[steps.size - 2..] == [words, "Glue the flat back to a board, and hang her up."]
   sheets = tab.count(css(".template-sheet"))
   expect tab.texts(css(".template-sheet > .paint")) == List<Text>.filled(sheets, words)
@@ -35,18 +36,13 @@ fn expect_no_waterline(tab: BrowserTab) {
   expect tab.has_text(css(".verdict"), "Swamped")
   expect not tab.has_text(css(".workshop"), "waterline")
     and not tab.has_text(css(".workshop"), "Paint")
-  expect tab.texts(css(".bench li")).all(step => not step.is_blank())
+  expect steps_on_screen(tab).all(step => not step.is_blank())
   expect sheets_of(tab).all(sheet => sheet.paint is none)
   expect_red(tab, 0)
 }
 
-fn set_tonnes(tab: BrowserTab, tonnes: Str) {
-  tab.type("Weight in tonnes", tonnes)
-  tab.press("enter")
-}
-
 test "on a fresh page, 11 of the cutter's 18 layers are painted" {
-  tab = open_workshop("")
+  tab = open_workshop()
   expect tab.count(css(".template-sheet")) == 3
   words = "Her waterline is 33 mm above the keel. Paint layers 1 to 11 dark red."
   expect_paint(tab, words, 11)
@@ -60,7 +56,7 @@ fn rows_by_sheet(tab: BrowserTab) -> List<List<PrintedRow>> {
 }
 
 test "at 12 t she has 9 painted and the same parts, and Back brings 11 again" {
-  tab = open_workshop("")
+  tab = open_workshop()
   before = rows_by_sheet(tab)
   set_tonnes(tab, "12")
   expect_paint(tab, "Her waterline is 26 mm above the keel. Paint layers 1 to 9 dark red.", 9)
@@ -76,7 +72,7 @@ test "in 5 mm cardboard, the middle of layer 7 is just under water" {
 }
 
 test "the tug's waterline wets the foot of layer 10, but not its middle" {
-  tab = open_workshop("")
+  tab = open_workshop()
   tab.click("Tug")
   expect_paint(tab, "Her waterline is 27 mm above the keel. Paint layers 1 to 9 dark red.", 9)
 }
@@ -95,7 +91,7 @@ test "the 60 cm cutter has 21 layers painted, on either paper" {
 }
 
 test "a light little tug has one layer painted, or none" {
-  tab = open_workshop("")
+  tab = open_workshop()
   tab.click("Tug")
   tab.type("Model length", "15")
   tab.type("Cardboard", "60")
@@ -106,7 +102,7 @@ test "a light little tug has one layer painted, or none" {
 }
 
 test "the paint follows the model's length, the cardboard and her shape" {
-  tab = open_workshop("")
+  tab = open_workshop()
   tab.type("Model length", "18")
   expect_paint(tab, "Her waterline is 25 mm above the keel. Paint layers 1 to 8 dark red.", 8)
   tab.type("Cardboard", "20")
@@ -119,7 +115,7 @@ test "the paint follows the model's length, the cardboard and her shape" {
 }
 
 test "a swamped boat's model has no waterline and no paint, until she's lightened" {
-  tab = open_workshop("")
+  tab = open_workshop()
   set_tonnes(tab, "51.72")
   expect_no_waterline(tab)
   set_tonnes(tab, "51.71")
@@ -170,8 +166,8 @@ test "any model's waterline is where the plan draws it, at the model's scale" (
   draft = profile.bottom - slice(tab, "profile", "the waterline")[0].y
   height = draft / profile.width() * F64(stock.length * 10)
 
-  tab.click("Cardboard model")
-  steps = tab.texts(css(".bench li"))
+  go_to_workshop(tab)
+  steps = steps_on_screen(tab)
   step = steps[steps.size - 2]
   numbers = step.words().list().filter_map(word => word.to_int())
   painted = if numbers.size > 1 { numbers[numbers.size - 1] } else { 0 }

@@ -1,5 +1,6 @@
 import ./design { Dial }
 import ./fleet
+import ./test_helpers/designs { extreme_designs }
 
 // How far a point is past a plane, which is negative if it's short of it.
 fn offset(plane: Plane, point: Point) -> Int {
@@ -42,11 +43,7 @@ test "slices are whole, and have a point wherever they cross" (design: Design) {
 
 test "that holds with every slider at either of its ends" {
   set_time_limit(120s)
-  for ends in 0..1 << Dial.all.size {
-    var design = fleet.design_of(:cutter)
-    for index, dial in Dial.all { design.set(dial, ((ends >> index) & 1) * 100) }
-    expect_sound(Plan(design))
-  }
+  for design in extreme_designs() { expect_sound(Plan(design)) }
 }
 
 test "the tug is cut at even spaces" {

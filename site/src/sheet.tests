@@ -2,7 +2,8 @@ import test_tabs { BrowserTab, css, open_tab }
 import ./design { Design, Setting }
 import ./hull { Hull, Point }
 import ./outline { Spot }
-import ./reading { bounds, number_in, open_boat, slice, strokes_of }
+import ./test_helpers/drawings { bounds, number_in, slice, strokes_of }
+import ./test_helpers/page { open_boat }
 
 with test_tabs
 

@@ -1,21 +1,15 @@
 import test_tabs { BrowserTab, css, open_tab }
 import ./outline { Spot }
-import ./printout { rows_of }
-import ./reading { bounds, drawn, open_workshop, snip }
+import ./test_helpers/downloads { rows_of }
+import ./test_helpers/drawings { bounds, drawn, snip }
+import ./test_helpers/page { open_workshop, open_workshop_with_tug }
 
 with test_tabs
-
-fn open_tug() -> BrowserTab {
-  tab = open_tab("/")
-  tab.click("Tug")
-  tab.click("Cardboard model")
-  tab
-}
 
 fn face(tab: BrowserTab, layer: Int) -> List<Spot> { drawn(tab, "[data-layer='{layer}'] .face") }
 
 test "the stack is built from the keel up" {
-  tab = open_tug()
+  tab = open_workshop_with_tug()
   expect tab.count(css(".layer")) == 18
   tab.type("Layers glued", "5")
   expect tab.count(css(".layer")) == 5 and tab.is_visible("5 of 18")
@@ -24,7 +18,7 @@ test "the stack is built from the keel up" {
 }
 
 test "a stack keeps up when the number of layers changes under it" {
-  tab = open_tug()
+  tab = open_workshop_with_tug()
   tab.type("Layers glued", "17")
   tab.type("Cardboard", "60")
   expect tab.count(css(".layer")) == 9 and tab.is_visible("9 of 9")
@@ -35,20 +29,20 @@ test "a stack keeps up when the number of layers changes under it" {
 }
 
 test "seen square on, a layer is as long as its template" {
-  tab = open_tug()
+  tab = open_workshop_with_tug()
   for _ in 0..4 { tab.press_in(css(".turntable"), "right") }
   template = bounds(drawn(tab, "[data-number='7'] .piece"))
   expect bounds(face(tab, 7)).width().is_near(template.width(), 0.02)
 }
 
 test "a piece's tab isn't in the stack" {
-  tab = open_tug()
+  tab = open_workshop_with_tug()
   keel = snip(drawn(tab, "[data-number='1'] .piece"))
   expect keel.tab is not none and face(tab, 1).size == keel.piece.size
 }
 
 test "each joint of the layers that are glued has a line, on either paper" {
-  expect open_tug().count(css(".joint")) == 0
+  expect open_workshop_with_tug().count(css(".joint")) == 0
   tab = open_workshop("cm=60&card=40&sheets=small")
   expect tab.count(css(".joint")) == 29 * 2 + 1
   expect [29, 30, 31].map(layer => tab.count(css("[data-layer='{layer}'] .joint"))) == [2, 1, 0]
@@ -86,14 +80,14 @@ test "all of the largest model stays in view, however she's turned" {
 }
 
 test "seen from below, the keel is painted last" {
-  tab = open_tug()
+  tab = open_workshop_with_tug()
   expect tab.attribute(css(".layer:last-child"), "data-layer") == "18"
   for _ in 0..4 { tab.press_in(css(".turntable"), "up") }
   expect tab.attribute(css(".layer:last-child"), "data-layer") == "1"
 }
 
 test "the model turns only while it's held" {
-  tab = open_tug()
+  tab = open_workshop_with_tug()
   before = face(tab, 7)
   tab.point_at(css(".turntable"), 0.0, 0.0)
   tab.pointer_down()

@@ -3,53 +3,38 @@ import ./design { Design }
 import ./fleet
 import ./model { Stock }
 import ./paper { Paper }
-import ./printout { Lettering, rows_of }
-import ./reading { Bounds, bounds, drawn, number_in, open_boat, snip }
+import ./test_helpers/downloads { Lettering, rows_of }
+import ./test_helpers/drawings { Bounds, bounds, drawn, number_in, snip }
+import ./test_helpers/page { labels_of, open_workshop, open_workshop_with, tab_count }
 
 with test_tabs
 
-fn open_model(design: Design, stock: Stock, sheets: Paper? = none) -> BrowserTab {
-  page = open_boat(design, stock, sheets)
-  page.click("Cardboard model")
-  page
-}
-
-// The numbers in a template's row, but for the one in the margin, which isn't cut out.
-fn numbers_of(page: BrowserTab, layer: Int) -> List<Text> {
-  page.texts(css("[data-number='{layer}'] text:not(.layer-number)"))
-}
-
-fn tab_count(page: BrowserTab, layer: Int) -> Int {
-  page.count(css("[data-number='{layer}'] .number-tab"))
-}
-
 test "the slivers of the small yacht's keel are each numbered" {
-  page = open_model(fleet.design_of(:yacht), Stock { length: 15, thickness: 10 })
+  page = open_workshop_with(fleet.design_of(:yacht), Stock { length: 15, thickness: 10 })
   expect page.count(css(".template")) == 29
   for layer in 1..=9 {
-    expect numbers_of(page, layer) == ["{layer}"] and tab_count(page, layer) == 1
+    expect labels_of(page, layer) == ["{layer}"] and tab_count(page, layer) == 1
   }
 
   expect_numbered(page)
 }
 
 test "so are the tug's keel and the top of her bow" {
-  page = open_model(fleet.design_of(:tug), Stock { length: 24, thickness: 30 })
-  expect numbers_of(page, 18) == ["18"] and tab_count(page, 18) == 0
-  expect numbers_of(page, 1) == ["1"] and tab_count(page, 1) == 1
+  page = open_workshop_with(fleet.design_of(:tug), Stock { length: 24, thickness: 30 })
+  expect labels_of(page, 18) == ["18"] and tab_count(page, 18) == 0
+  expect labels_of(page, 1) == ["1"] and tab_count(page, 1) == 1
   expect_numbered(page)
 }
 
 test "the cutter's 18 templates have 19 numbered pieces" {
-  page = open_model(fleet.design_of(:cutter), Stock { length: 24, thickness: 30 })
+  page = open_workshop_with(fleet.design_of(:cutter), Stock { length: 24, thickness: 30 })
   expect page.count(css(".template")) == 18 and page.count(css(".piece")) == 19
-  expect numbers_of(page, 16) == ["16", "16"]
+  expect labels_of(page, 16) == ["16", "16"]
   expect_numbered(page)
 }
 
 test "a speck of bow is kept, and hangs from a tab that's larger than itself" {
-  page = open_tab("/?shape=30-0-0-0-50-100-100-0-50-50&kg=5000&cm=15&card=10")
-  page.click("Cardboard model")
+  page = open_workshop("shape=30-0-0-0-50-100-100-0-50-50&kg=5000&cm=15&card=10")
   expect page.count(css(".template")) == 30 and tab_count(page, 30) == 1
   speck = bounds(snip(drawn(page, "[data-number='30'] .piece")).piece)
   expect speck.width().is_near(1.85, 0.001) and speck.height().is_near(0.7, 0.05)
@@ -57,7 +42,7 @@ test "a speck of bow is kept, and hangs from a tab that's larger than itself" {
 }
 
 test "as the browser lays it out, a tab touches only its own piece and its own number" {
-  page = open_model(fleet.design_of(:yacht), Stock { length: 15, thickness: 10 })
+  page = open_workshop_with(fleet.design_of(:yacht), Stock { length: 15, thickness: 10 })
   page.set_printing(each(false, true))
   tabs = page.bounding_boxes(css(".number-tab"))
   expect tabs.size >= 9
@@ -68,7 +53,7 @@ test "as the browser lays it out, a tab touches only its own piece and its own n
 }
 
 test "a tab isn't colored like the boat, nor its snipping line like a mark" {
-  page = open_model(fleet.design_of(:tug), Stock {})
+  page = open_workshop_with(fleet.design_of(:tug), Stock {})
   keel = "[data-number='1']"
   expect page.attribute(css("{keel} .piece"), "fill") == "#f8f0e0"
   expect page.attribute(css("{keel} .number-tab"), "fill") == "#d3d7dc"
@@ -140,14 +125,14 @@ test "every piece of any model is cut out with its layer's number, just once" (
   sheets: Paper?,
 ) {
   set_time_limit(120s)
-  expect_numbered(open_model(design, stock, sheets))
+  expect_numbered(open_workshop_with(design, stock, sheets))
 }
 
 test "so are those of the tallest model, whose numbers have three digits" {
   set_time_limit(120s)
   var design = Design { settings: [100; 10], weight: 5_000 }
   design.set(:width, each(0, 100))
-  page = open_model(design, Stock { length: 38, thickness: 10 })
+  page = open_workshop_with(design, Stock { length: 38, thickness: 10 })
   expect page.count(css(".template")) == 114
   expect_numbered(page)
 }
@@ -155,19 +140,21 @@ test "so are those of the tallest model, whose numbers have three digits" {
 test "so are those of the largest, and of the longest sliver" {
   set_time_limit(120s)
   design = Design { settings: [each(0, 100); 10], weight: 5_000 }
-  expect_numbered(open_model(design, Stock { length: 80, thickness: 20 }, :small))
+  expect_numbered(open_workshop_with(design, Stock { length: 80, thickness: 20 }, :small))
 }
 
 test "so are those of the smallest and leanest" {
   expect_numbered(
-    open_model(Design { settings: [0; 10], weight: 1_000 }, Stock { length: 15, thickness: 10 })
+    open_workshop_with(
+      Design { settings: [0; 10], weight: 1_000 },
+      Stock { length: 15, thickness: 10 },
+    )
   )
 }
 
 test "each part of a sliver of keel has its label on a tab" {
-  page = open_tab("/?shape=0-0-0-0-0-0-0-0-0-0&kg=1000&cm=38&card=10&sheets=small")
-  page.click("Cardboard model")
-  expect numbers_of(page, 1) == ["1a", "1b"] and tab_count(page, 1) == 2
+  page = open_workshop("shape=0-0-0-0-0-0-0-0-0-0&kg=1000&cm=38&card=10&sheets=small")
+  expect labels_of(page, 1) == ["1a", "1b"] and tab_count(page, 1) == 2
   expect rows_of(page)[..2].all(row => bounds(snip(row.cuts[0]).piece).height() < 2.5)
   expect_numbered(page)
 }
@@ -177,14 +164,13 @@ test "a wide name leaves a sheet's heading clear of its ruler" {
 
   // The second model has over a hundred sheets.
   materials = each("card=10", "cm=80&card=20&sheets=small")
-  page = open_tab("/?name={each("⛵", "W").repeat(24)}&{materials}")
-  page.click("Cardboard model")
+  page = open_workshop("name={each("⛵", "W").repeat(24)}&{materials}")
   heading = page.bounding_box(css(".paper:last-child svg > text:first-of-type"))
   expect heading.x + heading.width < page.bounding_box(css(".paper:last-child .ruler")).x
 }
 
 test "the heading's line on how to stack is clear of the ruler too" {
-  page = open_model(fleet.design_of(:cutter), Stock { length: 24, thickness: 55 })
+  page = open_workshop_with(fleet.design_of(:cutter), Stock { length: 24, thickness: 55 })
   line = page.bounding_box(css(".paper:first-child svg > text:nth-of-type(2)"))
   expect line.x + line.width < page.bounding_box(css(".paper:first-child .ruler")).x
 }

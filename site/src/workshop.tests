@@ -4,17 +4,13 @@ import ./fleet { Boat }
 import ./hull { Hull, Point }
 import ./model { Stock, Template }
 import ./outline { Spot }
-import ./printout { PrintedRow, PrintedSheet, rows_of, sheets_of }
-import ./reading { bounds, drawn, number_in, open_boat, open_workshop, snip }
+import ./test_helpers/downloads { PrintedRow, PrintedSheet, rows_of, sheets_of }
+import ./test_helpers/drawings { bounds, drawn, number_in, snip }
+import ./test_helpers/page {
+  go_to_workshop, labels_of, open_workshop, open_workshop_with, open_workshop_with_tug, tab_count,
+}
 
 with test_tabs
-
-fn open_tug() -> BrowserTab {
-  tab = open_tab("/")
-  tab.click("Tug")
-  tab.click("Cardboard model")
-  tab
-}
 
 fn expect_layers(tab: BrowserTab, count: Int) {
   expect tab.texts(css(".layer-number")) == List.filled_by(count, index => "{index + 1}")
@@ -22,7 +18,7 @@ fn expect_layers(tab: BrowserTab, count: Int) {
 
 // The tug is 0.227 as high as she is long, and the yacht is 0.199.
 test "there's one template for each layer, as the boat and the materials change" {
-  tab = open_tug()
+  tab = open_workshop_with_tug()
   expect_layers(tab, 18)
   tab.type("Cardboard", "15")
   expect_layers(tab, 36)
@@ -35,11 +31,11 @@ test "there's one template for each layer, as the boat and the materials change"
 }
 
 test "both pieces of a split layer carry its number" {
-  expect open_tug().texts(css("[data-number='14'] text")) == ["14", "14", "14"]
+  expect open_workshop_with_tug().texts(css("[data-number='14'] text")) == ["14", "14", "14"]
 }
 
 test "the bill of materials matches the sheets" {
-  tab = open_tug()
+  tab = open_workshop_with_tug()
   sheets = tab.count(css(".template-sheet"))
   expect tab.texts(css(".bill")) == [
     "18 layers make a stack 54 mm high, at a scale of 1:75. The templates take {sheets} sheets of A4 or Letter.",
@@ -49,8 +45,7 @@ test "the bill of materials matches the sheets" {
 }
 
 test "the length that's quoted follows the boat and the materials" {
-  tab = open_tab("/")
-  tab.click("Cardboard model")
+  tab = open_workshop()
   expect tab.is_visible("She comes out 238 mm long.")
   tab.click("Yacht")
   tab.type("Model length", "15")
@@ -63,7 +58,7 @@ test "the length that's quoted follows the boat and the materials" {
 }
 
 test "templates are at true size, and grow from a sliver of keel to the full beam" {
-  tab = open_tug()
+  tab = open_workshop_with_tug()
   sizes = List.filled_by(
     13,
     index => bounds(snip(drawn(tab, "[data-number='{index + 1}'] .piece")).piece),
@@ -78,13 +73,13 @@ test "templates are at true size, and grow from a sliver of keel to the full bea
 }
 
 test "a piece of the bow is cut off square, all the way to its straight edge" {
-  piece = drawn(open_tug(), "[data-number='16'] .piece")
+  piece = drawn(open_workshop_with_tug(), "[data-number='16'] .piece")
   expect piece[0].y == 0.0 and piece[1].x == piece[0].x and piece[1].y == bounds(piece).bottom
   expect piece[piece.size - 1].y == 0.0
 }
 
 test "dashed lines show where the square ends of the layer above go" {
-  tab = open_tug()
+  tab = open_workshop_with_tug()
   above = bounds(drawn(tab, "[data-number='16'] .piece"))
   expect drawn(tab, "[data-number='15'] .end-mark").map(spot => spot.x) == [above.left, above.left]
   expect tab.count(css("[data-number='13'] .end-mark")) == 2
@@ -94,15 +89,13 @@ test "dashed lines show where the square ends of the layer above go" {
 fn has_step(tab: BrowserTab, words: Str) -> Bool { tab.has_text(css(".bench ol"), words) }
 
 test "the coarse little yacht has a step on tabs, and none on square ends" {
-  tab = open_boat(fleet.design_of(:yacht), Stock { length: 15, thickness: 60 })
-  tab.click("Cardboard model")
-  expect [1, 2, 3, 4].map(layer => tab.count(css("[data-number='{layer}'] .number-tab")))
-    == [1, 1, 0, 0]
+  tab = open_workshop_with(fleet.design_of(:yacht), Stock { length: 15, thickness: 60 })
+  expect [1, 2, 3, 4].map(layer => tab_count(tab, layer)) == [1, 1, 0, 0]
   expect has_step(tab, "snip") and not has_step(tab, "square end")
 }
 
 test "those two steps come and go with the tabs and the dashed lines on the sheets" {
-  tab = open_tug()
+  tab = open_workshop_with_tug()
   for (boat, length, thickness, has_tabs, has_square_ends) in [
     ("Cutter", "24", "30", true, true),
     ("Yacht", "15", "60", true, false),
@@ -115,10 +108,6 @@ test "those two steps come and go with the tabs and the dashed lines on the shee
     expect (tab.count(css(".end-mark")) > 0) == has_square_ends
     expect has_step(tab, "snip") == has_tabs and has_step(tab, "square end") == has_square_ends
   }
-}
-
-fn labels_of(tab: BrowserTab, layer: Int) -> List<Text> {
-  tab.texts(css("[data-number='{layer}'] text:not(.layer-number)"))
 }
 
 fn paper_shown(tab: BrowserTab) -> List<Text> {
@@ -181,7 +170,7 @@ test "the 60 cm cutter has 95 parts on small paper and 65 on large, and Back und
 
 test "the cardboard thickens past 38 cm and stays thick, and a chosen paper stays too" {
   set_time_limit(120s)
-  tab = open_workshop("")
+  tab = open_workshop()
   tab.type("Cardboard", "10")
   tab.type("Model length", "38")
   expect paper_shown(tab) == ["A3 or Tabloid"] and tab.value("Cardboard") == "10"
@@ -198,7 +187,7 @@ test "the cardboard thickens past 38 cm and stays thick, and a chosen paper stay
   tab.click("Copy link")
   friend = open_workshop(tab.copied()?.cut('?').1 else panic("a link was copied"))
   tab.reload()
-  tab.click("Cardboard model")
+  go_to_workshop(tab)
   for page in [tab, friend] {
     expect paper_shown(page) == ["A3 or Tabloid"] and page.value("Model length") == "20"
     expect page.attribute(css(".paper-large .paper:first-child svg"), "viewBox") == "0 0 398 258"
@@ -232,7 +221,7 @@ test "the length runs to 80 cm, and a link for more gets the usual length" {
 }
 
 test "pressing the paper that's already shown chooses it, and Back takes the choice away" {
-  tab = open_workshop("")
+  tab = open_workshop()
   expect paper_shown(tab) == ["A4 or Letter"]
   tab.click("A4 or Letter")
   tab.type("Model length", "38")
@@ -323,8 +312,7 @@ fn expect_apart(sheet: PrintedSheet, width: F64, height: F64) {
 // Every piece of every layer is drawn once, whole or in parts, from the keel up. Stacked, the
 // pieces are as long as the page says.
 fn expect_fit_to_cut(design: Design, stock: Stock, chosen: Paper? = none) {
-  tab = open_boat(design, stock, chosen)
-  tab.click("Cardboard model")
+  tab = open_workshop_with(design, stock, chosen)
   model = Model(Hull(design), stock)
   is_small = if chosen is some(choice) { choice is :small } else { stock.length <= 24 }
   (width, height) = if is_small { (258.0, 188.0) } else { (398.0, 258.0) }
@@ -385,7 +373,7 @@ test "all of the largest model is fit to cut, on either paper" {
 }
 
 test "a swamped boat can still be built" {
-  tab = open_tug()
+  tab = open_workshop_with_tug()
   tab.type("Weight", "330")
   expect_layers(tab, 18)
 }

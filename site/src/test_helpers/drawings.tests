@@ -1,20 +1,6 @@
-// Helpers that read a drawing back from the page, as someone with a ruler would.
-import test_tabs { BrowserTab, css, open_tab }
-import ./commission { Commission }
-import ./design { Design }
-import ./model { Stock }
-import ./outline { Spot }
-import ./paper { Paper }
-
-pub fn open_boat(design: Design, stock: Stock = Stock {}, sheets: Paper? = none) -> BrowserTab {
-  open_tab("/{Commission { design, stock, sheets }.address()}")
-}
-
-pub fn open_workshop(query: Str) -> BrowserTab {
-  tab = open_tab("/?{query}")
-  tab.click("Cardboard model")
-  tab
-}
+// Reads a drawing back from the page, as someone with a ruler would.
+import test_tabs { BrowserTab, css }
+import ../outline { Spot }
 
 // The separate curves of an SVG path that has only straight segments.
 pub fn curves_in(path: Str) -> List<List<Spot>> {
