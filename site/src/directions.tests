@@ -1,11 +1,14 @@
 // Reads back what a builder is told to do, on the screen, on paper and in the download.
 import test_tabs { BrowserTab, css }
 import ./design { Design }
+import ./fleet
 import ./model { Stock }
 import ./paper { Paper }
 import ./test_helpers/downloads { download, rows_in, words_above_sheets }
 import ./test_helpers/drawings { bounds, snip }
-import ./test_helpers/page { open_workshop, open_workshop_with, steps_on_screen }
+import ./test_helpers/page {
+  has_step, open_workshop, open_workshop_with, open_workshop_with_tug, steps_on_screen, tab_count,
+}
 
 with test_tabs
 
@@ -111,6 +114,34 @@ test "any model can be built from its paper or its download alone" (
   expect_lined_up(file)
   expect_butted_parts_meet(file)
   expect_same_steps(tab, file, "Marigold")
+}
+
+test "the coarse little yacht has a step on tabs, and none on square ends" {
+  tab = open_workshop_with(fleet.design_of(:yacht), Stock { length: 15, thickness: 60 })
+  expect [1, 2, 3, 4].map(layer => tab_count(tab, layer)) == [1, 1, 0, 0]
+  expect has_step(tab, "snip") and not has_step(tab, "square end")
+}
+
+test "those two steps come and go with the tabs and the dashed lines on the sheets" {
+  tab = open_workshop_with_tug()
+  for (boat, length, thickness, has_tabs, has_square_ends) in [
+    ("Cutter", "24", "30", true, true),
+    ("Yacht", "15", "60", true, false),
+    ("Tug", "38", "60", false, true),
+  ] {
+    tab.click(boat)
+    tab.type("Model length", length)
+    tab.type("Cardboard", thickness)
+    expect (tab.count(css(".number-tab")) > 0) == has_tabs
+    expect (tab.count(css(".end-mark")) > 0) == has_square_ends
+    expect has_step(tab, "snip") == has_tabs and has_step(tab, "square end") == has_square_ends
+  }
+}
+
+test "a joint is no square end, and has no dashed line" {
+  tab = open_workshop("shape=0-0-0-0-0-0-0-0-0-0&kg=1000&cm=29&card=60&sheets=small")
+  expect has_step(tab, "letter order") and not has_step(tab, "square end")
+  expect tab.count(css(".end-mark")) == 0
 }
 
 test "a swamped boat has five steps everywhere, and none on a waterline or paint" {

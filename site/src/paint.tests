@@ -1,3 +1,4 @@
+// Tries the rule for the waterline on its own. paint_on_page.tests reads it back from the page.
 import ./design { Design, Kilograms }
 import ./fleet
 import ./model { Stock }

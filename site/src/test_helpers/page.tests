@@ -37,7 +37,17 @@ pub fn set_tonnes(tab: BrowserTab, tonnes: Str) {
   tab.press("enter")
 }
 
+pub fn paper_shown(tab: BrowserTab) -> List<Text> {
+  tab.texts(css("[aria-label='Print on'] [aria-pressed=true]"))
+}
+
 pub fn steps_on_screen(tab: BrowserTab) -> List<Text> { tab.texts(css(".bench li")) }
+
+pub fn has_step(tab: BrowserTab, words: Str) -> Bool { tab.has_text(css(".bench ol"), words) }
+
+pub fn expect_layers(tab: BrowserTab, count: Int) {
+  expect tab.texts(css(".layer-number")) == List.filled_by(count, index => "{index + 1}")
+}
 
 // The number in the margin isn't cut out, so it's no label.
 pub fn labels_of(tab: BrowserTab, layer: Int) -> List<Text> {
