@@ -122,7 +122,7 @@ test "the coarse little yacht has a step on tabs, and none on square ends" {
   expect has_step(tab, "snip") and not has_step(tab, "square end")
 }
 
-test "those two steps come and go with the tabs and the dashed lines on the sheets" {
+test "the steps on tabs and square ends come and go with the sheets' tabs and dashed lines" {
   tab = open_workshop_with_tug()
   for (boat, length, thickness, has_tabs, has_square_ends) in [
     ("Cutter", "24", "30", true, true),

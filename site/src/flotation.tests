@@ -42,7 +42,7 @@ test "the water below the waterline weighs what the boat does" (design: Design, 
   expect_balance(hull, 1_000 + (Buoyancy(hull).capacity() - 1_000) * load / 100)
 }
 
-test "so it does for a large, light boat that floats on little more than her keel" {
+test "a large, light boat displaces her weight, though she floats on little more than her keel" {
   settings: [Setting; 10] =
     each([78, 100, 0, 0, 87, 0, 0, 0, 0, 0], [100, 0, 100, 100, 0, 0, 100, 100, 100, 0])
   weight = each(1..=12) * 1_000

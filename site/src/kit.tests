@@ -116,7 +116,7 @@ test "any model's parts make its templates, with no weak seam" (design: Design, 
   expect_sound(Model(Hull(design), stock))
 }
 
-test "so do the longest's, with every slider at either of its ends" {
+test "at 80 cm, each extreme boat's parts make her templates, with no weak seam" {
   set_time_limit(120s)
 
   // The boat's length makes no difference to a model, so that slider chooses the cardboard.
@@ -126,7 +126,7 @@ test "so do the longest's, with every slider at either of its ends" {
   }
 }
 
-test "so do those of the four boats, at every length" {
+test "at every length, the four boats' parts make their templates, with no weak seam" {
   set_time_limit(120s)
   for boat in fleet.Boat.all {
     for length in 15..=80 {
@@ -135,7 +135,7 @@ test "so do those of the four boats, at every length" {
   }
 }
 
-test "so do those of the model that left a joint the fewest places, of 240,000 random ones" {
+test "the model that left a joint the fewest places, of 240,000 random ones, has no weak seam" {
   design = Design { settings: [69, 21, 18, 26, 1, 18, 98, 80, 0, 86], weight: 5_000 }
   expect_sound(Model(Hull(design), Stock { length: 80, thickness: 60 }))
 }

@@ -63,7 +63,7 @@ test "any model can be built" (design: Design, stock: Stock) {
   expect_buildable(Model(Hull(design), stock))
 }
 
-test "so can the coarsest, with every slider at either of its ends" {
+test "the coarsest model of each extreme boat can be built" {
   set_time_limit(120s)
   for design in extreme_designs() {
     expect_buildable(Model(Hull(design), Stock { length: 15, thickness: 60 }))

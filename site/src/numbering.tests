@@ -51,7 +51,7 @@ test "slivers have tabs and large pieces don't, and each tab is joined to its pi
   expect_sound_tabs(Model(Hull(design), stock), paper)
 }
 
-test "so it is with every slider at either of its ends" {
+test "at 15 cm, each extreme boat has tabs just where they're needed, each joined to one part" {
   set_time_limit(120s)
 
   // The boat's length makes no difference to a model, so that slider chooses the materials.

@@ -11,7 +11,7 @@ fn waterline_of(design: Design, stock: Stock) -> Waterline? {
 // She's 14 m long.
 fn cutter(weight: Kilograms) -> Design { Design { ..fleet.design_of(:cutter), weight } }
 
-test "a half goes up, but the layers go by the exact height" {
+test "a waterline's half millimeter goes up, but the paint goes by the exact height" {
   // This draft is 22.5 mm on the model, and the middle of layer 12 is at 23 mm.
   expect Plan(cutter(30_000)).flotation == :afloat(2100)
   expect waterline_of(cutter(30_000), Stock { length: 15, thickness: 20 })
@@ -48,7 +48,7 @@ test "awash with the flattest deck, the coarsest model is all bottom" {
     == Waterline { height_mm: 33, bottom_layers: 6 }
 }
 
-test "the words name no layer, one layer or several" {
+test "the words on paint name no layer, one layer or several" {
   expect [0, 1, 2].map(layers => Waterline { height_mm: 4, bottom_layers: layers }.words()) == [
     "Her waterline is 4 mm above the keel.",
     "Her waterline is 4 mm above the keel. Paint layer 1 dark red.",

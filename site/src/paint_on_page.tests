@@ -55,7 +55,7 @@ fn rows_by_sheet(tab: BrowserTab) -> List<List<PrintedRow>> {
   sheets_of(tab).map(sheet => sheet.rows)
 }
 
-test "at 12 t she has 9 painted and the same parts, and Back brings 11 again" {
+test "at 12 t the cutter has 9 layers painted and the same parts, and Back brings 11 again" {
   tab = open_workshop()
   before = rows_by_sheet(tab)
   set_tonnes(tab, "12")
@@ -131,7 +131,7 @@ test "her weight changes no part's shape, label or place, even if it swamps her"
   }
 }
 
-test "as the browser lays them out, the words are on their sheet and touch nothing else" {
+test "in the browser's layout, the words on paint are on their sheet and touch nothing else" {
   set_time_limit(120s)
 
   // The first model starts with a tab, and the second has the longest words, at 104 mm and 52

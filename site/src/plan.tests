@@ -41,7 +41,7 @@ test "slices are whole, and have a point wherever they cross" (design: Design) {
   expect_sound(Plan(design))
 }
 
-test "that holds with every slider at either of its ends" {
+test "each extreme boat's slices are whole, and have a point wherever they cross" {
   set_time_limit(120s)
   for design in extreme_designs() { expect_sound(Plan(design)) }
 }

@@ -91,7 +91,7 @@ test "dividers find each crossing at the same place in the two views that show i
   expect expect_views_agree(tab) > 150
 }
 
-test "so they do for a swamped boat that's off the slider, up to her twelfth level" {
+test "the views of a swamped boat that's off the slider agree, up to her twelfth level" {
   tab = open_boat(Design { settings: [0, 90, 0, 40, 50, 100, 60, 70, 80, 90], weight: 2_000_000 })
   expect tab.count(css(".stamp")) == 1 and tab.count(css("[data-slice='level 12']")) == 3
   expect expect_views_agree(tab) > 150
@@ -189,7 +189,7 @@ test "each view of any boat has every point of every slice where a ruler would p
   expect_true_to_hull(design)
 }
 
-test "so it does for the most extreme boats, afloat and swamped" {
+test "each view of the most extreme boats is true to the hull, afloat and swamped" {
   settings: [Setting; 10] = each(
     [0; 10],
     [100; 10],
@@ -278,7 +278,7 @@ const wide_signs: List<Text> = ["⛵", "😀", "🐙", "W", "@", "Æ", "Щ", "�
 type WideSign = Int where 0 <= it < 10
 type Share = Int where 0 <= it <= 24
 
-test "so is any mix of wide signs, of any length" (
+test "a name of any mix of wide signs is whole, centered and inside the ruled border" (
   first: WideSign,
   second: WideSign,
   firsts: Share,

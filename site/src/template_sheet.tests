@@ -19,7 +19,7 @@ test "the slivers of the small yacht's keel are each numbered" {
   expect_numbered(page)
 }
 
-test "so are the tug's keel and the top of her bow" {
+test "the tug's keel has its label on a tab, and the top of her bow has its own on itself" {
   page = open_workshop_with(fleet.design_of(:tug), Stock { length: 24, thickness: 30 })
   expect labels_of(page, 18) == ["18"] and tab_count(page, 18) == 0
   expect labels_of(page, 1) == ["1"] and tab_count(page, 1) == 1
@@ -128,7 +128,7 @@ test "every piece of any model is cut out with its layer's number, just once" (
   expect_numbered(open_workshop_with(design, stock, sheets))
 }
 
-test "so are those of the tallest model, whose numbers have three digits" {
+test "each part of the tallest model is labeled once, though its layer has three digits" {
   set_time_limit(120s)
   var design = Design { settings: [100; 10], weight: 5_000 }
   design.set(:width, each(0, 100))
@@ -137,13 +137,13 @@ test "so are those of the tallest model, whose numbers have three digits" {
   expect_numbered(page)
 }
 
-test "so are those of the largest, and of the longest sliver" {
+test "each part of the largest model is labeled once, and so is each of the longest sliver" {
   set_time_limit(120s)
   design = Design { settings: [each(0, 100); 10], weight: 5_000 }
   expect_numbered(open_workshop_with(design, Stock { length: 80, thickness: 20 }, :small))
 }
 
-test "so are those of the smallest and leanest" {
+test "each part of the smallest and leanest model is labeled once" {
   expect_numbered(
     open_workshop_with(
       Design { settings: [0; 10], weight: 1_000 },
@@ -169,7 +169,7 @@ test "a wide name leaves a sheet's heading clear of its ruler" {
   expect heading.x + heading.width < page.bounding_box(css(".paper:last-child .ruler")).x
 }
 
-test "the heading's line on how to stack is clear of the ruler too" {
+test "the heading's line on how to stack is clear of the ruler" {
   page = open_workshop_with(fleet.design_of(:cutter), Stock { length: 24, thickness: 55 })
   line = page.bounding_box(css(".paper:first-child svg > text:nth-of-type(2)"))
   expect line.x + line.width < page.bounding_box(css(".paper:first-child .ruler")).x
