@@ -28,6 +28,7 @@ test "a fresh page says to stack by the solid red lines, on each sheet and in th
   )
   expect steps_on_screen(tab)[1]
     == "Glue them face up, starting with 1 at the keel. Keep the straight edges and the solid red lines together."
+  expect_lined_up(download(tab))
 }
 
 test "a fresh page's download begins with her name and six steps, which aren't counted as a sheet" {
@@ -69,12 +70,12 @@ fn expect_whole_page(tab: BrowserTab) {
   expect used_to < page.y + page.height
 }
 
-// Whichever red lines she's told to keep together, they're all at one place along the boat. A
-// layer that has none of those is placed by the step on dashed lines.
+// A builder is told to keep only the solid red lines together, and they're all at one place along
+// the boat. A layer that has none of those is placed by the step on dashed lines.
 fn expect_lined_up(file: Str) {
+  expect file.contains("the solid red lines together") and not file.contains("the red lines")
   rows = rows_in(file)
-  is_solid_only = not file.contains("the red lines")
-  lines = rows.flat_map(row => row.middle_marks + if is_solid_only { [] } else { row.end_marks })
+  lines = rows.flat_map(row => row.middle_marks)
   expect lines.all(line => line[0].x == lines[0][0].x)
   for row in rows {
     if not rows.any(own => own.number == row.number and not own.middle_marks.is_empty()) {
