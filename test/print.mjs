@@ -4,7 +4,7 @@
 import assert from "node:assert/strict";
 import { withTab } from "./support/chromium.mjs";
 import { pagesOf } from "./support/pdf.mjs";
-import { openWorkshop } from "./support/workshop.mjs";
+import { largest, openWorkshop, sheetsOnScreen } from "./support/workshop.mjs";
 
 const a4 = { name: "A4", short: 210, long: 297 };
 const letter = { name: "Letter", short: 215.9, long: 279.4 };
@@ -22,7 +22,6 @@ const margin = 10;
 const tabGrey = "#d3d7dc";
 const wideTug = "/?shape=50-100-45-85-5-70-3-85-25-50";
 const cutter = "/?shape=30-40-70-35-65-40-15-20-55-100";
-const largest = "/?shape=100-100-100-100-100-100-100-100-100-100";
 
 // Chromium rounds a page and its margins to whole pixels, of about a quarter of a millimeter.
 const pageRounding = 0.5;
@@ -41,17 +40,6 @@ function checkPaper(page, paper) {
     hasSize(page, paper.long, paper.short, pageRounding),
     `a page is ${page.width} by ${page.height} mm, which isn't ${paper.name} on its side`,
   );
-}
-
-// This runs in the page. A unit of these drawings is meant to be a millimeter.
-function sheetsOnScreen() {
-  const sizeOf = ({ width, height }) => ({ width, height });
-  return [...document.querySelectorAll(".template-sheet")].map((sheet) => ({
-    ...sizeOf(sheet.viewBox.baseVal),
-    fill: sheet.querySelector(".piece").getAttribute("fill"),
-    pieces: [...sheet.querySelectorAll(".piece")].map((piece) => sizeOf(piece.getBBox())),
-    tabCount: sheet.querySelectorAll(".number-tab").length,
-  }));
 }
 
 function checkSheet(page, sheet) {
@@ -151,31 +139,6 @@ async function checkFocusIsNotPrinted(tab, { position, drawing }) {
   assert(stops >= 6, "the focus should pass the tab, three buttons, the panel and its picture");
 }
 
-// This runs in the page. The second frame starts once the first has been painted.
-function slideAndTime(width) {
-  delete document.body.dataset.redrawMs;
-  const [slider, start] = [document.getElementById("dial-width"), performance.now()];
-  slider.value = width;
-  slider.dispatchEvent(new Event("input", { bubbles: true }));
-  requestAnimationFrame(() => requestAnimationFrame(() => (document.body.dataset.redrawMs = performance.now() - start)));
-}
-
-// This goes by the quickest of several slides, since other tests may be keeping the machine busy.
-async function checkLargestRedraws(tab) {
-  await openWorkshop(tab, `${largest}&cm=80&card=20&sheets=small`);
-  const times = [];
-  for (let width = 99; width >= 90; width--) {
-    const before = await tab.run(sheetsOnScreen);
-    await tab.run(slideAndTime, width);
-    await tab.waitFor("[data-redraw-ms]");
-    times.push(Math.round(await tab.run(() => document.body.dataset.redrawMs)));
-    assert.notDeepEqual(await tab.run(sheetsOnScreen), before, "the sheets should follow the slider");
-  }
-
-  console.log(`The largest model redrew in ${times.join(", ")} ms`);
-  assert(Math.min(...times) < 1000, "the largest model should redraw within a second");
-}
-
 await withTab(process.env.SITE, async (tab) => {
   const [small, large] = [[a4, letter], [a3, tabloid]];
   for (const paper of small) await checkPages(tab, { address: "/", paper, sheets: 3 });
@@ -223,5 +186,4 @@ await withTab(process.env.SITE, async (tab) => {
 
   await checkFocusIsNotPrinted(tab, { position: 0, drawing: ".sheet" });
   await checkFocusIsNotPrinted(tab, { position: 1, drawing: ".template-sheet" });
-  await checkLargestRedraws(tab);
 });
