@@ -1,4 +1,4 @@
-import test_tabs { BrowserTab, css, open_tab, wait }
+import test_tabs { BrowserTab, css, open_tab, role, wait }
 import ./design { Design }
 import ./test_helpers/drawings { number_in, slice }
 import ./test_helpers/page { open_boat }
@@ -94,4 +94,16 @@ test "the plan fills the wall, and is all in the window" {
   tab.resize(1440, 850)
   sheet = tab.bounding_box(css(".sheet"))
   expect sheet.width > 1000.0 and sheet.y + sheet.height < 850.0
+}
+
+test "where a level meets a buttock twice, the finder offers the aft crossing and then the forward" {
+  (end, from_bow) = each(("aft", "12.23"), ("forward", "2.61"))
+  tab = open_tab("/")
+  tab.type("Find a crossing", "level 5 meets buttock 2")
+  expect tab.texts(role(:option))
+    == ["level 5 meets buttock 2, aft", "level 5 meets buttock 2, forward"]
+  tab.click(role(:option, "level 5 meets buttock 2, {end}"))
+  expect tab.texts(css(".hint")) == [
+    "Where level 5 meets buttock 2: {from_bow} m from the bow, 0.75 m from the center, 1.77 m above the keel.",
+  ]
 }

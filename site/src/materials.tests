@@ -80,3 +80,10 @@ test "the length runs to 80 cm, and a link for more gets the usual length" {
   expect tab.is_visible("She comes out 794 mm long.")
     and tab.is_visible("There are 48 parts to cut out.")
 }
+
+test "the 15 cm cutter in 6 mm cardboard has 5 layers, on just one sheet" {
+  expect open_workshop("cm=15&card=60").texts(css(".bill, .real-length")) == [
+    "5 layers make a stack 30 mm high, at a scale of 1:93.3. The templates take 1 sheet of A4 or Letter.",
+    "She comes out 146 mm long.",
+  ]
+}

@@ -54,3 +54,25 @@ test "a name can be cleared, and can have a space typed at its end" {
   tab.type("Name", "Mary ")
   expect tab.value("Name") == "Mary "
 }
+
+test "a link's weight is rounded down to ten kilograms" {
+  tab = open_tab("/?kg=51719")
+  expect tab.texts(css(".particulars text")).last() == "51.71 t"
+  expect tab.texts(css(".verdict")) == ["Afloat, 2.66 m deep. She can weigh up to 51.71 t."]
+  tab.visit("/?kg=51720")
+  expect tab.has_text(css(".verdict"), "Swamped") and tab.count(css(".stamp")) == 1
+}
+
+test "in a link, `paper` is the plan's finish, and `sheets` is the templates' paper" {
+  tab = open_tab("/?paper=blueprint&sheets=large")
+  expect tab.texts(css("[aria-label=Paper] [aria-pressed=true]")) == ["Blueprint"]
+  expect tab.count(css(".sheet > g[fill='#17406f']")) == 1
+  go_to_workshop(tab)
+  expect tab.has_text(css(".bill"), "take 2 sheets of A3 or Tabloid.")
+
+  link = "/?name=Marigold&shape=30-40-70-35-65-40-15-20-55-100&kg=24000&paper=gallery&cm=24&card=30"
+  tab.click("Gallery")
+  expect tab.address() == "{link}&sheets=large"
+  tab.click("A4 or Letter")
+  expect tab.address() == "{link}&sheets=small"
+}

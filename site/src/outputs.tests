@@ -1,5 +1,5 @@
 import test_tabs { css, open_tab, role, wait }
-import ./test_helpers/page { open_workshop, open_workshop_with_tug }
+import ./test_helpers/page { go_to_workshop, open_workshop, open_workshop_with_tug }
 
 with test_tabs
 
@@ -99,4 +99,15 @@ test "the copied link opens the same boat" {
   expect tab.is_visible("Copied a link to Marigold.")
   link = tab.copied() else ""
   expect link.starts_with("http") and link.ends_with(tab.address()) and link.contains("-77-")
+}
+
+test "titles and files have her name without the spaces around it, or Unnamed if it's blank" {
+  (linked, title) = each(("%20Mary%20Rose%20", "Mary Rose"), ("%20%20", "Unnamed"))
+  tab = open_tab("/?name={linked}")
+  expect tab.title() == "{title} · Half Hull Drawing Office"
+  tab.click("Download SVG")
+  go_to_workshop(tab)
+  tab.click("Download SVG")
+  expect tab.downloads().map(file => file.name) == ["{title} plan.svg", "{title} templates.svg"]
+  expect tab.texts(css(".template-sheet > text:first-of-type"))[0] == "{title}, sheet 1 of 3"
 }

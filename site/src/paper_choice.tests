@@ -1,7 +1,8 @@
 // Reads back which paper the templates are on, and how that changes the parts to cut.
-import test_tabs { css }
+import test_tabs { BrowserTab, css }
 import ./fleet
 import ./model { Stock }
+import ./test_helpers/downloads { PrintedRow, rows_of }
 import ./test_helpers/measuring { expect_fit_to_cut }
 import ./test_helpers/page { has_step, labels_of, open_workshop, paper_shown }
 
@@ -65,4 +66,26 @@ test "the 60 cm cutter has 95 parts on small paper and 65 on large, and Back und
 
   tab.back()
   expect tab.is_visible("There are 95 parts to cut out.")
+}
+
+// For each row that a layer has, the labels in it.
+fn labels_by_row(rows: [PrintedRow], layer: Int) -> List<List<Text>> {
+  rows.filter(row => row.number == layer).map(row => row.labels.map(label => label.text))
+}
+
+fn lettered_labels(tab: BrowserTab) -> List<Text> {
+  tab.texts(css(".template text")).filter(label => label.to_int() is none)
+}
+
+test "at 38 cm a layer's two pieces share a row, and no layer has a letter" {
+  tab = open_workshop("cm=38&card=30")
+  expect labels_by_row(rows_of(tab), 25) == [["25", "25"]]
+  expect lettered_labels(tab).is_empty()
+}
+
+test "at 39 cm a layer's two pieces have a row each, and only the longest layers have letters" {
+  tab = open_workshop("cm=39&card=30")
+  expect labels_by_row(rows_of(tab), 26) == [["26"], ["26"]]
+  expect lettered_labels(tab) == ["24a", "24b", "25a", "25b"]
+  expect tab.texts(css(".part-count")) == ["There are 33 parts to cut out."]
 }

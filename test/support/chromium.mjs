@@ -96,6 +96,7 @@ async function openTab(send, origin, profile) {
     async waitFor(selector) {
       while (!(await run((it) => document.querySelector(it) !== null, selector))) await sleep(50);
     },
+    refuseClipboard: () => send("Browser.setPermission", { permission: { name: "clipboard-write" }, setting: "denied" }),
     async setTheme({ scheme, forced }) {
       const features = [
         { name: "prefers-color-scheme", value: scheme },
