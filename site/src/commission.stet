@@ -1,13 +1,11 @@
 // Everything that someone has asked the office for. It's kept in the page's address, so a boat
 // lasts through a reload, can be shared as a link, and is undone by Back.
+import ./boat_name
 import ./design { Design, Dial, Kilograms, Setting }
 import ./finish { Finish }
 import ./fleet
 import ./model { Centimeters, Stock, TenthsOfMm }
 import ./paper { Paper }
-
-// This many Ws fit across the plan at full size.
-pub const longest_name = 24
 
 pub data Commission {
   design: Design = fleet.design_of(:cutter),
@@ -16,10 +14,6 @@ pub data Commission {
   stock: Stock = Stock {},
   // The paper for the templates, once one has been chosen.
   sheets: Paper? = none,
-}
-
-pub fn Commission.title(self) -> Text {
-  if @name.is_blank() { "Unnamed" } else { @name.trim() }
 }
 
 pub fn Commission.address(self) -> Href {
@@ -37,7 +31,7 @@ pub fn Commission.from_query(query: fn(Str) -> Text?) -> Commission {
   usual = Commission {}
   Commission {
     design: read_design(query("shape") else "", number_in(query("kg")), usual.design),
-    name: printable(query("name") else usual.name),
+    name: boat_name.from_link(query("name") else usual.name),
     finish: Finish.from_name(query("paper") else "") else usual.finish,
     stock: Stock(
       Centimeters.of(number_in(query("cm"))) else usual.stock.length,
@@ -60,16 +54,3 @@ fn read_design(shape: Str, kilograms: Int, usual: Design) -> Design {
 
 // What isn't a number gives -1, which is outside the range of every part.
 fn number_in(text: Str?) -> Int { text?.to_int() else -1 }
-
-// XML forbids control characters and two others, and one would make a downloaded SVG unreadable.
-fn printable(name: Str) -> Text {
-  claim result.char_count() <= 24
-
-  var short = ""
-  for letter in name.chars {
-    if short.char_count() == longest_name { break }
-    if letter >= ' ' and letter is not '\u{fffe}' | '\u{ffff}' { short.push_char(letter) }
-  }
-
-  short
-}

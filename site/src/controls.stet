@@ -1,10 +1,9 @@
 // The sliders that shape and load the boat.
-import browser
-import ./commission { longest_name }
 import ./design { Dial, Kilograms, heaviest_kg, lightest_kg }
 import ./figures
 import ./finish { Finish }
 import ./fleet { Boat }
+import ./name_field { NameField }
 import ./office
 import ./weight
 
@@ -136,46 +135,3 @@ view Lettering() {
     </div>
   </section>
 }
-
-view NameField() {
-  <label for="name">"Name"</label>
-  <input
-    id="name"
-    autocomplete="off"
-    value={office.commission.name}
-    on.beforeinput={make_room(event.handle, input_event(event.handle)?.data)}
-    on.paste={make_room(event.handle, event.text)}
-    on.input={enter_name(value, event.handle)}
-  />
-}
-
-// The browser does the refusing and cutting, which keeps the caret, Undo and input methods right.
-// But its limit is in UTF-16 units, of which 🚤 has two, so that's worked out for each edit.
-fn make_room(handle: EventHandle, coming: Str?) {
-  field = browser.event_of(handle)?.target?.as<HTMLInputElement>()
-    else panic("a name is typed in a field")
-
-  // An edit that brings no text, such as Undo, may restore any name.
-  added = coming else {
-    field.max_length = 2 * longest_name
-    return
-  }
-
-  (some(from), some(to)) =
-    (field.selection_start, field.selection_end) else panic("a text field has a selection")
-  kept =
-    String.slice(field.value, 0, from) + String.slice(field.value, to, field.value.utf16_size())
-
-  // The field turns a line break into one space.
-  fitting = "{kept}{added.replace("\r\n", " ")}".first_chars(longest_name)
-  field.max_length = longest_name + fitting.utf16_size() - fitting.char_count()
-}
-
-// An input method's draft may run over, and is cut once it's done. If it were saved before then,
-// the end of the name would be cut instead.
-fn enter_name(name: Str, handle: EventHandle) {
-  if name.char_count() > longest_name and input_event(handle)?.is_composing == true { return }
-  office.set_name(name)
-}
-
-fn input_event(handle: EventHandle) -> InputEvent? { browser.event_of(handle)?.as<InputEvent>() }

@@ -1,5 +1,6 @@
 // The page's state, which is the boat on the drawing board. The address is its only home.
 import router
+import ./boat_name
 import ./commission { Commission }
 import ./design { Dial, Kilograms, Setting }
 import ./finish { Finish }
@@ -13,7 +14,7 @@ pub live commission = Commission.from_query(name => router.query(name))
 pub live design = @commission.design
 pub live stock = @commission.stock
 pub live sheets = @commission.sheets else paging.paper_for(@stock)
-pub live title = @commission.title()
+pub live title = boat_name.title_of(@commission.name)
 pub live plan = Plan(@design)
 
 // The changes that one control makes in a row, as in a drag, are a single step for Back to undo.

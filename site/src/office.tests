@@ -47,14 +47,6 @@ test "a mangled address keeps the parts that make sense" {
   expect tab.value("Model length") == "24" and tab.value("Cardboard") == "30"
 }
 
-test "a name can be cleared, and can have a space typed at its end" {
-  tab = open_tab("/")
-  tab.type("Name", "")
-  expect tab.value("Name") == "" and tab.texts(css(".boat-name")) == ["Unnamed"]
-  tab.type("Name", "Mary ")
-  expect tab.value("Name") == "Mary "
-}
-
 test "a link's weight is rounded down to ten kilograms" {
   tab = open_tab("/?kg=51719")
   expect tab.texts(css(".particulars text")).last() == "51.71 t"

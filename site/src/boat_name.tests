@@ -1,3 +1,5 @@
+import ./commission { Commission }
+
 // This is the rule for `Char` in XML 1.0, but for the tab and the line breaks.
 table suits_xml(code: Int) -> Bool {
   0x20..=0xd7ff      => true
