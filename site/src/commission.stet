@@ -13,15 +13,17 @@ pub data Commission {
   finish: Finish = :parchment,
   stock: Stock = Stock {},
   // The paper for the templates, once one has been chosen.
-  sheets: Paper? = none,
+  chosen_paper: Paper? = none,
 }
 
+// In an address, `paper` is the plan's finish, and `sheets` is the paper for the templates. Links
+// that have been shared depend on those words.
 pub fn Commission.address(self) -> Href {
   shape = @design.settings.map(setting => "{setting}").join("-")
   (weight, length, card) = (@design.weight, @stock.length, @stock.thickness)
   address: Href =
     "?name={@name}&shape={shape}&kg={weight}&paper={@finish.name}&cm={length}&card={card}"
-  if @sheets is some(sheets) { "{address}&sheets={sheets.name}" } else { address }
+  if @chosen_paper is some(chosen) { "{address}&sheets={chosen.name}" } else { address }
 }
 
 // Anyone can edit an address, so each part that's missing or makes no sense keeps its default.
@@ -37,7 +39,7 @@ pub fn Commission.from_query(query: fn(Str) -> Text?) -> Commission {
       Centimeters.of(number_in(query("cm"))) else usual.stock.length,
       TenthsOfMm.of(number_in(query("card"))) else usual.stock.thickness,
     ),
-    sheets: Paper.from_name(query("sheets") else ""),
+    chosen_paper: Paper.from_name(query("sheets") else ""),
   }
 }
 

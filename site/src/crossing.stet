@@ -6,7 +6,7 @@ import ./outline { Spot }
 import ./plan { Plan }
 import ./tracing
 
-// How near on the sheet the pointer has to come.
+// How near on the plan the pointer has to come.
 const reach = 36.0
 
 // `slices` are positions in the plan's list of them.

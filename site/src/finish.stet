@@ -1,10 +1,10 @@
-// The papers, inks and frames that a plan can have.
+// The backgrounds, inks and frames that a plan can have. The page offers them as "Paper".
 import ./plan { Name }
 
-pub table Finish | label: Str  | paper: Literal | ink: Literal | frame: Literal | mat: Literal {
-  parchment      | "Parchment" | "#f1e6cb"      | "#2f2419"    | "#53301c"      | "#27403a"
-  blueprint      | "Blueprint" | "#17406f"      | "#f2f7ff"    | "#b48d58"      | "#f1ede2"
-  gallery        | "Gallery"   | "#ffffff"      | "#16181b"    | "#1f2023"      | "#eeede9"
+pub table Finish | label: Str  | background: Literal | ink: Literal | frame: Literal | mat: Literal {
+  parchment      | "Parchment" | "#f1e6cb"           | "#2f2419"    | "#53301c"      | "#27403a"
+  blueprint      | "Blueprint" | "#17406f"           | "#f2f7ff"    | "#b48d58"      | "#f1ede2"
+  gallery        | "Gallery"   | "#ffffff"           | "#16181b"    | "#1f2023"      | "#eeede9"
 }
 
 pub data Inks {

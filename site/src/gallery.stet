@@ -4,11 +4,11 @@ import extra/zoomable { Zoomable }
 import widgets/combobox
 import ./crossing { Crossing }
 import ./finish { Finish, inks }
-import ./layout { Aspect, Layout, sheet_height, sheet_width }
+import ./layout { Aspect, Layout, plan_height, plan_width }
 import ./office
 import ./outline { Spot }
 import ./plan { Plan }
-import ./sheet { Sheet }
+import ./framed_plan { FramedPlan }
 
 pub view Gallery() {
   var pointer: Spot? = none
@@ -28,19 +28,19 @@ pub view Gallery() {
   }
 
   fn aim(event: PointerEvent) {
-    scale = sheet_width / event.width
+    scale = plan_width / event.width
     @pointer = Spot { x: event.x * scale, y: event.y * scale }
   }
 
   <div class="gallery">
     <Zoomable label="The framed plan">
       <div class="picture">
-        <Sheet plan={office.plan} name={office.title} finish={office.commission.finish}/>
+        <FramedPlan plan={office.plan} name={office.title} finish={office.commission.finish}/>
 
         // A finger leaves as soon as it lifts, so what it picked stays until the next touch.
         <svg
           class="glass"
-          viewBox="0 0 {sheet_width} {sheet_height}"
+          viewBox="0 0 {plan_width} {plan_height}"
           aria-hidden="true"
           on.pointerdown={aim(event)}
           on.pointermove={aim(event)}
@@ -99,7 +99,7 @@ view Highlight(plan: Plan, layout: Layout, picked: Crossing, finish: Finish) {
         cy={spot.y}
         r="6"
         fill={inks(finish).alarm}
-        stroke={finish.paper}
+        stroke={finish.background}
         stroke-width="2"
       />
     }

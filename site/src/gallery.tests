@@ -92,8 +92,8 @@ test "a named crossing replaces a touch, follows the boat, and goes with her wat
 test "the plan fills the wall, and is all in the window" {
   tab = open_tab("/")
   tab.resize(1440, 850)
-  sheet = tab.bounding_box(css(".sheet"))
-  expect sheet.width > 1000.0 and sheet.y + sheet.height < 850.0
+  frame = tab.bounding_box(css(".sheet"))
+  expect frame.width > 1000.0 and frame.y + frame.height < 850.0
 }
 
 test "where a level meets a buttock twice, the finder offers the aft crossing and then the forward" {

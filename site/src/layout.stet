@@ -1,14 +1,14 @@
-// Where the three views stand on the sheet, and where a point of the hull lands in each.
+// Where the three views stand on the plan, and where a point of the hull lands in each.
 //
 // They share one scale. The profile has the body plan beside it and the half breadth below it, so
-// heights can be followed across the sheet and lengths down it.
+// heights can be followed across the plan and lengths down it.
 import ./hull { Hull, Point, meter }
 import ./lines { Slice }
 import ./outline { Spot }
 import ./tracing { Plane }
 
-pub const sheet_width = 1500.0
-pub const sheet_height = 1000.0
+pub const plan_width = 1500.0
+pub const plan_height = 1000.0
 
 const margin = 140.0
 const gap_across = 70.0
@@ -31,20 +31,20 @@ pub type Layout {
   pub readonly center_x: F64,
 }
   claim 2e-5 <= @scale <= 2e-4
-  claim 0.0 <= @stern_x <= sheet_width and 0.0 <= @center_x <= sheet_width
-  claim 0.0 <= @keel_y <= sheet_height and 0.0 <= @center_y <= sheet_height
+  claim 0.0 <= @stern_x <= plan_width and 0.0 <= @center_x <= plan_width
+  claim 0.0 <= @keel_y <= plan_height and 0.0 <= @center_y <= plan_height
 
 pub fn Layout.new(hull: Hull) -> Layout {
   claim identical(result.hull, hull)
 
   // The views are inside the frame, clear of each other, and between the title and the scale bar.
   spec breadth = result.size(hull.half_beam())
-  claim result.stern_x >= 100.0 and result.center_x + breadth <= sheet_width - 100.0
+  claim result.stern_x >= 100.0 and result.center_x + breadth <= plan_width - 100.0
   claim result.stern_x + result.size(hull.length) + 50.0 <= result.center_x - breadth
   claim result.keel_y + 50.0 <= result.center_y - breadth
   claim result.keel_y - result.size(hull.height()) >= 202.0 and result.center_y <= 778.0
 
-  scale = (sheet_width - 2.0 * margin - gap_across) / F64(hull.length + 2 * hull.half_beam())
+  scale = (plan_width - 2.0 * margin - gap_across) / F64(hull.length + 2 * hull.half_beam())
   (height, half_beam) = (F64(hull.height()) * scale, F64(hull.half_beam()) * scale)
   center_y = middle_of_views + (height + gap_down + half_beam) / 2.0
   Layout {
@@ -53,7 +53,7 @@ pub fn Layout.new(hull: Hull) -> Layout {
     stern_x: margin,
     keel_y: center_y - half_beam - gap_down,
     center_y,
-    center_x: sheet_width - margin - half_beam,
+    center_x: plan_width - margin - half_beam,
   }
 }
 
@@ -92,8 +92,8 @@ pub proof fn hull_is_in_reach(hull: Hull, point: Point) {
   claim if hull.holds(point) and point.z <= hull.deck_height(point.x) { is_in_reach(point) }
 }
 
-spec fn Layout.measures(self, on_sheet: F64, on_boat: Int) -> Bool {
-  (on_sheet - F64(on_boat) * @scale).abs() <= 1e-9
+spec fn Layout.measures(self, on_plan: F64, on_boat: Int) -> Bool {
+  (on_plan - F64(on_boat) * @scale).abs() <= 1e-9
 }
 
 // Dividers carry a point's length, height and breadth from one view to the other that shows it.

@@ -6,14 +6,13 @@ import ./design { Dial, Kilograms, Setting }
 import ./finish { Finish }
 import ./fleet { Position }
 import ./model { Centimeters, Stock, TenthsOfMm }
-import ./paging
-import ./paper { Paper }
+import ./paper { Paper, paper_for }
 import ./plan { Plan }
 
 pub live commission = Commission.from_query(name => router.query(name))
 pub live design = @commission.design
 pub live stock = @commission.stock
-pub live sheets = @commission.sheets else paging.paper_for(@stock)
+pub live paper = @commission.chosen_paper else paper_for(@stock)
 pub live title = boat_name.title_of(@commission.name)
 pub live plan = Plan(@design)
 
@@ -34,7 +33,7 @@ pub fn set_weight(weight: Kilograms) { change("weight", it => it.design.weight =
 
 pub fn set_name(name: Str) { change("name", it => it.name = name) }
 
-pub fn set_finish(finish: Finish) { change("paper", it => it.finish = finish) }
+pub fn set_finish(finish: Finish) { change("finish", it => it.finish = finish) }
 
 pub fn set_model_length(length: Centimeters) {
   change("model", it => it.stock = Stock(length, it.stock.thickness))
@@ -44,4 +43,4 @@ pub fn set_thickness(thickness: TenthsOfMm) {
   change("card", it => it.stock = Stock(it.stock.length, thickness))
 }
 
-pub fn set_sheets(sheets: Paper) { change("sheets", it => it.sheets = sheets) }
+pub fn choose_paper(chosen: Paper) { change("paper", it => it.chosen_paper = chosen) }

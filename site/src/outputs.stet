@@ -43,17 +43,17 @@ fn drawings(selector: Str) -> List<Text> {
 }
 
 // The size is in millimeters, so that a drawing program or a cutter opens it at true scale.
-fn one_under_another(sheets: [Text]) -> Text {
-  paper = office.sheets
-  (width, height) = (paper.width, paper.height * sheets.size)
+fn one_under_another(pages: [Text]) -> Text {
+  paper = office.paper
+  (width, height) = (paper.width, paper.height * pages.size)
   var file: Text = `<svg xmlns="http://www.w3.org/2000/svg" `
 
   // The paper is white in any theme. It's a style, since a cutter would take a rectangle for a
   // part.
   file.add("style='background: white; forced-color-adjust: none' ")
   file.add("viewBox='0 0 {width} {height}' width='{width}mm' height='{height}mm'>")
-  for index, sheet in sheets {
-    file.add("<g transform='translate(0 {index * paper.height})'>{sheet}</g>")
+  for index, page in pages {
+    file.add("<g transform='translate(0 {index * paper.height})'>{page}</g>")
   }
 
   file + "</svg>"

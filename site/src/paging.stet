@@ -1,30 +1,14 @@
 // Lays the templates out on sheets of paper, at their true size. Lengths are in millimeters.
 import ./kit { Kit, parts_are_short }
-import ./model { Model, Stock, widest_point }
+import ./model { Model, widest_point }
 import ./numbering { Part, parts_of, tab_height_mm }
-import ./paper { Paper }
+import ./paper { Paper, number_margin }
 
 pub const heading_height = 16
-pub const number_margin = 14
 
 // A template's number is printed to its left, so even a sliver of keel needs this much height.
 const least_row_height = 5
 const row_gap = 4
-
-// The paper that's used until one is chosen.
-pub fn paper_for(stock: Stock) -> Paper {
-  // Up to 38 cm, the whole length of the model fits beside the templates' numbers.
-  claim if stock.length <= 38 {
-    number_margin + stock.length * 10 < result.width
-  } else {
-    result is :large
-  }
-
-  // Nobody is sent for large paper when the small would do.
-  claim if number_margin + stock.length * 10 < Paper.small.width { result is :small }
-
-  if stock.length <= 24 { :small } else { :large }
-}
 
 // Parts of layer `number` that are printed side by side. `start` is the place along the boat, at
 // her own size, that's set against the margin.

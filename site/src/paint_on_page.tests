@@ -146,8 +146,8 @@ test "in the browser's layout, the words on paint are on their sheet and touch n
 
   // With no tab in its first row, a later sheet has the margin's number right under the words too.
   sheet = ".paper:{each("first", "last")}-child svg"
-  (paper, words) = (tab.bounding_box(css(sheet)), tab.bounding_box(css("{sheet} .paint")))
-  expect paper.x < words.x and words.x + words.width < tab.bounding_box(css("{sheet} .ruler")).x
+  (edge, words) = (tab.bounding_box(css(sheet)), tab.bounding_box(css("{sheet} .paint")))
+  expect edge.x < words.x and words.x + words.width < tab.bounding_box(css("{sheet} .ruler")).x
   others = tab.bounding_boxes(css("{sheet} :is(path, rect, text):not(.paint)"))
   expect others.size > 5 and others.all(other => not other.overlaps(words))
 }

@@ -4,8 +4,9 @@ import ./kit { Kit }
 import ./model { Model, border }
 import ./numbering { Label, Part, Tab, tab_height_mm }
 import ./outline { Spot }
-import ./paging { Place, Row, number_margin }
+import ./paging { Place, Row }
 import ./paint { Waterline }
+import ./paper { number_margin }
 
 const mark_color = "#b3201a"
 const cut_width = 0.3

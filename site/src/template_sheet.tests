@@ -122,10 +122,10 @@ fn expect_numbered(page: BrowserTab) {
 test "every piece of any model is cut out with its layer's number, just once" (
   design: Design,
   stock: Stock,
-  sheets: Paper?,
+  chosen: Paper?,
 ) {
   set_time_limit(120s)
-  expect_numbered(open_workshop_with(design, stock, sheets))
+  expect_numbered(open_workshop_with(design, stock, chosen))
 }
 
 test "each part of the tallest model is labeled once, though its layer has three digits" {

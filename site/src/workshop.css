@@ -28,14 +28,14 @@ ol { margin: 0; padding-inline-start: 1.25rem }
   gap: 1.25rem;
 }
 
-/* Forced colors would change the paper, but not the inks on it. */
+/* This is the white paper behind one sheet. Forced colors would change it, but not the inks on it. */
 .paper { padding: 3.5%; background: white; forced-color-adjust: none; box-shadow: 0 2px 8px #0003 }
 .paper :global(svg), .front-page :global(svg) { display: block; width: 100%; height: auto }
 
 /* The screen has the steps on the bench already. */
 .front-page { display: none }
 
-/* These widths are those of paging.stet, which makes a unit of the drawing one millimeter. */
+/* These widths are those of the table in paper.stet, so a unit of a drawing is one millimeter. */
 @media print {
   .workshop, .sheets { display: block; padding: 0 }
   .bench, .workshop :global(.stack-picture) { display: none }

@@ -12,7 +12,7 @@ import ./template_sheet { TemplateSheet }
 
 pub view Workshop() {
   live model = Model(office.plan.lines.hull, office.stock)
-  live kit = Kit(@model, office.sheets)
+  live kit = Kit(@model, office.paper)
   live rows = paging.rows(@kit)
   live places = paging.places(@kit, @rows)
   live waterline = waterline_on(@model, office.plan)
@@ -21,7 +21,7 @@ pub view Workshop() {
   <div class="workshop">
     <Stack kit={@kit} painted={@waterline?.bottom_layers else 0}/>
     <div class="bench">
-      <Materials kit={@kit} sheets={paging.sheet_count(@places)}/>
+      <Materials kit={@kit} sheet_count={paging.sheet_count(@places)}/>
       <Instructions steps={@steps}/>
     </div>
     <div class="front-page paper-{@kit.paper.name}">
@@ -44,7 +44,7 @@ pub view Workshop() {
   </div>
 }
 
-view Materials(kit: Kit, sheets: Int) {
+view Materials(kit: Kit, sheet_count: Int) {
   model = kit.model
   stock = model.stock
   thickness = "{F64(stock.thickness) / 10.0} mm"
@@ -86,7 +86,7 @@ view Materials(kit: Kit, sheets: Int) {
           <button
             class="small"
             aria-pressed={kit.paper == choice}
-            on.click={office.set_sheets(choice)}
+            on.click={office.choose_paper(choice)}
           >
             {choice.label}
           </button>
@@ -100,7 +100,7 @@ view Materials(kit: Kit, sheets: Int) {
     </p>
     <p class="bill">
       "{layers} layers make a stack {F64(layers * stock.thickness) / 10.0} mm high, at a scale of 1:{scale.round_to(1)}. "
-      "The templates take {sheets.with_noun("sheet", "sheets")} of {kit.paper.label}."
+      "The templates take {sheet_count.with_noun("sheet", "sheets")} of {kit.paper.label}."
     </p>
     <p class="real-length">"She comes out {model.stack_length()} mm long."</p>
     if kit.has_joints() {

@@ -6,8 +6,12 @@ import ../model { Stock }
 import ../paper { Paper }
 
 // This stays on the framed plan.
-pub fn open_boat(design: Design, stock: Stock = Stock {}, sheets: Paper? = none) -> BrowserTab {
-  open_tab("/{Commission { design, stock, sheets }.address()}")
+pub fn open_boat(
+  design: Design,
+  stock: Stock = Stock {},
+  chosen_paper: Paper? = none,
+) -> BrowserTab {
+  open_tab("/{Commission { design, stock, chosen_paper }.address()}")
 }
 
 pub fn go_to_workshop(tab: BrowserTab) { tab.click("Cardboard model") }
@@ -19,8 +23,8 @@ pub fn open_workshop(query: Str = "") -> BrowserTab {
   tab
 }
 
-pub fn open_workshop_with(design: Design, stock: Stock, sheets: Paper? = none) -> BrowserTab {
-  tab = open_boat(design, stock, sheets)
+pub fn open_workshop_with(design: Design, stock: Stock, chosen_paper: Paper? = none) -> BrowserTab {
+  tab = open_boat(design, stock, chosen_paper)
   go_to_workshop(tab)
   tab
 }

@@ -139,7 +139,7 @@ fn expect_curve(strokes: [List<Spot>], wanted: [Spot]) {
   }
 }
 
-// The ruled lines are square to the sheet, and reach all of the slice and no farther.
+// The ruled lines are square to the plan, and reach all of the slice and no farther.
 fn expect_ruled(strokes: [List<Spot>], wanted: [Spot]) {
   expect strokes.all(ends => ends.all(end => wanted.any(spot => is_at(end, spot))))
   lines = strokes.map(ends => bounds(ends))
@@ -238,9 +238,9 @@ test "each slice's number stands at its own line" {
 }
 
 test "levels have one color in all three views and the key, which is green on the Gallery paper" {
-  (paper, color) = each(("Gallery", "#1f8347"), ("Parchment", "#2f6b4f"), ("Blueprint", "#b3d3f5"))
+  (finish, color) = each(("Gallery", "#1f8347"), ("Parchment", "#2f6b4f"), ("Blueprint", "#b3d3f5"))
   tab = open_tab("/")
-  tab.click(paper)
+  tab.click(finish)
   for aspect in Aspect.all {
     expect tab.count(css("[data-view={aspect.name}] [data-slice^='level '][stroke='{color}']")) == 8
   }
@@ -257,7 +257,7 @@ test "the body plan has the bow's stations on the right, and the stern's on the 
   }
 }
 
-// The inner of the border's two rules is 83 units in from the edge of the sheet.
+// The inner of the border's two rules is 83 units in from the edge of the plan.
 fn expect_name_fits(tab: BrowserTab, name: Str) {
   expect tab.texts(css(".boat-name")) == [name]
   border = tab.bounding_box(css(".sheet rect[x='83']"))

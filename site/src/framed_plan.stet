@@ -1,13 +1,14 @@
 // The framed plan. It uses no style sheet, so that it looks the same when it's saved as a file.
+// Its class is `sheet`, as in the files that people have saved, but it's no sheet of templates.
 import ./figures { tonnes }
 import ./finish { Finish, inks }
 import ./fleet
 import ./hull { meter }
-import ./layout { Aspect, Layout, sheet_height, sheet_width }
+import ./layout { Aspect, Layout, plan_height, plan_width }
 import ./plan { Name, Plan }
 import ./three_views { ThreeViews }
 
-const middle = sheet_width / 2.0
+const middle = plan_width / 2.0
 const frame_width = 26.0
 const mat_width = 34.0
 const full_name_size = 54
@@ -15,14 +16,14 @@ const full_name_size = 54
 // This leaves a name a little space at each end, inside the ruled border.
 const name_room = 1300
 
-pub view Sheet(plan: Plan, name: Str, finish: Finish) {
+pub view FramedPlan(plan: Plan, name: Str, finish: Finish) {
   layout = Layout(plan.lines.hull)
   state = if plan.flotation is :swamped { "swamped" } else { "afloat" }
 
   <svg
     xmlns="http://www.w3.org/2000/svg"
     class="sheet"
-    viewBox="0 0 {sheet_width} {sheet_height}"
+    viewBox="0 0 {plan_width} {plan_height}"
     role="img"
     aria-label="The profile, half breadth and body plan of {name}, {state}"
     font-family="'Iowan Old Style', 'Palatino Linotype', Palatino, 'Liberation Serif', serif"
@@ -42,8 +43,8 @@ pub view Sheet(plan: Plan, name: Str, finish: Finish) {
 }
 
 view Frame(finish: Finish) {
-  (width, height, rail) = (sheet_width, sheet_height, frame_width)
-  paper = frame_width + mat_width
+  (width, height, rail) = (plan_width, plan_height, frame_width)
+  inside_mat = frame_width + mat_width
 
   <g fill={finish.frame}><Inset by={0.0}/></g>
 
@@ -56,13 +57,13 @@ view Frame(finish: Finish) {
   <g fill="none" stroke="#000" stroke-width="4" opacity="0.2"><Inset by={19.0}/></g>
   <g fill={finish.mat} stroke="#c9a85c" stroke-width="3"><Inset by={rail}/></g>
   <g fill="none" stroke="#000" stroke-width="5" opacity="0.14"><Inset by={rail + 4.0}/></g>
-  <g fill={finish.paper} stroke="#d9d3c2" stroke-width="4"><Inset by={paper}/></g>
-  <g fill="none" stroke={finish.ink} stroke-width="1.8"><Inset by={paper + 18.0}/></g>
-  <g fill="none" stroke={finish.ink} stroke-width="0.6"><Inset by={paper + 23.0}/></g>
+  <g fill={finish.background} stroke="#d9d3c2" stroke-width="4"><Inset by={inside_mat}/></g>
+  <g fill="none" stroke={finish.ink} stroke-width="1.8"><Inset by={inside_mat + 18.0}/></g>
+  <g fill="none" stroke={finish.ink} stroke-width="0.6"><Inset by={inside_mat + 23.0}/></g>
 }
 
 view Inset(by: F64) {
-  <rect x={by} y={by} width={sheet_width - 2.0 * by} height={sheet_height - 2.0 * by}/>
+  <rect x={by} y={by} width={plan_width - 2.0 * by} height={plan_height - 2.0 * by}/>
 }
 
 view Heading(plan: Plan, name: Str) {
@@ -137,7 +138,7 @@ view ScaleBar(layout: Layout, finish: Finish) {
         if mark == count { "{mark} m" } else { "{mark}" }
       </text>
       if mark < count {
-        shade = if mark % 2 == 0 { finish.ink } else { finish.paper }
+        shade = if mark % 2 == 0 { finish.ink } else { finish.background }
         <rect
           x={x}
           y="796"
@@ -175,7 +176,7 @@ view SwampedStamp(plan: Plan, layout: Layout, finish: Finish) {
       width="430"
       height="116"
       rx="10"
-      fill={finish.paper}
+      fill={finish.background}
       fill-opacity="0.8"
       stroke={alarm}
       stroke-width="5"
