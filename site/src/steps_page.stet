@@ -2,6 +2,7 @@
 // drawn in millimeters.
 import unicode/wrapping
 import ./paper { Paper }
+import ./printed_page { PrintedPage }
 
 const margin = 2
 const indent = 10
@@ -13,15 +14,7 @@ const type_size = 4.5
 pub view StepsPage(name: Str, steps: [Text], paper: Paper) {
   wrapped = steps.map(step => lines_of(step, paper))
 
-  <svg
-    class="steps-page"
-    viewBox="0 0 {paper.width} {paper.height}"
-    width={paper.width}
-    height={paper.height}
-    font-family="Helvetica, Arial, sans-serif"
-    font-size={type_size}
-    fill="#1c1a17"
-  >
+  <PrintedPage class="steps-page" paper={paper} type_size={type_size}>
     <text x={margin} y="8" font-size="6" font-weight="bold">{name}</text>
     <text x={margin} y="20" font-weight="bold">"To build her"</text>
     for index, lines in wrapped key index {
@@ -35,7 +28,7 @@ pub view StepsPage(name: Str, steps: [Text], paper: Paper) {
         }
       </text>
     }
-  </svg>
+  </PrintedPage>
 }
 
 // SVG doesn't wrap text. Widths depend on the reader's fonts, so this allows 0.6 em a character.

@@ -7,9 +7,14 @@ import ./outline { Spot }
 import ./paging { Place, Row }
 import ./paint { Waterline }
 import ./paper { number_margin }
+import ./printed_page { PrintedPage, ink }
 
 const mark_color = "#b3201a"
-const cut_width = 0.3
+
+// The black lines are all drawn with one pen.
+const line_width = 0.3
+const pen_tip = "round"
+const dotted = "0 0.6"
 
 pub view TemplateSheet(
   kit: Kit,
@@ -23,15 +28,10 @@ pub view TemplateSheet(
   paper = kit.paper
   count = paging.sheet_count(places)
 
-  <svg
+  <PrintedPage
     class="template-sheet"
-    viewBox="0 0 {paper.width} {paper.height}"
-    width={paper.width}
-    height={paper.height}
-    role="img"
-    aria-label="Templates, sheet {sheet} of {count}"
-    font-family="Helvetica, Arial, sans-serif"
-    fill="#1c1a17"
+    paper={paper}
+    description="Templates, sheet {sheet} of {count}"
   >
     <text x="2" y="5" font-size="4.5" font-weight="bold">"{name}, sheet {sheet} of {count}"</text>
     <text x="2" y="10" font-size="3.2">
@@ -43,10 +43,10 @@ pub view TemplateSheet(
     }
     <path
       class="ruler"
-      d="M{paper.width - 52} 8v2h50v-2"
       fill="none"
-      stroke="#1c1a17"
-      stroke-width="0.3"
+      stroke={ink}
+      stroke-width={line_width}
+      d="M{paper.width - 52} 8v2h50v-2"
     />
     <text x={paper.width - 27} y="8" font-size="3.2" text-anchor="middle">
       "This should measure 50 mm"
@@ -61,7 +61,7 @@ pub view TemplateSheet(
         <TemplateShape model={model} row={row}/>
       </g>
     }
-  </svg>
+  </PrintedPage>
 }
 
 view TemplateShape(model: Model, row: Row) {
@@ -92,11 +92,11 @@ view TemplateShape(model: Model, row: Row) {
 view Piece(model: Model, part: Part) {
   <path
     class="piece"
-    d={outline.closed(cutting_line(model, part.outline, part.label))}
     fill="#f8f0e0"
-    stroke="#1c1a17"
-    stroke-width={cut_width}
-    stroke-linejoin="round"
+    stroke={ink}
+    stroke-linejoin={pen_tip}
+    d={outline.closed(cutting_line(model, part.outline, part.label))}
+    stroke-width={line_width}
   />
   match part.label {
     :on_piece(room) => <Number
@@ -125,20 +125,20 @@ view NumberedTab(model: Model, tab: Tab, name: Str) {
   // The shading stops short of the cutting line, so as not to cover it.
   <rect
     class="number-tab"
-    x={left + cut_width / 2.0}
-    y={cut_width / 2.0 - height}
-    width={right - left - cut_width}
-    height={height - cut_width}
+    x={left + line_width / 2.0}
+    y={line_width / 2.0 - height}
+    width={right - left - line_width}
+    height={height - line_width}
     fill="#d3d7dc"
   />
   <line
     class="snip"
+    stroke={ink}
+    stroke-linecap={pen_tip}
+    stroke-dasharray={dotted}
     x1={left}
     x2={right}
-    stroke="#1c1a17"
-    stroke-width={cut_width}
-    stroke-linecap="round"
-    stroke-dasharray="0 0.6"
+    stroke-width={line_width}
   />
   <Number name={name} x={(left + right) / 2.0} y={-height / 2.0} size={4.0}/>
 }
