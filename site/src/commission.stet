@@ -20,7 +20,7 @@ pub data Commission {
 // that have been shared depend on those words.
 pub fn Commission.address(self) -> Href {
   shape = @design.settings.map(setting => "{setting}").join("-")
-  (weight, length, card) = (@design.weight, @stock.length, @stock.thickness)
+  (weight, length, card) = (@design.weight, @stock.length_cm, @stock.thickness_tenths)
   address: Href =
     "?name={@name}&shape={shape}&kg={weight}&paper={@finish.name}&cm={length}&card={card}"
   if @chosen_paper is some(chosen) { "{address}&sheets={chosen.name}" } else { address }
@@ -36,8 +36,8 @@ pub fn Commission.from_query(query: fn(Str) -> Text?) -> Commission {
     name: boat_name.from_link(query("name") else usual.name),
     finish: Finish.from_name(query("paper") else "") else usual.finish,
     stock: Stock(
-      Centimeters.of(number_in(query("cm"))) else usual.stock.length,
-      TenthsOfMm.of(number_in(query("card"))) else usual.stock.thickness,
+      Centimeters.of(number_in(query("cm"))) else usual.stock.length_cm,
+      TenthsOfMm.of(number_in(query("card"))) else usual.stock.thickness_tenths,
     ),
     chosen_paper: Paper.from_name(query("sheets") else ""),
   }

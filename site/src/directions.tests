@@ -118,7 +118,7 @@ test "any model can be built from its paper or its download alone" (
 }
 
 test "the coarse little yacht has a step on tabs, and none on square ends" {
-  tab = open_workshop_with(fleet.design_of(:yacht), Stock { length: 15, thickness: 60 })
+  tab = open_workshop_with(fleet.design_of(:yacht), Stock { length_cm: 15, thickness_tenths: 60 })
   expect [1, 2, 3, 4].map(layer => tab_count(tab, layer)) == [1, 1, 0, 0]
   expect has_step(tab, "snip") and not has_step(tab, "square end")
 }

@@ -27,12 +27,12 @@ pub fn joints_for(
 
   (first, last) = (piece[0].x, piece[piece.size - 1].x)
   shortest = model.on_boat(10 * shortest_part_mm)
-  longest = paper.longest_part * model.hull.length / (model.stock.length * 10)
+  longest = paper.longest_mm * model.hull.length / (model.stock.length_cm * 10)
   if last - first <= longest { return [] }
 
-  count = ((last - first) * model.stock.length * 10).ceil_div(paper.usual_part * model.hull.length)
+  count = ((last - first) * model.stock.length_cm * 10).ceil_div(paper.usual_mm * model.hull.length)
   lean = model.on_boat(10 * lean_mm) * if number % 2 == 0 { 1 } else { -1 }
-  prove count >= 2 and model.is_at_most(last - first, count * paper.usual_part)
+  prove count >= 2 and model.is_at_most(last - first, count * paper.usual_mm)
   prove every length in shortest..=longest { is_fit_part(length, model, paper) }
   var joints = List<Int>()
   for behind in 1..count {
@@ -87,16 +87,16 @@ fn reaches_across(model: Model, number: Int, x: Int) -> Bool {
 pub spec fn divide_well(joints: [Int], piece: [Point], model: Model, paper: Paper) -> Bool {
   if piece.is_empty() { return false }
   (first, last) = (piece[0].x, piece[piece.size - 1].x)
-  if model.is_at_most(last - first, paper.longest_part) { return joints.is_empty() }
-  model.is_at_most(last - first, (joints.size + 1) * paper.usual_part)
-    and not model.is_at_most(last - first, joints.size * paper.usual_part)
+  if model.is_at_most(last - first, paper.longest_mm) { return joints.is_empty() }
+  model.is_at_most(last - first, (joints.size + 1) * paper.usual_mm)
+    and not model.is_at_most(last - first, joints.size * paper.usual_mm)
     and every at in 0..=joints.size {
       is_fit_part((joints.get(at) else last) - (joints.get(at - 1) else first), model, paper)
     }
 }
 
 spec fn is_fit_part(length: Int, model: Model, paper: Paper) -> Bool {
-  model.is_at_least(length, 40) and model.is_at_most(length, paper.longest_part)
+  model.is_at_least(length, 40) and model.is_at_most(length, paper.longest_mm)
 }
 
 // It's 5 mm from its layer's red marks, and a neighboring layer reaches 20 mm to each side of it.

@@ -256,7 +256,7 @@ proof fn piece_has_short_parts(kit: Kit, piece: Piece, whole: [Point]) {
 
 pub spec fn Kit.is_short(self, outline: [Point]) -> Bool {
   outline.size > 0
-    and @model.is_at_most(outline[outline.size - 1].x - outline[0].x, @paper.longest_part)
+    and @model.is_at_most(outline[outline.size - 1].x - outline[0].x, @paper.longest_mm)
 }
 
 spec fn Kit.has_bridge(self, index: Int, x: Int) -> Bool {

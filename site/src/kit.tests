@@ -26,7 +26,7 @@ fn layer_length(kit: Kit, number: Int) -> F64 {
 fn part_counts(kit: Kit) -> List<Int> { kit.layers.map(layer => layer.outlines().size) }
 
 test "on small paper, the 30 cm cutter's layer of 236.0 mm is whole, and that of 240.3 mm is cut" {
-  model = Model(Hull(fleet.design_of(:cutter)), Stock { length: 30, thickness: 30 })
+  model = Model(Hull(fleet.design_of(:cutter)), Stock { length_cm: 30, thickness_tenths: 30 })
   kit = Kit(model, :small)
   expect layer_length(kit, 8) == 236.03 and layer_length(kit, 9) == 240.33
   expect part_counts(kit) == List.filled(8, 1) + List.filled(12, 2) + List.filled(3, 1)
@@ -35,7 +35,7 @@ test "on small paper, the 30 cm cutter's layer of 236.0 mm is whole, and that of
 }
 
 test "the 80 cm yacht has 74 parts on small paper, and 48 on large" {
-  model = Model(Hull(fleet.design_of(:yacht)), Stock { length: 80, thickness: 60 })
+  model = Model(Hull(fleet.design_of(:yacht)), Stock { length_cm: 80, thickness_tenths: 60 })
   (small, large) = (Kit(model, :small), Kit(model, :large))
   expect model.templates.size == 26 and model.stack_length() == 794
   expect small.part_count() == 74 and large.part_count() == 48
@@ -50,7 +50,10 @@ test "the 80 cm yacht has 74 parts on small paper, and 48 on large" {
 }
 
 test "the 60 cm cutter's layer 30 has a whole stern piece, and a bow piece in two parts" {
-  kit = Kit(Model(Hull(fleet.design_of(:cutter)), Stock { length: 60, thickness: 40 }), :small)
+  kit = Kit(
+    Model(Hull(fleet.design_of(:cutter)), Stock { length_cm: 60, thickness_tenths: 40 }),
+    :small,
+  )
   expect kit.model.templates[29].pieces.map(piece => length_of(kit, piece).round_to(2))
     == [35.51, 259.9]
   expect kit.layers[29].pieces.map(piece => piece.outlines.size) == [1, 2]
@@ -122,7 +125,7 @@ test "at 80 cm, each extreme boat's parts make her templates, with no weak seam"
   // The boat's length makes no difference to a model, so that slider chooses the cardboard.
   for design in extreme_designs() {
     thickness = if design.setting(:length) == 0 { 20 } else { 60 }
-    expect_sound(Model(Hull(design), Stock { length: 80, thickness }))
+    expect_sound(Model(Hull(design), Stock { length_cm: 80, thickness_tenths: thickness }))
   }
 }
 
@@ -130,12 +133,12 @@ test "at every length, the four boats' parts make their templates, with no weak 
   set_time_limit(120s)
   for boat in fleet.Boat.all {
     for length in 15..=80 {
-      expect_sound(Model(Hull(fleet.design_of(boat)), Stock { length }))
+      expect_sound(Model(Hull(fleet.design_of(boat)), Stock { length_cm: length }))
     }
   }
 }
 
 test "the model that left a joint the fewest places, of 240,000 random ones, has no weak seam" {
   design = Design { settings: [69, 21, 18, 26, 1, 18, 98, 80, 0, 86], weight: 5_000 }
-  expect_sound(Model(Hull(design), Stock { length: 80, thickness: 60 }))
+  expect_sound(Model(Hull(design), Stock { length_cm: 80, thickness_tenths: 60 }))
 }

@@ -7,23 +7,27 @@ const least_overlap_mm = 4
 
 // A model that's longer than this needs stiff cardboard, which is at least so many tenths of a mm.
 pub const longest_thin_cm = 38
-pub const stiff_thickness = 20
+pub const stiff_tenths = 20
 
 pub type Centimeters = Int where 15 <= it <= 80
 pub type TenthsOfMm = Int where 10 <= it <= 60
 
 // How long the model is, and how thick its cardboard.
-pub data Stock { length: Centimeters = 24, thickness: TenthsOfMm = 30 }
-  where length <= longest_thin_cm or thickness >= stiff_thickness
+pub data Stock { length_cm: Centimeters = 24, thickness_tenths: TenthsOfMm = 30 }
+  where length_cm <= longest_thin_cm or thickness_tenths >= stiff_tenths
 
 // Cardboard that's too thin for the length is thickened.
 pub fn Stock.new(length: Centimeters, thickness: TenthsOfMm) -> Stock {
-  claim result.length == length
-  claim result.thickness == if length > 38 and thickness < 20 { 20 } else { thickness }
+  claim result.length_cm == length
+  claim result.thickness_tenths == if length > 38 and thickness < 20 { 20 } else { thickness }
 
   Stock {
-    length,
-    thickness: if length > longest_thin_cm { max(thickness, stiff_thickness) } else { thickness },
+    length_cm: length,
+    thickness_tenths: if length > longest_thin_cm {
+      max(thickness, stiff_tenths)
+    } else {
+      thickness
+    },
   }
 }
 
@@ -39,7 +43,7 @@ pub type Model {
   pub readonly templates: List<Template>,
 }
   // A layer is to the hull's length as the cardboard is to the model's.
-  claim @layer_height == @hull.length * @stock.thickness / (@stock.length * 100)
+  claim @layer_height == @hull.length * @stock.thickness_tenths / (@stock.length_cm * 100)
   // There's a template for each layer that fits between the keel and the top of the bow.
   claim @templates.size * @layer_height <= @hull.height() < (@templates.size + 1) * @layer_height
   // They're numbered 1, 2, 3 and so on, with none skipped or repeated.
@@ -62,7 +66,7 @@ spec fn rests_on_4_mm(piece: [Point], below: Template, hull: Hull, stock: Stock)
     piece.size > 0
       and under.size > 0
       and (min(piece[piece.size - 1].x, under[under.size - 1].x) - max(piece[0].x, under[0].x))
-          * stock.length * 10
+          * stock.length_cm * 10
         >= 4 * hull.length
   }
 }
@@ -72,7 +76,7 @@ spec fn halfway_up(number: Int, layer_height: Int) -> Int { (2 * number - 1) * l
 pub fn Model.new(hull: Hull, stock: Stock) -> Model {
   claim identical(result.hull, hull) and result.stock == stock
 
-  layer_height = hull.length * stock.thickness / (stock.length * 100)
+  layer_height = hull.length * stock.thickness_tenths / (stock.length_cm * 100)
   var templates = List<Template>()
   for index in 0..hull.height() / layer_height {
     var template = cut(hull, index + 1, layer_height)
@@ -101,7 +105,7 @@ fn Template.has_loose_stern(self, below: Template, hull: Hull, stock: Stock) -> 
   claim result == (@pieces.size == 2 and not rests_on_4_mm(@pieces[0], below, hull, stock))
 
   [stern, _] = @pieces else return false
-  least_overlap = (hull.length * least_overlap_mm).ceil_div(stock.length * 10)
+  least_overlap = (hull.length * least_overlap_mm).ceil_div(stock.length_cm * 10)
   below.pieces.all(under => overlap(stern, under) < least_overlap)
 }
 
@@ -112,30 +116,30 @@ fn overlap(a: [Point], b: [Point]) -> Int {
 
 // The millimeters that a length on the boat comes to on the model.
 pub fn Model.on_model(self, length: Int) -> F64 {
-  F64(length) * F64(@stock.length * 10) / F64(@hull.length)
+  F64(length) * F64(@stock.length_cm * 10) / F64(@hull.length)
 }
 
 // The length on the boat that comes to so many tenths of a millimeter on the model, rounded up.
 pub fn Model.on_boat(self, tenths_of_mm: Int) -> Int {
-  (tenths_of_mm * @hull.length).ceil_div(@stock.length * 100)
+  (tenths_of_mm * @hull.length).ceil_div(@stock.length_cm * 100)
 }
 
 // Whether a length on the boat comes to at least, or at most, so many millimeters on the model.
 pub spec fn Model.is_at_least(self, length: Int, mm: Int) -> Bool {
-  length * @stock.length * 10 >= mm * @hull.length
+  length * @stock.length_cm * 10 >= mm * @hull.length
 }
 
 pub spec fn Model.is_at_most(self, length: Int, mm: Int) -> Bool {
-  length * @stock.length * 10 <= mm * @hull.length
+  length * @stock.length_cm * 10 <= mm * @hull.length
 }
 
 // How long the finished stack is, to the nearest millimeter.
 pub fn Model.stack_length(self) -> Int {
   spec on_boat = @ends().1 - @ends().0
-  claim 2 * (on_boat * @stock.length * 10 - result * @hull.length).abs() <= @hull.length
+  claim 2 * (on_boat * @stock.length_cm * 10 - result * @hull.length).abs() <= @hull.length
 
   (aft, fore) = @ends()
-  ((fore - aft) * @stock.length * 20 + @hull.length) / (2 * @hull.length)
+  ((fore - aft) * @stock.length_cm * 20 + @hull.length) / (2 * @hull.length)
 }
 
 // How far aft and how far forward the pieces reach, as they're stacked.

@@ -4,10 +4,10 @@ import ./test_helpers/designs { extreme_designs }
 
 test "the tug is 54.48 mm high at 24 cm, so it takes 18 layers of 3 mm or 9 of 6 mm" {
   hull = Hull(fleet.design_of(:tug))
-  model = Model(hull, Stock { length: 24, thickness: 30 })
+  model = Model(hull, Stock { length_cm: 24, thickness_tenths: 30 })
   expect model.templates.size == 18 and model.on_model(model.layer_height) == 3.0
   expect model.on_model(model.templates[0].pieces[0][0].z) == 1.5
-  expect Model(hull, Stock { length: 24, thickness: 60 }).templates.size == 9
+  expect Model(hull, Stock { length_cm: 24, thickness_tenths: 60 }).templates.size == 9
 }
 
 test "the tug's fourteenth layer is in two pieces, and those above it are just the bow" {
@@ -19,7 +19,8 @@ test "the tug's fourteenth layer is in two pieces, and those above it are just t
 test "a stern piece that would rest on 4.05 mm is kept, and one on 3.96 mm is left off" {
   (length, thickness, number, rest_mm, is_kept) =
     each((31, 27, 21, 4.05, true), (36, 33, 20, 3.96, false), (15, 48, 6, 3.96, false))
-  model = Model(Hull(fleet.design_of(:tug)), Stock { length, thickness })
+  model =
+    Model(Hull(fleet.design_of(:tug)), Stock { length_cm: length, thickness_tenths: thickness })
   (below, template) = (model.templates[number - 2], model.templates[number - 1])
   whole = tracing.level_pieces(model.hull, template.pieces[0][0].z)
   [stern, bow] = whole else panic("this layer is above the dip in the deck")
@@ -66,6 +67,6 @@ test "any model can be built" (design: Design, stock: Stock) {
 test "the coarsest model of each extreme boat can be built" {
   set_time_limit(120s)
   for design in extreme_designs() {
-    expect_buildable(Model(Hull(design), Stock { length: 15, thickness: 60 }))
+    expect_buildable(Model(Hull(design), Stock { length_cm: 15, thickness_tenths: 60 }))
   }
 }

@@ -8,13 +8,13 @@ pub const tab_length_mm = 10
 pub const tab_height_mm = 6
 
 // The size of a number's type, in tenths of a millimeter.
-pub type TypeSize = Int where 25 <= it <= 45
+pub type TypeTenths = Int where 25 <= it <= 45
 
-const smallest_type: TypeSize = 25
-const type_sizes: List<TypeSize> = [45, 40, 35, 30, smallest_type]
+const smallest_type: TypeTenths = 25
+const type_sizes: List<TypeTenths> = [45, 40, 35, 30, smallest_type]
 
 // A box for a number, which stands on a piece's straight edge.
-pub data Room { from: Int, to: Int, breadth: Int, type_size: TypeSize }
+pub data Room { from: Int, to: Int, breadth: Int, type_tenths: TypeTenths }
 
 // A tab stands on the other side of that edge, and is snipped off as its piece is glued.
 pub data Tab { from: Int, to: Int }
@@ -78,7 +78,7 @@ pub fn Part.aftmost(self) -> Int {
 
 // This starts near the piece's widest point, and tries farther and farther to either side. A hull
 // never widens toward an end, so a box is inside its piece if its corners are.
-fn find_room(model: Model, name: Str, piece: [Point], size: TypeSize, marks: [Int]) -> Room? {
+fn find_room(model: Model, name: Str, piece: [Point], size: TypeTenths, marks: [Int]) -> Room? {
   claim if result is some(room) {
     room.is_inside(piece, model.hull) and room.can_hold(name, model)
   }
@@ -87,7 +87,7 @@ fn find_room(model: Model, name: Str, piece: [Point], size: TypeSize, marks: [In
   least_breadth = model.on_boat((size * 6).ceil_div(5))
 
   // Stating this before the search keeps the proof short.
-  prove length * model.stock.length * 1000 >= 6 * name.size * size * model.hull.length
+  prove length * model.stock.length_cm * 1000 >= 6 * name.size * size * model.hull.length
 
   (first, widest, last) = (piece[0], widest_point(piece), piece[piece.size - 1])
   if widest.y < least_breadth { return none }
@@ -99,7 +99,7 @@ fn find_room(model: Model, name: Str, piece: [Point], size: TypeSize, marks: [In
       to = from + length
       if from < first.x or to > last.x or marks.any(x => from < x < to) { continue }
       breadth = min(model.hull.half_breadth(from, first.z), model.hull.half_breadth(to, first.z))
-      if breadth >= least_breadth { return Room { from, to, breadth, type_size: size } }
+      if breadth >= least_breadth { return Room { from, to, breadth, type_tenths: size } }
     }
   }
 
@@ -141,8 +141,9 @@ spec fn Room.is_inside(self, piece: [Point], hull: Hull) -> Bool {
 // On paper, a line of type is 1.2 times as high as its size, and a digit at most 0.6 times as wide.
 // A letter counts as a digit.
 spec fn Room.can_hold(self, name: Str, model: Model) -> Bool {
-  @breadth * model.stock.length * 1000 >= 12 * @type_size * model.hull.length
-    and (@to - @from) * model.stock.length * 1000 >= 6 * name.size * @type_size * model.hull.length
+  @breadth * model.stock.length_cm * 1000 >= 12 * @type_tenths * model.hull.length
+    and (@to - @from) * model.stock.length_cm * 1000
+      >= 6 * name.size * @type_tenths * model.hull.length
 }
 
 // A tab is 8 to 11 mm long. It's joined along all of its own length or all of its piece's, and

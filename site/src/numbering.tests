@@ -7,7 +7,7 @@ import ./test_helpers/designs { extreme_designs }
 fn names(kit: Kit, number: Int) -> List<Text> { parts_of(kit, number).map(part => part.name) }
 
 test "only a layer that has a joint is lettered" {
-  model = Model(Hull(fleet.design_of(:cutter)), Stock { length: 30, thickness: 30 })
+  model = Model(Hull(fleet.design_of(:cutter)), Stock { length_cm: 30, thickness_tenths: 30 })
   kit = Kit(model, :small)
   expect names(kit, 8) == ["8"] and names(kit, 20) == ["20", "20"]
   for number in 9..=19 { expect names(kit, number) == ["{number}a", "{number}b"] }
@@ -57,7 +57,10 @@ test "at 15 cm, each extreme boat has tabs just where they're needed, each joine
   // The boat's length makes no difference to a model, so that slider chooses the materials.
   for design in extreme_designs() {
     thickness = if design.setting(:length) == 0 { 10 } else { 60 }
-    expect_sound_tabs(Model(Hull(design), Stock { length: 15, thickness }), :small)
+    expect_sound_tabs(
+      Model(Hull(design), Stock { length_cm: 15, thickness_tenths: thickness }),
+      :small,
+    )
   }
 }
 

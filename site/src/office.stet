@@ -36,11 +36,11 @@ pub fn set_name(name: Str) { change("name", it => it.name = name) }
 pub fn set_finish(finish: Finish) { change("finish", it => it.finish = finish) }
 
 pub fn set_model_length(length: Centimeters) {
-  change("model", it => it.stock = Stock(length, it.stock.thickness))
+  change("model", it => it.stock = Stock(length, it.stock.thickness_tenths))
 }
 
 pub fn set_thickness(thickness: TenthsOfMm) {
-  change("card", it => it.stock = Stock(it.stock.length, thickness))
+  change("card", it => it.stock = Stock(it.stock.length_cm, thickness))
 }
 
 pub fn choose_paper(chosen: Paper) { change("paper", it => it.chosen_paper = chosen) }

@@ -33,7 +33,7 @@ fn rows_of(kit: Kit, number: Int) -> List<Row> {
   claim every row in result { row.is_sound(kit) }
 
   parts = parts_of(kit, number)
-  if kit.model.stock.length * 10 <= kit.paper.longest_part {
+  if kit.model.stock.length_cm * 10 <= kit.paper.longest_mm {
     prove every part in parts { fits_across(part, 0, kit) } by { part_fits_across(part, kit) }
     return [Row { number, start: 0, parts }]
   }
@@ -99,7 +99,7 @@ fn row_height(model: Model, row: Row) -> Size {
   claim fits_within(row, model, result - row.headroom() - 3)
   claim if row.breadth() <= model.hull.half_beam() { heading_height + result <= Paper.small.height }
 
-  breadth = (row.breadth() * model.stock.length * 10).ceil_div(model.hull.length)
+  breadth = (row.breadth() * model.stock.length_cm * 10).ceil_div(model.hull.length)
   row.headroom() + max(breadth, least_row_height) + row_gap
 }
 
@@ -138,7 +138,7 @@ spec fn Row.is_sound(self, kit: Kit) -> Bool {
 
 proof fn part_fits_across(part: Part, kit: Kit) {
   require part.label.suits(part.name, part.outline, kit.model)
-  claim if kit.model.stock.length * 10 <= kit.paper.longest_part { fits_across(part, 0, kit) }
+  claim if kit.model.stock.length_cm * 10 <= kit.paper.longest_mm { fits_across(part, 0, kit) }
   claim if kit.is_short(part.outline) { fits_across(part, part.aftmost(), kit) }
 }
 
@@ -155,11 +155,11 @@ spec fn is_across(from: Int, to: Int, start: Int, kit: Kit) -> Bool {
   start <= from and kit.model.is_at_most(to - start, kit.paper.width - number_margin - 1)
 }
 
-// The model is `stock.length * 10` millimeters long, and this scales each breadth to match.
+// The model is `stock.length_cm * 10` millimeters long, and this scales each breadth to match.
 spec fn fits_within(row: Row, model: Model, height: Int) -> Bool {
   every part in row.parts {
     every point in part.outline {
-      point.y * model.stock.length * 10 <= height * model.hull.length
+      point.y * model.stock.length_cm * 10 <= height * model.hull.length
     }
   }
 }

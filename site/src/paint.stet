@@ -26,8 +26,8 @@ pub fn waterline_on(model: Model, plan: Plan) -> Waterline? {
 
   // Heights here are in tenths of a millimeter times the hull's length, which keeps them exact.
   // The model's own `layer_height` is rounded down, so it would wet a middle that's just dry.
-  height = draft_mm * millimeter * model.stock.length * 100
-  layer = model.stock.thickness * model.hull.length
+  height = draft_mm * millimeter * model.stock.length_cm * 100
+  layer = model.stock.thickness_tenths * model.hull.length
   one_mm = 10 * model.hull.length
   first_dry = model.templates.find_where(it => (2 * it.number - 1) * layer > 2 * height)
   Waterline {
@@ -39,10 +39,11 @@ pub fn waterline_on(model: Model, plan: Plan) -> Waterline? {
 // A height of `z` on the boat is `z * cm * 10 / length` millimeters on the model. Both sides of
 // each comparison are multiplied up, so that nothing is rounded.
 spec fn Waterline.is_at(self, z: Int, model: Model) -> Bool {
-  (cm, length) = (model.stock.length, model.hull.length)
+  (cm, length) = (model.stock.length_cm, model.hull.length)
   (2 * @height_mm - 1) * length <= 2 * z * cm * 10 < (2 * @height_mm + 1) * length
     and every number in 1..=model.templates.size {
-      (foot, top) = ((number - 1) * model.stock.thickness, number * model.stock.thickness)
+      (foot, top) =
+        ((number - 1) * model.stock.thickness_tenths, number * model.stock.thickness_tenths)
       (number <= @bottom_layers) == ((foot + top) * length <= 2 * z * cm * 100)
     }
 }
@@ -52,10 +53,10 @@ spec fn Waterline.is_at(self, z: Int, model: Model) -> Bool {
 pub proof fn paint_meets_waterline(model: Model, plan: Plan) {
   require model.hull.length == plan.lines.hull.length
   claim if waterline_on(model, plan) is some(found) {
-    tenths_over = found.bottom_layers * model.stock.thickness - found.height_mm * 10
-    2 * tenths_over <= model.stock.thickness + 10
+    tenths_over = found.bottom_layers * model.stock.thickness_tenths - found.height_mm * 10
+    2 * tenths_over <= model.stock.thickness_tenths + 10
       and (found.bottom_layers == model.templates.size
-        or -2 * tenths_over <= model.stock.thickness + 10)
+        or -2 * tenths_over <= model.stock.thickness_tenths + 10)
   }
 }
 

@@ -14,21 +14,21 @@ fn cutter(weight: Kilograms) -> Design { Design { ..fleet.design_of(:cutter), we
 test "a waterline's half millimeter goes up, but the paint goes by the exact height" {
   // This draft is 22.5 mm on the model, and the middle of layer 12 is at 23 mm.
   expect Plan(cutter(30_000)).flotation == :afloat(2100)
-  expect waterline_of(cutter(30_000), Stock { length: 15, thickness: 20 })
+  expect waterline_of(cutter(30_000), Stock { length_cm: 15, thickness_tenths: 20 })
     == Waterline { height_mm: 23, bottom_layers: 11 }
 }
 
 test "a layer whose middle is just at the waterline is painted" {
   // This draft is 37 mm on the model, which is 18 and a half layers.
   expect Plan(cutter(29_000)).flotation == :afloat(2072)
-  expect waterline_of(cutter(29_000), Stock { length: 25, thickness: 20 })
+  expect waterline_of(cutter(29_000), Stock { length_cm: 25, thickness_tenths: 20 })
     == Waterline { height_mm: 37, bottom_layers: 19 }
 }
 
 test "a layer whose middle is a hair above the waterline is bare" {
   // This draft is 52.2493 mm on the model, and the middle of layer 48 is at 52.25 mm.
   expect Plan(cutter(25_700)).flotation == :afloat(1977)
-  expect waterline_of(cutter(25_700), Stock { length: 37, thickness: 11 })
+  expect waterline_of(cutter(25_700), Stock { length_cm: 37, thickness_tenths: 11 })
     == Waterline { height_mm: 52, bottom_layers: 47 }
 }
 
@@ -44,7 +44,7 @@ test "awash with the flattest deck, the coarsest model is all bottom" {
   design.set(:depth, 100)
   design.set(:sheer, 0)
   design.weight = Plan(design).buoyancy.capacity()
-  expect waterline_of(design, Stock { length: 15, thickness: 60 })
+  expect waterline_of(design, Stock { length_cm: 15, thickness_tenths: 60 })
     == Waterline { height_mm: 33, bottom_layers: 6 }
 }
 

@@ -164,14 +164,14 @@ test "any model's waterline is where the plan draws it, at the model's scale" (
   tab = open_boat(Design { ..shape, weight: 1_000 + (capacity - 1_000) * load / 100 }, stock)
   profile = bounds(slice(tab, "profile", "the centerline"))
   draft = profile.bottom - slice(tab, "profile", "the waterline")[0].y
-  height = draft / profile.width() * F64(stock.length * 10)
+  height = draft / profile.width() * F64(stock.length_cm * 10)
 
   go_to_workshop(tab)
   steps = steps_on_screen(tab)
   step = steps[steps.size - 2]
   numbers = step.words().list().filter_map(word => word.to_int())
   painted = if numbers.size > 1 { numbers[numbers.size - 1] } else { 0 }
-  thickness = F64(stock.thickness) / 10.0
+  thickness = F64(stock.thickness_tenths) / 10.0
   expect height.is_near(F64(numbers[0]), 0.52)
   expect height.is_near(F64(painted) * thickness, thickness / 2.0 + 0.02)
   expect tab.texts(css(".paint")) == List.filled(tab.count(css(".template-sheet")), step)

@@ -34,14 +34,14 @@ test "on small paper, the 30 cm cutter has 35 parts and a step on butting them" 
   expect tab.count(css(".piece")) == 35 and has_step(tab, "letter order, with a at the stern")
   expect labels_of(tab, 8) == ["8"] and labels_of(tab, 20) == ["20", "20"]
   for layer in 9..=19 { expect labels_of(tab, layer) == ["{layer}a", "{layer}b"] }
-  expect_fit_to_cut(fleet.design_of(:cutter), Stock { length: 30, thickness: 30 }, :small)
+  expect_fit_to_cut(fleet.design_of(:cutter), Stock { length_cm: 30, thickness_tenths: 30 }, :small)
 }
 
 test "a model that's longer than its paper has no joints if each piece fits" {
   tab = open_workshop("cm=25&card=60&sheets=small")
   tab.click("Yacht")
   expect tab.count(css(".part-count")) == 0 and not has_step(tab, "letter order")
-  expect_fit_to_cut(fleet.design_of(:yacht), Stock { length: 25, thickness: 60 }, :small)
+  expect_fit_to_cut(fleet.design_of(:yacht), Stock { length_cm: 25, thickness_tenths: 60 }, :small)
 }
 
 test "the 60 cm cutter has 95 parts on small paper and 65 on large, and Back undoes the choice" {

@@ -100,14 +100,14 @@ view Board(model: Model, camera: Camera) {
 view Layer(kit: Kit, template: Template, coat: Coat, camera: Camera) {
   model = kit.model
 
-  <g class="layer" data-layer={template.number} stroke-width={F64(model.stock.length) / 80.0}>
+  <g class="layer" data-layer={template.number} stroke-width={F64(model.stock.length_cm) / 80.0}>
     for index, piece in template.pieces key index {
       slab = camera.slab(model, border(piece))
       <path
         d={slab.seam}
         fill="none"
         stroke={coat.seam}
-        stroke-width={F64(model.stock.length) / 28.0}
+        stroke-width={F64(model.stock.length_cm) / 28.0}
       />
       for shade, edge in slab.edges if not edge.is_empty() key shade {
         (hue, saturation, lightness) = coat.edge(shade)

@@ -35,7 +35,7 @@ pub view TemplateSheet(
   >
     <text x="2" y="5" font-size="4.5" font-weight="bold">"{name}, sheet {sheet} of {count}"</text>
     <text x="2" y="10" font-size="3.2">
-      "For {F64(model.stock.thickness) / 10.0} mm cardboard. Layer 1 is the keel. "
+      "For {F64(model.stock.thickness_tenths) / 10.0} mm cardboard. Layer 1 is the keel. "
       "Stack face up, with the straight edges and the solid red lines together."
     </text>
     if waterline is some(afloat) {
@@ -103,7 +103,7 @@ view Piece(model: Model, part: Part) {
       name={part.name}
       x={model.on_model(room.from + room.to) / 2.0}
       y={model.on_model(room.breadth) / 2.0}
-      size={F64(room.type_size) / 10.0}
+      size={F64(room.type_tenths) / 10.0}
     />
     :on_tab(tab) => <NumberedTab model={model} tab={tab} name={part.name}/>
   }

@@ -10,7 +10,7 @@ import ./test_helpers/page { labels_of, open_workshop, open_workshop_with, tab_c
 with test_tabs
 
 test "the slivers of the small yacht's keel are each numbered" {
-  page = open_workshop_with(fleet.design_of(:yacht), Stock { length: 15, thickness: 10 })
+  page = open_workshop_with(fleet.design_of(:yacht), Stock { length_cm: 15, thickness_tenths: 10 })
   expect page.count(css(".template")) == 29
   for layer in 1..=9 {
     expect labels_of(page, layer) == ["{layer}"] and tab_count(page, layer) == 1
@@ -20,14 +20,14 @@ test "the slivers of the small yacht's keel are each numbered" {
 }
 
 test "the tug's keel has its label on a tab, and the top of her bow has its own on itself" {
-  page = open_workshop_with(fleet.design_of(:tug), Stock { length: 24, thickness: 30 })
+  page = open_workshop_with(fleet.design_of(:tug), Stock { length_cm: 24, thickness_tenths: 30 })
   expect labels_of(page, 18) == ["18"] and tab_count(page, 18) == 0
   expect labels_of(page, 1) == ["1"] and tab_count(page, 1) == 1
   expect_numbered(page)
 }
 
 test "the cutter's 18 templates have 19 numbered pieces" {
-  page = open_workshop_with(fleet.design_of(:cutter), Stock { length: 24, thickness: 30 })
+  page = open_workshop_with(fleet.design_of(:cutter), Stock { length_cm: 24, thickness_tenths: 30 })
   expect page.count(css(".template")) == 18 and page.count(css(".piece")) == 19
   expect labels_of(page, 16) == ["16", "16"]
   expect_numbered(page)
@@ -42,7 +42,7 @@ test "a speck of bow is kept, and hangs from a tab that's larger than itself" {
 }
 
 test "as the browser lays it out, a tab touches only its own piece and its own number" {
-  page = open_workshop_with(fleet.design_of(:yacht), Stock { length: 15, thickness: 10 })
+  page = open_workshop_with(fleet.design_of(:yacht), Stock { length_cm: 15, thickness_tenths: 10 })
   page.set_printing(each(false, true))
   tabs = page.bounding_boxes(css(".number-tab"))
   expect tabs.size >= 9
@@ -132,7 +132,7 @@ test "each part of the tallest model is labeled once, though its layer has three
   set_time_limit(120s)
   var design = Design { settings: [100; 10], weight: 5_000 }
   design.set(:width, each(0, 100))
-  page = open_workshop_with(design, Stock { length: 38, thickness: 10 })
+  page = open_workshop_with(design, Stock { length_cm: 38, thickness_tenths: 10 })
   expect page.count(css(".template")) == 114
   expect_numbered(page)
 }
@@ -140,14 +140,14 @@ test "each part of the tallest model is labeled once, though its layer has three
 test "each part of the largest model is labeled once, and so is each of the longest sliver" {
   set_time_limit(120s)
   design = Design { settings: [each(0, 100); 10], weight: 5_000 }
-  expect_numbered(open_workshop_with(design, Stock { length: 80, thickness: 20 }, :small))
+  expect_numbered(open_workshop_with(design, Stock { length_cm: 80, thickness_tenths: 20 }, :small))
 }
 
 test "each part of the smallest and leanest model is labeled once" {
   expect_numbered(
     open_workshop_with(
       Design { settings: [0; 10], weight: 1_000 },
-      Stock { length: 15, thickness: 10 },
+      Stock { length_cm: 15, thickness_tenths: 10 },
     )
   )
 }
@@ -170,7 +170,7 @@ test "a wide name leaves a sheet's heading clear of its ruler" {
 }
 
 test "the heading's line on how to stack is clear of the ruler" {
-  page = open_workshop_with(fleet.design_of(:cutter), Stock { length: 24, thickness: 55 })
+  page = open_workshop_with(fleet.design_of(:cutter), Stock { length_cm: 24, thickness_tenths: 55 })
   line = page.bounding_box(css(".paper:first-child svg > text:nth-of-type(2)"))
   expect line.x + line.width < page.bounding_box(css(".paper:first-child .ruler")).x
 }

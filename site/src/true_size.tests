@@ -45,7 +45,7 @@ test "the widest and longest templates stay on their paper" {
   set_time_limit(120s)
   var design = fleet.design_of(each(Boat.tug, :yacht))
   design.set(:width, 100)
-  expect_fit_to_cut(design, Stock { length: each(24, 38), thickness: each(10, 30) })
+  expect_fit_to_cut(design, Stock { length_cm: each(24, 38), thickness_tenths: each(10, 30) })
 }
 
 test "the largest model has 120 layers of 2 mm, and its parts of 160 mm fit small paper" {
@@ -62,5 +62,9 @@ test "the largest model has 120 layers of 2 mm, and its parts of 160 mm fit smal
 test "all of the largest model is fit to cut, on either paper" {
   set_time_limit(120s)
   design = Design { settings: [100; 10], weight: 5_000 }
-  expect_fit_to_cut(design, Stock { length: 80, thickness: 20 }, each(Paper.small, :large))
+  expect_fit_to_cut(
+    design,
+    Stock { length_cm: 80, thickness_tenths: 20 },
+    each(Paper.small, :large),
+  )
 }

@@ -1,7 +1,7 @@
 // The tab for the cardboard model.
 import ./directions { steps_for }
 import ./kit { Kit }
-import ./model { Model, longest_thin_cm, stiff_thickness }
+import ./model { Model, longest_thin_cm, stiff_tenths }
 import ./office
 import ./paging
 import ./paint { waterline_on }
@@ -47,9 +47,9 @@ pub view Workshop() {
 view Materials(kit: Kit, sheet_count: Int) {
   model = kit.model
   stock = model.stock
-  thickness = "{F64(stock.thickness) / 10.0} mm"
+  thickness = "{F64(stock.thickness_tenths) / 10.0} mm"
   layers = model.templates.size
-  scale = F64(model.hull.length) / F64(stock.length * 10_000)
+  scale = F64(model.hull.length) / F64(stock.length_cm * 10_000)
 
   <section>
     <h2>"Materials"</h2>
@@ -60,11 +60,11 @@ view Materials(kit: Kit, sheet_count: Int) {
         id="model-length"
         min="15"
         max="80"
-        value={stock.length}
-        aria-valuetext="{stock.length} cm"
+        value={stock.length_cm}
+        aria-valuetext="{stock.length_cm} cm"
         on.input={office.set_model_length(value)}
       />
-      <span class="reading">"{stock.length} cm"</span>
+      <span class="reading">"{stock.length_cm} cm"</span>
     </div>
     <div class="dial">
       <label for="cardboard">"Cardboard"</label>
@@ -73,7 +73,7 @@ view Materials(kit: Kit, sheet_count: Int) {
         id="cardboard"
         min="10"
         max="60"
-        value={stock.thickness}
+        value={stock.thickness_tenths}
         aria-valuetext={thickness}
         on.input={office.set_thickness(value)}
       />
@@ -94,12 +94,12 @@ view Materials(kit: Kit, sheet_count: Int) {
       </div>
     </div>
     <p class="stiffness muted" role="status">
-      if stock.length > longest_thin_cm and stock.thickness == stiff_thickness {
-        "Over {longest_thin_cm} cm, the cardboard is at least {stiff_thickness / 10} mm, since anything thinner would be too flimsy."
+      if stock.length_cm > longest_thin_cm and stock.thickness_tenths == stiff_tenths {
+        "Over {longest_thin_cm} cm, the cardboard is at least {stiff_tenths / 10} mm, since anything thinner would be too flimsy."
       }
     </p>
     <p class="bill">
-      "{layers} layers make a stack {F64(layers * stock.thickness) / 10.0} mm high, at a scale of 1:{scale.round_to(1)}. "
+      "{layers} layers make a stack {F64(layers * stock.thickness_tenths) / 10.0} mm high, at a scale of 1:{scale.round_to(1)}. "
       "The templates take {sheet_count.with_noun("sheet", "sheets")} of {kit.paper.label}."
     </p>
     <p class="real-length">"She comes out {model.stack_length()} mm long."</p>

@@ -31,7 +31,7 @@ pub fn butted(rows: [PrintedRow]) -> List<List<Spot>> {
 }
 
 fn expect_true_size(rows: [PrintedRow], pieces: [List<Point>], model: Model) {
-  scale = F64(model.stock.length * 10) / F64(model.hull.length)
+  scale = F64(model.stock.length_cm * 10) / F64(model.hull.length)
   printed = butted(rows)
   expect printed.map(spots => spots.size) == pieces.map(piece => piece.size)
   for part, piece in pieces {
@@ -49,7 +49,7 @@ fn expect_marks(rows: [PrintedRow], template: Template, model: Model) {
   middles = template.pieces.filter(piece => piece[0].x <= middle <= piece[piece.size - 1].x)
   ends = model.templates.get(template.number)?.square_ends() else []
   expect rows.flat_map(row => row.middle_marks).map(mark => mark[0].x)
-    == middles.map(_ => F64(model.stock.length * 5))
+    == middles.map(_ => F64(model.stock.length_cm * 5))
   expect rows.flat_map(row => row.end_marks).map(mark => mark[0].x)
     == ends.map(end => model.on_model(end.x).round_to(2))
   for row in rows {
@@ -91,7 +91,7 @@ fn expect_apart(sheet: PrintedSheet, width: F64, height: F64) {
 pub fn expect_fit_to_cut(design: Design, stock: Stock, chosen: Paper? = none) {
   tab = open_workshop_with(design, stock, chosen)
   model = Model(Hull(design), stock)
-  is_small = if chosen is some(choice) { choice is :small } else { stock.length <= 24 }
+  is_small = if chosen is some(choice) { choice is :small } else { stock.length_cm <= 24 }
   (width, height) = if is_small { (258.0, 188.0) } else { (398.0, 258.0) }
   sheets = sheets_of(tab)
   for sheet in sheets { expect_apart(sheet, width, height) }
@@ -101,7 +101,7 @@ pub fn expect_fit_to_cut(design: Design, stock: Stock, chosen: Paper? = none) {
   expect numbers == numbers.sorted()
     and numbers.first() == 1
     and numbers.last() == model.templates.size
-  if chosen is none and stock.length <= 38 { expect rows.size == model.templates.size }
+  if chosen is none and stock.length_cm <= 38 { expect rows.size == model.templates.size }
   for template in model.templates {
     own = rows.filter(row => row.number == template.number)
     expect_true_size(own, template.pieces, model)
