@@ -17,9 +17,9 @@ pub fn Camera.swing(edit self, across: F64, down: F64) {
 // The middle of the model's flat back is at the origin.
 pub fn Camera.spot(self, model: Model, point: Point) -> Spot {
   (turn, tilt) = (@turn.to_radians(), @tilt.to_radians())
-  x = model.on_model(point.x - model.hull.length / 2)
-  y = model.on_model(point.y)
-  z = model.on_model(point.z - model.hull.height() / 2)
+  x = model.scale.to_mm(point.x - model.hull.length / 2)
+  y = model.scale.to_mm(point.y)
+  z = model.scale.to_mm(point.z - model.hull.height() / 2)
   nearness = x * turn.sin() + y * turn.cos()
   Spot { x: x * turn.cos() - y * turn.sin(), y: nearness * tilt.sin() - z * tilt.cos() }
 }

@@ -8,6 +8,7 @@ const shortest_part_mm = 40
 const stagger_mm = 20
 const bridge_mm = 20
 const mark_clearance_mm = 5
+const search_step_mm = 1
 
 // Joints lean this far aft in one layer and forward in the next, so that parts lie like bricks.
 const lean_mm = 15
@@ -26,12 +27,12 @@ pub fn joints_for(
   }
 
   (first, last) = (piece[0].x, piece[piece.size - 1].x)
-  shortest = model.on_boat(10 * shortest_part_mm)
-  longest = paper.longest_mm * model.hull.length / (model.stock.length_cm * 10)
+  shortest = model.scale.from_mm_rounded_up(shortest_part_mm)
+  longest = model.scale.from_mm_rounded_down(paper.longest_mm)
   if last - first <= longest { return [] }
 
-  count = ((last - first) * model.stock.length_cm * 10).ceil_div(paper.usual_mm * model.hull.length)
-  lean = model.on_boat(10 * lean_mm) * if number % 2 == 0 { 1 } else { -1 }
+  count = model.scale.to_mm_rounded_up(last - first).ceil_div(paper.usual_mm)
+  lean = model.scale.from_mm_rounded_up(lean_mm) * if number % 2 == 0 { 1 } else { -1 }
   prove count >= 2 and model.is_at_most(last - first, count * paper.usual_mm)
   prove every length in shortest..=longest { is_fit_part(length, model, paper) }
   var joints = List<Int>()
@@ -57,7 +58,7 @@ fn nearest_sound(model: Model, number: Int, below: [Int], wanted: Int, from: Int
   claim from <= result <= to
   claim is_well_placed(result, model, number) and is_clear_of(result, below, model)
 
-  step = model.on_boat(10)
+  step = model.scale.from_mm_rounded_up(search_step_mm)
   for steps in 0..=max(wanted - from, to - wanted) / step {
     for x in [wanted - steps * step, wanted + steps * step] {
       if from <= x <= to and is_sound(model, number, below, x) { return x }
@@ -70,15 +71,16 @@ fn nearest_sound(model: Model, number: Int, below: [Int], wanted: Int, from: Int
 // The layer above is laid afterward, and keeps its own joints clear of this one. So a neighbor
 // that reaches across a joint is unbroken there.
 fn is_sound(model: Model, number: Int, below: [Int], x: Int) -> Bool {
-  below.all(joint => (x - joint).abs() >= model.on_boat(10 * stagger_mm))
-    and model.red_marks(number)
-      .all(mark => (x - mark).abs() >= model.on_boat(10 * mark_clearance_mm))
+  stagger = model.scale.from_mm_rounded_up(stagger_mm)
+  clearance = model.scale.from_mm_rounded_up(mark_clearance_mm)
+  below.all(joint => (x - joint).abs() >= stagger)
+    and model.red_marks(number).all(mark => (x - mark).abs() >= clearance)
     and (reaches_across(model, number - 1, x) or reaches_across(model, number + 1, x))
 }
 
 fn reaches_across(model: Model, number: Int, x: Int) -> Bool {
   template = model.templates.get(number - 1) else return false
-  reach = model.on_boat(10 * bridge_mm)
+  reach = model.scale.from_mm_rounded_up(bridge_mm)
   template.pieces.any(piece => piece[0].x <= x - reach and x + reach <= piece[piece.size - 1].x)
 }
 

@@ -6,14 +6,14 @@ import ./test_helpers/designs { extreme_designs }
 
 // These measure in millimeters on the model.
 fn length_of(kit: Kit, outline: [Point]) -> F64 {
-  kit.model.on_model(outline[outline.size - 1].x - outline[0].x)
+  kit.model.scale.to_mm(outline[outline.size - 1].x - outline[0].x)
 }
 
 fn area_of(kit: Kit, outline: [Point]) -> F64 {
   var area = 0.0
   for at in 1..outline.size {
     (aft, fore) = (outline[at - 1], outline[at])
-    area += kit.model.on_model(fore.x - aft.x) * kit.model.on_model(aft.y + fore.y) / 2.0
+    area += kit.model.scale.to_mm(fore.x - aft.x) * kit.model.scale.to_mm(aft.y + fore.y) / 2.0
   }
 
   area
@@ -37,7 +37,7 @@ test "on small paper, the 30 cm cutter's layer of 236.0 mm is whole, and that of
 test "the 80 cm yacht has 74 parts on small paper, and 48 on large" {
   model = Model(Hull(fleet.design_of(:yacht)), Stock { length_cm: 80, thickness_tenths: 60 })
   (small, large) = (Kit(model, :small), Kit(model, :large))
-  expect model.templates.size == 26 and model.stack_length() == 794
+  expect model.templates.size == 26 and model.stack_length_mm() == 794
   expect small.part_count() == 74 and large.part_count() == 48
   for (kit, number, length, parts) in [
     (small, 23, 767.58, 4),
@@ -88,16 +88,16 @@ fn expect_strong_seam(kit: Kit, index: Int, x: Int) {
   model = kit.model
   neighbors = [index - 1, index + 1].filter(at => 0 <= at < kit.layers.size)
   for at in neighbors {
-    expect seams_of(kit.layers[at]).all(other => model.on_model(other - x).abs() >= 20.0)
+    expect seams_of(kit.layers[at]).all(other => model.scale.to_mm(other - x).abs() >= 20.0)
   }
 
   expect neighbors
     .flat_map(at => kit.layers[at].outlines())
-    .any(part => model.on_model(min(x - part[0].x, part[part.size - 1].x - x)) >= 20.0)
+    .any(part => model.scale.to_mm(min(x - part[0].x, part[part.size - 1].x - x)) >= 20.0)
 
   ends = model.templates.get(index + 1)?.square_ends() else []
-  expect model.on_model(model.hull.length / 2 - x).abs() >= 5.0
-  expect ends.all(end => model.on_model(end.x - x).abs() >= 5.0)
+  expect model.scale.to_mm(model.hull.length / 2 - x).abs() >= 5.0
+  expect ends.all(end => model.scale.to_mm(end.x - x).abs() >= 5.0)
 }
 
 fn expect_sound(model: Model) {

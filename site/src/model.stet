@@ -1,5 +1,6 @@
 // A cardboard model of half the hull, as a stack of layers that each have one template.
 import ./hull { Hull, Point, millimeter }
+import ./scale { Scale }
 import ./tracing { is_outline }
 
 // A stern piece needs to rest on this much of the layer below, or it couldn't be glued on.
@@ -31,17 +32,22 @@ pub fn Stock.new(length: Centimeters, thickness: TenthsOfMm) -> Stock {
   }
 }
 
+pub fn Stock.length_mm(self) -> Int { @length_cm * 10 }
+
 // A template is the hull's outline halfway up its layer. Above the dip in the deck, it may have one
 // piece for the stern and another for the bow.
 pub data Template { key number: Int, pieces: List<List<Point>> }
 
-// Its lengths are all at the boat's own size, and `on_model` scales them down.
+// Its lengths are all at the boat's own size, and `scale` converts them.
 pub type Model {
   pub readonly hull: Hull,
   pub readonly stock: Stock,
+  pub readonly scale: Scale,
   pub readonly layer_height: Int,
   pub readonly templates: List<Template>,
 }
+  // The whole hull comes to the model's length.
+  claim @scale.boat_length == @hull.length and @scale.model_mm == @stock.length_cm * 10
   // A layer is to the hull's length as the cardboard is to the model's.
   claim @layer_height == @hull.length * @stock.thickness_tenths / (@stock.length_cm * 100)
   // There's a template for each layer that fits between the keel and the top of the bow.
@@ -55,19 +61,18 @@ pub type Model {
   // It has all that's traced at that height, but for a stern piece that rests on less than 4 mm.
   claim every index, template in @templates {
     whole = tracing.level_pieces(@hull, halfway_up(index + 1, @layer_height))
-    is_loose = index > 0
-      and whole.size == 2
-      and not rests_on_4_mm(whole[0], @templates[index - 1], @hull, @stock)
+    is_loose =
+      index > 0 and whole.size == 2 and not rests_on_4_mm(whole[0], @templates[index - 1], @scale)
     template.pieces == if is_loose { whole[1..] } else { whole[..] }
   }
 
-spec fn rests_on_4_mm(piece: [Point], below: Template, hull: Hull, stock: Stock) -> Bool {
+spec fn rests_on_4_mm(piece: [Point], below: Template, scale: Scale) -> Bool {
   any under in below.pieces {
     piece.size > 0
       and under.size > 0
       and (min(piece[piece.size - 1].x, under[under.size - 1].x) - max(piece[0].x, under[0].x))
-          * stock.length_cm * 10
-        >= 4 * hull.length
+          * scale.model_mm
+        >= 4 * scale.boat_length
   }
 }
 
@@ -76,18 +81,19 @@ spec fn halfway_up(number: Int, layer_height: Int) -> Int { (2 * number - 1) * l
 pub fn Model.new(hull: Hull, stock: Stock) -> Model {
   claim identical(result.hull, hull) and result.stock == stock
 
-  layer_height = hull.length * stock.thickness_tenths / (stock.length_cm * 100)
+  scale = Scale { boat_length: hull.length, model_mm: stock.length_mm() }
+  layer_height = scale.from_tenths_rounded_down(stock.thickness_tenths)
   var templates = List<Template>()
   for index in 0..hull.height() / layer_height {
     var template = cut(hull, index + 1, layer_height)
-    if templates.last() is some(below) and template.has_loose_stern(below, hull, stock) {
+    if templates.last() is some(below) and template.has_loose_stern(below, scale) {
       _ = template.pieces.remove(0)
     }
 
     templates.push(template)
   }
 
-  Model { hull, stock, layer_height, templates }
+  Model { hull, stock, scale, layer_height, templates }
 }
 
 fn cut(hull: Hull, number: Int, layer_height: Int) -> Template {
@@ -101,11 +107,11 @@ fn cut(hull: Hull, number: Int, layer_height: Int) -> Template {
   Template { number, pieces }
 }
 
-fn Template.has_loose_stern(self, below: Template, hull: Hull, stock: Stock) -> Bool {
-  claim result == (@pieces.size == 2 and not rests_on_4_mm(@pieces[0], below, hull, stock))
+fn Template.has_loose_stern(self, below: Template, scale: Scale) -> Bool {
+  claim result == (@pieces.size == 2 and not rests_on_4_mm(@pieces[0], below, scale))
 
   [stern, _] = @pieces else return false
-  least_overlap = (hull.length * least_overlap_mm).ceil_div(stock.length_cm * 10)
+  least_overlap = scale.from_mm_rounded_up(least_overlap_mm)
   below.pieces.all(under => overlap(stern, under) < least_overlap)
 }
 
@@ -114,17 +120,8 @@ fn overlap(a: [Point], b: [Point]) -> Int {
   min(a[a.size - 1].x, b[b.size - 1].x) - max(a[0].x, b[0].x)
 }
 
-// The millimeters that a length on the boat comes to on the model.
-pub fn Model.on_model(self, length: Int) -> F64 {
-  F64(length) * F64(@stock.length_cm * 10) / F64(@hull.length)
-}
-
-// The length on the boat that comes to so many tenths of a millimeter on the model, rounded up.
-pub fn Model.on_boat(self, tenths_of_mm: Int) -> Int {
-  (tenths_of_mm * @hull.length).ceil_div(@stock.length_cm * 100)
-}
-
 // Whether a length on the boat comes to at least, or at most, so many millimeters on the model.
+// The claims do their own sums, so that they check a Scale's.
 pub spec fn Model.is_at_least(self, length: Int, mm: Int) -> Bool {
   length * @stock.length_cm * 10 >= mm * @hull.length
 }
@@ -134,12 +131,12 @@ pub spec fn Model.is_at_most(self, length: Int, mm: Int) -> Bool {
 }
 
 // How long the finished stack is, to the nearest millimeter.
-pub fn Model.stack_length(self) -> Int {
+pub fn Model.stack_length_mm(self) -> Int {
   spec on_boat = @ends().1 - @ends().0
   claim 2 * (on_boat * @stock.length_cm * 10 - result * @hull.length).abs() <= @hull.length
 
   (aft, fore) = @ends()
-  ((fore - aft) * @stock.length_cm * 20 + @hull.length) / (2 * @hull.length)
+  @scale.to_nearest_mm(fore - aft)
 }
 
 // How far aft and how far forward the pieces reach, as they're stacked.

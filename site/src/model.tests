@@ -5,8 +5,8 @@ import ./test_helpers/designs { extreme_designs }
 test "the tug is 54.48 mm high at 24 cm, so it takes 18 layers of 3 mm or 9 of 6 mm" {
   hull = Hull(fleet.design_of(:tug))
   model = Model(hull, Stock { length_cm: 24, thickness_tenths: 30 })
-  expect model.templates.size == 18 and model.on_model(model.layer_height) == 3.0
-  expect model.on_model(model.templates[0].pieces[0][0].z) == 1.5
+  expect model.templates.size == 18 and model.scale.to_mm(model.layer_height) == 3.0
+  expect model.scale.to_mm(model.templates[0].pieces[0][0].z) == 1.5
   expect Model(hull, Stock { length_cm: 24, thickness_tenths: 60 }).templates.size == 9
 }
 
@@ -24,7 +24,7 @@ test "a stern piece that would rest on 4.05 mm is kept, and one on 3.96 mm is le
   (below, template) = (model.templates[number - 2], model.templates[number - 1])
   whole = tracing.level_pieces(model.hull, template.pieces[0][0].z)
   [stern, bow] = whole else panic("this layer is above the dip in the deck")
-  expect model.on_model(stern[stern.size - 1].x - below.pieces[0][0].x).is_near(rest_mm, 0.005)
+  expect model.scale.to_mm(stern[stern.size - 1].x - below.pieces[0][0].x).is_near(rest_mm, 0.005)
   expect template.pieces.has(stern) == is_kept and template.pieces.has(bow)
 }
 

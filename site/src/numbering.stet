@@ -13,6 +13,14 @@ pub type TypeTenths = Int where 25 <= it <= 45
 const smallest_type: TypeTenths = 25
 const type_sizes: List<TypeTenths> = [45, 40, 35, 30, smallest_type]
 
+// As shares of the type's size, these are the width of a character, the space at each end of a
+// label, and the height of its line.
+const character_percent = 60
+const padding_percent = 20
+const line_percent = 120
+
+const search_step_tenths = 2
+
 // A box for a number, which stands on a piece's straight edge.
 pub data Room { from: Int, to: Int, breadth: Int, type_tenths: TypeTenths }
 
@@ -76,15 +84,16 @@ pub fn Part.aftmost(self) -> Int {
   if @label is :on_tab(tab) { min(tab.from, @outline[0].x) } else { @outline[0].x }
 }
 
-// This starts near the piece's widest point, and tries farther and farther to either side. A hull
+// This starts at the favorite place, and tries farther and farther to either side. A hull
 // never widens toward an end, so a box is inside its piece if its corners are.
 fn find_room(model: Model, name: Str, piece: [Point], size: TypeTenths, marks: [Int]) -> Room? {
   claim if result is some(room) {
     room.is_inside(piece, model.hull) and room.can_hold(name, model)
   }
 
-  length = model.on_boat((size * (3 * name.size + 2)).ceil_div(5))
-  least_breadth = model.on_boat((size * 6).ceil_div(5))
+  length_percent = name.size * character_percent + 2 * padding_percent
+  length = model.scale.from_tenths_rounded_up((size * length_percent).ceil_div(100))
+  least_breadth = model.scale.from_tenths_rounded_up((size * line_percent).ceil_div(100))
 
   // Stating this before the search keeps the proof short.
   prove length * model.stock.length_cm * 1000 >= 6 * name.size * size * model.hull.length
@@ -92,8 +101,8 @@ fn find_room(model: Model, name: Str, piece: [Point], size: TypeTenths, marks: [
   (first, widest, last) = (piece[0], widest_point(piece), piece[piece.size - 1])
   if widest.y < least_breadth { return none }
 
-  start = (4 * widest.x + 2 * first.x + last.x) / 7 - length / 2
-  step = model.on_boat(2)
+  start = favorite_place(first.x, widest.x, last.x) - length / 2
+  step = model.scale.from_tenths_rounded_up(search_step_tenths)
   for steps in 0..=(last.x - first.x) / step {
     for from in [start - steps * step, start + steps * step] {
       to = from + length
@@ -106,13 +115,18 @@ fn find_room(model: Model, name: Str, piece: [Point], size: TypeTenths, marks: [
   none
 }
 
+// There's most room at the widest point, but that can be a square end, or beside the red mark
+// amidships. So this is an average that draws a label from there toward both ends, and toward the
+// stern twice as hard. The weights only choose where the search starts.
+fn favorite_place(aft: Int, widest: Int, fore: Int) -> Int { (4 * widest + 2 * aft + fore) / 7 }
+
 // A tab is at the middle of its piece. If it's the longer of the two, it starts at the piece's tip
 // and juts out toward amidships, which keeps it on the sheet and leaves no sharp notch to cut.
 fn tab_for(model: Model, piece: [Point]) -> Tab {
   claim result.suits(piece, model)
 
   (first, last) = (piece[0].x, piece[piece.size - 1].x)
-  length = model.on_boat(10 * tab_length_mm)
+  length = model.scale.from_mm_rounded_up(tab_length_mm)
   centered = (first + last - length) / 2
   from = if last < model.hull.length / 2 {
     max(centered, first)

@@ -22,15 +22,15 @@ fn expect_sound_tabs(model: Model, paper: Paper) {
     var reaches = List<(F64, F64)>()
     for part in parts {
       piece = part.outline
-      (first, last) = (model.on_model(piece[0].x), model.on_model(piece[piece.size - 1].x))
-      breadth = model.on_model(widest_point(piece).y)
+      (first, last) = (model.scale.to_mm(piece[0].x), model.scale.to_mm(piece[piece.size - 1].x))
+      breadth = model.scale.to_mm(widest_point(piece).y)
       :on_tab(tab) = part.label else {
         expect breadth >= 2.5
         reaches.push((first, last))
         continue
       }
 
-      (from, to) = (model.on_model(tab.from), model.on_model(tab.to))
+      (from, to) = (model.scale.to_mm(tab.from), model.scale.to_mm(tab.to))
       expect last - first < 10.0 or breadth < 10.0
       expect to - from >= 8.0 and min(to, last) - max(from, first) >= 0.5
       expect 0 <= tab.from and tab.to <= model.hull.length
@@ -75,8 +75,8 @@ test "no red mark crosses the number of a piece that has 20 by 10 mm" (
     ends = model.templates.get(index + 1)?.square_ends() else []
     for part in parts_of(kit, template.number) {
       piece = part.outline
-      length = model.on_model(piece[piece.size - 1].x - piece[0].x)
-      if length < 20.0 or model.on_model(widest_point(piece).y) < 10.0 { continue }
+      length = model.scale.to_mm(piece[piece.size - 1].x - piece[0].x)
+      if length < 20.0 or model.scale.to_mm(widest_point(piece).y) < 10.0 { continue }
       :on_piece(room) = part.label else panic("a large piece has no tab")
       expect not (room.from < model.hull.length / 2 < room.to)
       expect not ends.any(end => room.from < end.x < room.to)

@@ -33,7 +33,7 @@ fn rows_of(kit: Kit, number: Int) -> List<Row> {
   claim every row in result { row.is_sound(kit) }
 
   parts = parts_of(kit, number)
-  if kit.model.stock.length_cm * 10 <= kit.paper.longest_mm {
+  if kit.model.stock.length_mm() <= kit.paper.longest_mm {
     prove every part in parts { fits_across(part, 0, kit) } by { part_fits_across(part, kit) }
     return [Row { number, start: 0, parts }]
   }
@@ -99,8 +99,8 @@ fn row_height(model: Model, row: Row) -> Size {
   claim fits_within(row, model, result - row.headroom() - 3)
   claim if row.breadth() <= model.hull.half_beam() { heading_height + result <= Paper.small.height }
 
-  breadth = (row.breadth() * model.stock.length_cm * 10).ceil_div(model.hull.length)
-  row.headroom() + max(breadth, least_row_height) + row_gap
+  breadth_mm = model.scale.to_mm_rounded_up(row.breadth())
+  row.headroom() + max(breadth_mm, least_row_height) + row_gap
 }
 
 fn pack(heights: [Size], paper_height: Int) -> List<Place> {

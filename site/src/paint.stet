@@ -24,14 +24,17 @@ pub fn waterline_on(model: Model, plan: Plan) -> Waterline? {
 
   :afloat(draft_mm) = plan.flotation else return none
 
-  // Heights here are in tenths of a millimeter times the hull's length, which keeps them exact.
-  // The model's own `layer_height` is rounded down, so it would wet a middle that's just dry.
-  height = draft_mm * millimeter * model.stock.length_cm * 100
-  layer = model.stock.thickness_tenths * model.hull.length
-  one_mm = 10 * model.hull.length
-  first_dry = model.templates.find_where(it => (2 * it.number - 1) * layer > 2 * height)
+  // A layer's middle is compared with the draft at twice their heights, which makes it whole
+  // tenths. The draft is a whole number too, so rounding the middle up never changes the answer.
+  // The model's own `layer_height` is rounded down, and would wet a middle that's just dry.
+  draft = draft_mm * millimeter
+  first_dry = model.templates.find_where(template => {
+    twice_middle_tenths = (2 * template.number - 1) * model.stock.thickness_tenths
+    model.scale.from_tenths_rounded_up(twice_middle_tenths) > 2 * draft
+  })
+
   Waterline {
-    height_mm: (2 * height + one_mm) / (2 * one_mm),
+    height_mm: model.scale.to_nearest_mm(draft),
     bottom_layers: first_dry else model.templates.size,
   }
 }

@@ -50,7 +50,7 @@ pub view Stack(kit: Kit, painted: Int) {
 view Turntable(kit: Kit, glued: Int, painted: Int) {
   var camera = Camera {}
   var is_held = false
-  live length = kit.model.on_model(kit.model.hull.length)
+  live length = kit.model.scale.to_mm(kit.model.hull.length)
 
   <svg
     class="turntable"

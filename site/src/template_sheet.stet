@@ -8,6 +8,7 @@ import ./paging { Place, Row }
 import ./paint { Waterline }
 import ./paper { number_margin }
 import ./printed_page { PrintedPage, ink }
+import ./scale { tenths_as_mm }
 
 const mark_color = "#b3201a"
 
@@ -35,7 +36,7 @@ pub view TemplateSheet(
   >
     <text x="2" y="5" font-size="4.5" font-weight="bold">"{name}, sheet {sheet} of {count}"</text>
     <text x="2" y="10" font-size="3.2">
-      "For {F64(model.stock.thickness_tenths) / 10.0} mm cardboard. Layer 1 is the keel. "
+      "For {tenths_as_mm(model.stock.thickness_tenths)} mm cardboard. Layer 1 is the keel. "
       "Stack face up, with the straight edges and the solid red lines together."
     </text>
     if waterline is some(afloat) {
@@ -56,7 +57,7 @@ pub view TemplateSheet(
       <g
         class="template"
         data-number={row.number}
-        transform="translate({F64(number_margin) - model.on_model(row.start)} {place.top + row.headroom()})"
+        transform="translate({F64(number_margin) - model.scale.to_mm(row.start)} {place.top + row.headroom()})"
       >
         <TemplateShape model={model} row={row}/>
       </g>
@@ -67,7 +68,7 @@ pub view TemplateSheet(
 view TemplateShape(model: Model, row: Row) {
   <text
     class="layer-number"
-    x={model.on_model(row.start) - 4.0}
+    x={model.scale.to_mm(row.start) - 4.0}
     y="4.5"
     font-size="6"
     font-weight="bold"
@@ -101,9 +102,9 @@ view Piece(model: Model, part: Part) {
   match part.label {
     :on_piece(room) => <Number
       name={part.name}
-      x={model.on_model(room.from + room.to) / 2.0}
-      y={model.on_model(room.breadth) / 2.0}
-      size={F64(room.type_tenths) / 10.0}
+      x={model.scale.to_mm(room.from + room.to) / 2.0}
+      y={model.scale.to_mm(room.breadth) / 2.0}
+      size={tenths_as_mm(room.type_tenths)}
     />
     :on_tab(tab) => <NumberedTab model={model} tab={tab} name={part.name}/>
   }
@@ -113,14 +114,15 @@ view Piece(model: Model, part: Part) {
 fn cutting_line(model: Model, piece: [Point], label: Label) -> List<Spot> {
   round_piece = border(piece).map(point => spot(model, point))
   :on_tab(tab) = label else return round_piece
-  (left, right, top) = (model.on_model(tab.from), model.on_model(tab.to), -F64(tab_height_mm))
+  (left, right, top) = (model.scale.to_mm(tab.from), model.scale.to_mm(tab.to), -F64(tab_height_mm))
   round_piece
     + [(right, 0.0), (right, top), (left, top), (left, 0.0)].map(((x, y)) => Spot { x, y })
 }
 
 // The line to snip along is of round dots, so that even in black and white it's unlike a red mark.
 view NumberedTab(model: Model, tab: Tab, name: Str) {
-  (left, right, height) = (model.on_model(tab.from), model.on_model(tab.to), F64(tab_height_mm))
+  (left, right, height) =
+    (model.scale.to_mm(tab.from), model.scale.to_mm(tab.to), F64(tab_height_mm))
 
   // The shading stops short of the cutting line, so as not to cover it.
   <rect
@@ -149,7 +151,7 @@ view Number(name: Str, x: F64, y: F64, size: F64) {
 }
 
 fn spot(model: Model, point: Point) -> Spot {
-  Spot { x: model.on_model(point.x), y: model.on_model(point.y) }
+  Spot { x: model.scale.to_mm(point.x), y: model.scale.to_mm(point.y) }
 }
 
 // A line across the part that spans `x`, if one does.

@@ -6,6 +6,7 @@ import ./office
 import ./paging
 import ./paint { waterline_on }
 import ./paper { Paper }
+import ./scale { tenths_as_mm }
 import ./stack { Stack }
 import ./steps_page { StepsPage }
 import ./template_sheet { TemplateSheet }
@@ -47,9 +48,9 @@ pub view Workshop() {
 view Materials(kit: Kit, sheet_count: Int) {
   model = kit.model
   stock = model.stock
-  thickness = "{F64(stock.thickness_tenths) / 10.0} mm"
+  thickness = "{tenths_as_mm(stock.thickness_tenths)} mm"
   layers = model.templates.size
-  scale = F64(model.hull.length) / F64(stock.length_cm * 10_000)
+  height_mm = tenths_as_mm(layers * stock.thickness_tenths)
 
   <section>
     <h2>"Materials"</h2>
@@ -95,14 +96,14 @@ view Materials(kit: Kit, sheet_count: Int) {
     </div>
     <p class="stiffness muted" role="status">
       if stock.length_cm > longest_thin_cm and stock.thickness_tenths == stiff_tenths {
-        "Over {longest_thin_cm} cm, the cardboard is at least {stiff_tenths / 10} mm, since anything thinner would be too flimsy."
+        "Over {longest_thin_cm} cm, the cardboard is at least {tenths_as_mm(stiff_tenths)} mm, since anything thinner would be too flimsy."
       }
     </p>
     <p class="bill">
-      "{layers} layers make a stack {F64(layers * stock.thickness_tenths) / 10.0} mm high, at a scale of 1:{scale.round_to(1)}. "
+      "{layers} layers make a stack {height_mm} mm high, at a scale of 1:{model.scale.ratio().round_to(1)}. "
       "The templates take {sheet_count.with_noun("sheet", "sheets")} of {kit.paper.label}."
     </p>
-    <p class="real-length">"She comes out {model.stack_length()} mm long."</p>
+    <p class="real-length">"She comes out {model.stack_length_mm()} mm long."</p>
     if kit.has_joints() {
       <p class="part-count">"There are {kit.part_count()} parts to cut out."</p>
     }

@@ -51,7 +51,7 @@ fn expect_marks(rows: [PrintedRow], template: Template, model: Model) {
   expect rows.flat_map(row => row.middle_marks).map(mark => mark[0].x)
     == middles.map(_ => F64(model.stock.length_cm * 5))
   expect rows.flat_map(row => row.end_marks).map(mark => mark[0].x)
-    == ends.map(end => model.on_model(end.x).round_to(2))
+    == ends.map(end => model.scale.to_mm(end.x).round_to(2))
   for row in rows {
     parts = row.cuts.map(cut => bounds(snip(cut).piece))
     for mark in row.middle_marks + row.end_marks {
