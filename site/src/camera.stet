@@ -1,7 +1,7 @@
 // Looks at the cardboard model from an angle. Lengths are the model's millimeters.
 import ./hull { Point }
 import ./model { Model }
-import ./outline { Spot }
+import ./svg_path { Spot }
 
 pub const shades = 12
 
@@ -38,7 +38,7 @@ pub fn Camera.slab(self, model: Model, border: [Point]) -> Slab {
 
     // An edge that runs leftward on the screen faces away.
     if top[to].x <= top[from].x { continue }
-    edges[shade(border[from], border[to])].add(outline.closed([
+    edges[shade(border[from], border[to])].add(svg_path.closed([
       top[from],
       top[to],
       bottom[to],
@@ -47,7 +47,7 @@ pub fn Camera.slab(self, model: Model, border: [Point]) -> Slab {
   }
 
   (near, far) = if @tilt >= 0.0 { (top, bottom) } else { (bottom, top) }
-  Slab { face: outline.closed(near), edges, seam: outline.closed(far) }
+  Slab { face: svg_path.closed(near), edges, seam: svg_path.closed(far) }
 }
 
 // The line of a joint, which meets its piece's side at `corner`. It crosses the face that's in
@@ -62,7 +62,7 @@ pub fn Camera.joint(self, model: Model, piece: [Point], corner: Point) -> Text {
   )
 
   if not is_hidden { line.push(Point { ..corner, z: corner.z - to_face }) }
-  outline.open(line.map(point => @spot(model, point)))
+  svg_path.open(line.map(point => @spot(model, point)))
 }
 
 // The light comes from off the bow.

@@ -2,8 +2,8 @@
 import ./figures { meters }
 import ./hull { Point }
 import ./layout { Aspect, Layout }
-import ./outline { Spot }
 import ./plan { Plan }
+import ./svg_path { Spot }
 import ./tracing
 
 // How near on the plan the pointer has to come.

@@ -1,6 +1,6 @@
 // The steps of "To build her". The screen, the paper and the download all take them from here.
 import ./kit { Kit, meets_next, parts_meet }
-import ./numbering { lettered }
+import ./labels as numbering { lettered }
 import ./paging { Row }
 import ./paint { Waterline }
 
@@ -49,21 +49,21 @@ fn gaps_after(kit: Kit) -> List<Text> {
   }
 
   // Nor to leave a gap anywhere but at the end of a stern piece.
-  claim every name in result {
+  claim every label in result {
     any index, layer in kit.layers {
       layer.pieces.size == 2
         and not layer.joints().is_empty()
-        and name == lettered(index + 1, layer.pieces[0].outlines.size - 1)
+        and label == lettered(index + 1, layer.pieces[0].outlines.size - 1)
     }
   }
 
-  var names = List<Text>()
+  var gaps = List<Text>()
   for index, layer in kit.layers {
     proof parts_meet(kit, index)
     if layer.pieces is [stern, _] and not layer.joints().is_empty() {
-      names.push(lettered(index + 1, stern.outlines.size - 1))
+      gaps.push(lettered(index + 1, stern.outlines.size - 1))
     }
   }
 
-  names
+  gaps
 }

@@ -90,7 +90,7 @@ fn expect_lined_up(file: Str) {
 fn expect_butted_parts_meet(file: Str) {
   rows = rows_in(file)
   labels = rows.flat_map(row => row.labels).map(label => label.text)
-  parts = rows.flat_map(row => row.cuts).map(cut => bounds(snip(cut).piece))
+  parts = rows.flat_map(row => row.cuts).map(cut => bounds(snip(cut).part))
   var apart = List<Text>()
   for next in 1..labels.size {
     follows_in_layer = labels[next].to_int() is none and not labels[next].ends_with("a")

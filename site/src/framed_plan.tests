@@ -1,7 +1,7 @@
 import test_tabs { BrowserTab, css, open_tab }
 import ./design { Design, Setting }
 import ./hull { Hull, Point }
-import ./outline { Spot }
+import ./svg_path { Spot }
 import ./test_helpers/drawings { bounds, number_in, slice, strokes_of }
 import ./test_helpers/page { open_boat }
 

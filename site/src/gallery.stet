@@ -4,11 +4,11 @@ import extra/zoomable { Zoomable }
 import widgets/combobox
 import ./crossing { Crossing }
 import ./finish { Finish, inks }
+import ./framed_plan { FramedPlan }
 import ./layout { Aspect, Layout, plan_height, plan_width }
 import ./office
-import ./outline { Spot }
 import ./plan { Plan }
-import ./framed_plan { FramedPlan }
+import ./svg_path { Spot }
 
 pub view Gallery() {
   var pointer: Spot? = none
@@ -88,7 +88,7 @@ view Highlight(plan: Plan, layout: Layout, picked: Crossing, finish: Finish) {
       <path d={paths.join("")} stroke={finish.color_of(plan.names[index])} stroke-width="3.5"/>
     }
     <path
-      d={outline.open(spots)}
+      d={svg_path.open(spots)}
       stroke={inks(finish).alarm}
       stroke-width="1.5"
       stroke-dasharray="2 6"

@@ -4,7 +4,7 @@
 // heights can be followed across the plan and lengths down it.
 import ./hull { Hull, Point, meter }
 import ./lines { Slice }
-import ./outline { Spot }
+import ./svg_path { Spot }
 import ./tracing { Plane }
 
 pub const plan_width = 1500.0
@@ -118,11 +118,11 @@ pub table shows_curve(aspect: Aspect, plane: Plane) -> Bool {
 pub fn Layout.slice_path(self, aspect: Aspect, slice: Slice) -> Text {
   strokes = slice.curves(@hull).flat_map(curve => @strokes(aspect, curve))
   is_curve = shows_curve(aspect, slice.plane)
-  strokes.map(spots => if is_curve { outline.open(spots) } else { edge_on(spots) }).join("")
+  strokes.map(spots => if is_curve { svg_path.open(spots) } else { edge_on(spots) }).join("")
 }
 
 pub fn Layout.deck_path(self, aspect: Aspect, edge: [Point]) -> Text {
-  @strokes(aspect, edge).map(spots => outline.open(spots)).join("")
+  @strokes(aspect, edge).map(spots => svg_path.open(spots)).join("")
 }
 
 // A curve that runs from stern to bow takes two strokes in the body plan, one on each side.
@@ -136,9 +136,9 @@ fn Layout.strokes(self, aspect: Aspect, curve: [Point]) -> List<List<Spot>> {
 fn edge_on(spots: [Spot]) -> Text {
   first = spots.min_by(spot => spot.x + spot.y) else return ""
   last = spots.max_by(spot => spot.x + spot.y) else return ""
-  outline.open([first, last])
+  svg_path.open([first, last])
 }
 
 pub fn Layout.shape(self, aspect: Aspect, points: [Point]) -> Text {
-  outline.closed(points.map(point => @spot(aspect, point)))
+  svg_path.closed(points.map(point => @spot(aspect, point)))
 }

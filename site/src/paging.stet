@@ -1,7 +1,7 @@
 // Lays the templates out on sheets of paper, at their true size. Lengths are in millimeters.
 import ./kit { Kit, parts_are_short }
+import ./labels { LabeledPart, labeled_parts, tab_height_mm }
 import ./model { Model, widest_point }
-import ./numbering { Part, parts_of, tab_height_mm }
 import ./paper { Paper, number_margin }
 
 pub const heading_height = 16
@@ -12,7 +12,7 @@ const row_gap = 4
 
 // Parts of layer `number` that are printed side by side. `start` is the place along the boat, at
 // her own size, that's set against the margin.
-pub data Row { number: Int, start: Int, parts: List<Part> }
+pub data Row { number: Int, start: Int, parts: List<LabeledPart> }
 
 pub fn rows(kit: Kit) -> List<Row> {
   // Everything to cut is in just one row, from the keel up and from stern to bow.
@@ -29,10 +29,10 @@ pub fn rows(kit: Kit) -> List<Row> {
 // the boat. Otherwise each thing to cut has a row of its own.
 fn rows_of(kit: Kit, number: Int) -> List<Row> {
   require 1 <= number <= kit.layers.size
-  claim result.flat_map(row => row.parts) == parts_of(kit, number)
+  claim result.flat_map(row => row.parts) == labeled_parts(kit, number)
   claim every row in result { row.is_sound(kit) }
 
-  parts = parts_of(kit, number)
+  parts = labeled_parts(kit, number)
   if kit.model.stock.length_mm() <= kit.paper.longest_mm {
     prove every part in parts { fits_across(part, 0, kit) } by { part_fits_across(part, kit) }
     return [Row { number, start: 0, parts }]
@@ -48,10 +48,10 @@ fn rows_of(kit: Kit, number: Int) -> List<Row> {
 }
 
 // `sheet` counts from 1, and `top` is where a row begins on it.
-pub data Place { sheet: Int, top: Int, height: Int }
+pub data RowPlace { sheet: Int, top: Int, height: Int }
 
 // The places are in the order of the rows.
-pub fn places(kit: Kit, rows: [Row]) -> List<Place> {
+pub fn places(kit: Kit, rows: [Row]) -> List<RowPlace> {
   claim result.size == rows.size
 
   // A row holds its parts and any tabs, and has 3 mm to spare for the scissors.
@@ -76,12 +76,12 @@ pub fn places(kit: Kit, rows: [Row]) -> List<Place> {
   pack(rows.map(row => row_height(kit.model, row)), kit.paper.height)
 }
 
-pub fn sheet_count(places: [Place]) -> Int { places.last()?.sheet else 0 }
+pub fn sheet_count(places: [RowPlace]) -> Int { places.last()?.sheet else 0 }
 
 // How far down a row its straight edges lie. Its tabs stand above them.
 pub fn Row.headroom(self) -> Size {
   claim every part in @parts {
-    if part.label is :on_tab(_) { result >= tab_height_mm }
+    if part.place is :on_tab(_) { result >= tab_height_mm }
   }
 
   if @parts.any(part => part.has_tab()) { tab_height_mm } else { 0 }
@@ -103,52 +103,52 @@ fn row_height(model: Model, row: Row) -> Size {
   row.headroom() + max(breadth_mm, least_row_height) + row_gap
 }
 
-fn pack(heights: [Size], paper_height: Int) -> List<Place> {
+fn pack(heights: [Size], paper_height: Int) -> List<RowPlace> {
   claim result.size == heights.size
   claim every index in 0..result.size { result[index].height == heights[index] }
   claim stay_on_paper(result, paper_height)
   claim are_in_order(result)
   claim every index in 1..result.size { result[index].sheet <= result[index - 1].sheet + 1 }
 
-  var packed = List<Place>(), sheet = 1, top = heading_height
+  var packed = List<RowPlace>(), sheet = 1, top = heading_height
   for height in heights {
     if top + height > paper_height {
       sheet += 1
       top = heading_height
     }
 
-    packed.push(Place { sheet, top, height })
+    packed.push(RowPlace { sheet, top, height })
     top += height
   }
 
   packed
 }
 
-spec fn parts_up_to(kit: Kit, number: Int) -> [Part] {
+spec fn parts_up_to(kit: Kit, number: Int) -> [LabeledPart] {
   if number < 1 or number > kit.layers.size { return [] }
-  parts_up_to(kit, number - 1) + parts_of(kit, number)
+  parts_up_to(kit, number - 1) + labeled_parts(kit, number)
 }
 
 // A row's parts belong to the layer that it names, and fit across the sheet.
 spec fn Row.is_sound(self, kit: Kit) -> Bool {
   1 <= @number <= kit.layers.size and every part in @parts {
-    parts_of(kit, @number).has(part) and fits_across(part, @start, kit)
+    labeled_parts(kit, @number).has(part) and fits_across(part, @start, kit)
   }
 }
 
-proof fn part_fits_across(part: Part, kit: Kit) {
-  require part.label.suits(part.name, part.outline, kit.model)
+proof fn part_fits_across(part: LabeledPart, kit: Kit) {
+  require part.place.suits(part.label, part.outline, kit.model)
   claim if kit.model.stock.length_cm * 10 <= kit.paper.longest_mm { fits_across(part, 0, kit) }
   claim if kit.is_short(part.outline) { fits_across(part, part.aftmost(), kit) }
 }
 
 // If a part lies along the hull, its ends and its tab are between the margin and the sheet's edge.
-spec fn fits_across(part: Part, start: Int, kit: Kit) -> Bool {
+spec fn fits_across(part: LabeledPart, start: Int, kit: Kit) -> Bool {
   if part.outline.is_empty() { return false }
   (first, last) = (part.outline[0].x, part.outline[part.outline.size - 1].x)
   if not (0 <= first <= last <= kit.model.hull.length) { return true }
   is_across(first, last, start, kit)
-    and (if part.label is :on_tab(tab) { is_across(tab.from, tab.to, start, kit) })
+    and (if part.place is :on_tab(tab) { is_across(tab.from, tab.to, start, kit) })
 }
 
 spec fn is_across(from: Int, to: Int, start: Int, kit: Kit) -> Bool {
@@ -165,7 +165,7 @@ spec fn fits_within(row: Row, model: Model, height: Int) -> Bool {
 }
 
 // No row covers the heading, or runs off its sheet unless it's too high for an empty one.
-spec fn stay_on_paper(places: [Place], paper_height: Int) -> Bool {
+spec fn stay_on_paper(places: [RowPlace], paper_height: Int) -> Bool {
   every place in places {
     place.sheet >= 1
       and place.top >= heading_height
@@ -174,7 +174,7 @@ spec fn stay_on_paper(places: [Place], paper_height: Int) -> Bool {
 }
 
 // Each row ends before the next begins, so no two overlap.
-spec fn are_in_order(places: [Place]) -> Bool {
+spec fn are_in_order(places: [RowPlace]) -> Bool {
   every later in 0..places.size {
     every earlier in 0..later {
       places[earlier].ends_before(places[later].sheet, places[later].top)
@@ -182,7 +182,7 @@ spec fn are_in_order(places: [Place]) -> Bool {
   }
 }
 
-spec fn Place.ends_before(self, sheet: Int, top: Int) -> Bool {
+spec fn RowPlace.ends_before(self, sheet: Int, top: Int) -> Bool {
   @sheet < sheet or (@sheet == sheet and @top + @height <= top)
 }
 

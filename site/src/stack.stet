@@ -3,7 +3,7 @@ import ./camera { Camera }
 import ./hull { Point }
 import ./kit { Kit }
 import ./model { Model, Template, border }
-import ./outline
+import ./svg_path
 
 const degrees_per_pixel = 0.25
 const degrees_per_key = 5.0
@@ -92,9 +92,9 @@ view Board(model: Model, camera: Camera) {
 
   for from in 0..4 {
     to = (from + 1) % 4
-    <path d={outline.closed([front[from], front[to], back[to], back[from]])} fill="#162622"/>
+    <path d={svg_path.closed([front[from], front[to], back[to], back[from]])} fill="#162622"/>
   }
-  <path d={outline.closed(front)} fill="#2c4a43"/>
+  <path d={svg_path.closed(front)} fill="#2c4a43"/>
 }
 
 view Layer(kit: Kit, template: Template, coat: Coat, camera: Camera) {

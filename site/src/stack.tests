@@ -1,5 +1,5 @@
 import test_tabs { BrowserTab, css, open_tab }
-import ./outline { Spot }
+import ./svg_path { Spot }
 import ./test_helpers/downloads { rows_of }
 import ./test_helpers/drawings { bounds, drawn, snip }
 import ./test_helpers/page { open_workshop, open_workshop_with_tug }
@@ -38,7 +38,7 @@ test "seen square on, a layer is as long as its template" {
 test "a piece's tab isn't in the stack" {
   tab = open_workshop_with_tug()
   keel = snip(drawn(tab, "[data-number='1'] .piece"))
-  expect keel.tab is not none and face(tab, 1).size == keel.piece.size
+  expect keel.tab is not none and face(tab, 1).size == keel.part.size
 }
 
 test "each joint of the layers that are glued has a line, on either paper" {
@@ -57,7 +57,7 @@ test "seen square on, a joint is where its parts meet, across the face and down 
   for _ in 0..4 { tab.press_in(css(".turntable"), "right") }
   rows = rows_of(tab)
   for layer in [1, 14, 29] {
-    part = snip(rows.filter(row => row.number == layer)[1].cuts[0]).piece
+    part = snip(rows.filter(row => row.number == layer)[1].cuts[0]).part
     [back, corner, foot] = drawn(tab, "[data-layer='{layer}'] .joint") else panic("it has a bend")
     expect [back, corner, foot].all(spot => spot.x.is_near(part[0].x - 300.0, 0.011))
     tilt = F64(12).to_radians()

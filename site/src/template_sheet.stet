@@ -1,14 +1,14 @@
 // One sheet of templates, drawn in millimeters.
 import ./hull { Point }
 import ./kit { Kit }
+import ./labels { LabelPlace, LabeledPart, Tab, tab_height_mm }
 import ./model { Model, border }
-import ./numbering { Label, Part, Tab, tab_height_mm }
-import ./outline { Spot }
-import ./paging { Place, Row }
+import ./paging { RowPlace, Row }
 import ./paint { Waterline }
 import ./paper { number_margin }
 import ./printed_page { PrintedPage, ink }
 import ./scale { tenths_as_mm }
+import ./svg_path { Spot }
 
 const mark_color = "#b3201a"
 
@@ -20,7 +20,7 @@ const dotted = "0 0.6"
 pub view TemplateSheet(
   kit: Kit,
   rows: [Row],
-  places: [Place],
+  places: [RowPlace],
   sheet: Int,
   name: Str,
   waterline: Waterline?,
@@ -59,13 +59,13 @@ pub view TemplateSheet(
         data-number={row.number}
         transform="translate({F64(number_margin) - model.scale.to_mm(row.start)} {place.top + row.headroom()})"
       >
-        <TemplateShape model={model} row={row}/>
+        <RowShape model={model} row={row}/>
       </g>
     }
   </PrintedPage>
 }
 
-view TemplateShape(model: Model, row: Row) {
+view RowShape(model: Model, row: Row) {
   <text
     class="layer-number"
     x={model.scale.to_mm(row.start) - 4.0}
@@ -76,7 +76,7 @@ view TemplateShape(model: Model, row: Row) {
   >
     "{row.number}"
   </text>
-  for index, part in row.parts key index { <Piece model={model} part={part}/> }
+  for index, part in row.parts key index { <PartShape model={model} part={part}/> }
   <g fill="none" stroke={mark_color} stroke-width="0.25">
     <path class="middle-mark" d={mark(model, row.parts, model.hull.length / 2)}/>
     if model.templates.get(row.number) is some(above) {
@@ -90,37 +90,37 @@ view TemplateShape(model: Model, row: Row) {
   </g>
 }
 
-view Piece(model: Model, part: Part) {
+view PartShape(model: Model, part: LabeledPart) {
   <path
     class="piece"
     fill="#f8f0e0"
     stroke={ink}
     stroke-linejoin={pen_tip}
-    d={outline.closed(cutting_line(model, part.outline, part.label))}
+    d={svg_path.closed(cutting_line(model, part.outline, part.place))}
     stroke-width={line_width}
   />
-  match part.label {
-    :on_piece(room) => <Number
-      name={part.name}
-      x={model.scale.to_mm(room.from + room.to) / 2.0}
-      y={model.scale.to_mm(room.breadth) / 2.0}
-      size={tenths_as_mm(room.type_tenths)}
+  match part.place {
+    :in_box(box) => <Label
+      text={part.label}
+      x={model.scale.to_mm(box.from + box.to) / 2.0}
+      y={model.scale.to_mm(box.breadth) / 2.0}
+      size={tenths_as_mm(box.type_tenths)}
     />
-    :on_tab(tab) => <NumberedTab model={model} tab={tab} name={part.name}/>
+    :on_tab(tab) => <LabeledTab model={model} tab={tab} label={part.label}/>
   }
 }
 
 // A piece and its tab are cut out as one, so this doesn't pass between them.
-fn cutting_line(model: Model, piece: [Point], label: Label) -> List<Spot> {
+fn cutting_line(model: Model, piece: [Point], place: LabelPlace) -> List<Spot> {
   round_piece = border(piece).map(point => spot(model, point))
-  :on_tab(tab) = label else return round_piece
+  :on_tab(tab) = place else return round_piece
   (left, right, top) = (model.scale.to_mm(tab.from), model.scale.to_mm(tab.to), -F64(tab_height_mm))
   round_piece
     + [(right, 0.0), (right, top), (left, top), (left, 0.0)].map(((x, y)) => Spot { x, y })
 }
 
 // The line to snip along is of round dots, so that even in black and white it's unlike a red mark.
-view NumberedTab(model: Model, tab: Tab, name: Str) {
+view LabeledTab(model: Model, tab: Tab, label: Str) {
   (left, right, height) =
     (model.scale.to_mm(tab.from), model.scale.to_mm(tab.to), F64(tab_height_mm))
 
@@ -142,12 +142,12 @@ view NumberedTab(model: Model, tab: Tab, name: Str) {
     x2={right}
     stroke-width={line_width}
   />
-  <Number name={name} x={(left + right) / 2.0} y={-height / 2.0} size={4.0}/>
+  <Label text={label} x={(left + right) / 2.0} y={-height / 2.0} size={4.0}/>
 }
 
-// `x` and `y` are the middle of the digits.
-view Number(name: Str, x: F64, y: F64, size: F64) {
-  <text x={x} y={y + size * 0.35} font-size={size} text-anchor="middle">{name}</text>
+// `x` and `y` are the middle of the text.
+view Label(text: Str, x: F64, y: F64, size: F64) {
+  <text x={x} y={y + size * 0.35} font-size={size} text-anchor="middle">{text}</text>
 }
 
 fn spot(model: Model, point: Point) -> Spot {
@@ -155,10 +155,10 @@ fn spot(model: Model, point: Point) -> Spot {
 }
 
 // A line across the part that spans `x`, if one does.
-fn mark(model: Model, parts: [Part], x: Int) -> Text {
+fn mark(model: Model, parts: [LabeledPart], x: Int) -> Text {
   part = parts.first_where(it => it.outline[0].x <= x <= it.outline[it.outline.size - 1].x)
     else return ""
   z = part.outline[0].z
   side = Point { x, y: model.hull.half_breadth(x, z), z }
-  outline.open([spot(model, Point { ..side, y: 0 }), spot(model, side)])
+  svg_path.open([spot(model, Point { ..side, y: 0 }), spot(model, side)])
 }

@@ -13,10 +13,8 @@ with test_tabs
 
 test "templates are at true size, and grow from a sliver of keel to the full beam" {
   tab = open_workshop_with_tug()
-  sizes = List.filled_by(
-    13,
-    index => bounds(snip(drawn(tab, "[data-number='{index + 1}'] .piece")).piece),
-  )
+  sizes =
+    List.filled_by(13, index => bounds(snip(drawn(tab, "[data-number='{index + 1}'] .piece")).part))
   for index in 1..sizes.size {
     expect sizes[index].width() > sizes[index - 1].width()
     expect sizes[index].height() >= sizes[index - 1].height()

@@ -1,7 +1,7 @@
 // Reads all the sheets of templates at once, from the file that the page copies them into. Asking
 // the page for each attribute takes far longer.
 import test_tabs { BrowserTab }
-import ../outline { Spot }
+import ../svg_path { Spot }
 import ./drawings { curves_in, number_in }
 
 pub data Lettering { text: Text, x: F64, y: F64, size: F64 }

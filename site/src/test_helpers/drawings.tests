@@ -1,6 +1,6 @@
 // Reads a drawing back from the page, as someone with a ruler would.
 import test_tabs { BrowserTab, css }
-import ../outline { Spot }
+import ../svg_path { Spot }
 
 // The separate curves of an SVG path that has only straight segments.
 pub fn curves_in(path: Str) -> List<List<Spot>> {
@@ -45,12 +45,12 @@ pub fn Bounds.height(self) -> F64 { @bottom - @top }
 
 // What a builder has after cutting along a line, and then snipping off anything above the straight
 // edge.
-pub data Snipped { piece: List<Spot>, tab: Bounds? }
+pub data Snipped { part: List<Spot>, tab: Bounds? }
 
 pub fn snip(cut: [Spot]) -> Snipped {
-  first = cut.find_where(spot => spot.y < 0.0) else return Snipped { piece: cut, tab: none }
+  first = cut.find_where(spot => spot.y < 0.0) else return Snipped { part: cut, tab: none }
   corners = cut[first - 1..first + 3]
   expect corners[0].y == 0.0 and corners[1].y == corners[2].y and corners[3].y == 0.0
   expect corners[0].x == corners[1].x and corners[2].x == corners[3].x
-  Snipped { piece: cut[..first - 1] + cut[first + 3..], tab: bounds(corners) }
+  Snipped { part: cut[..first - 1] + cut[first + 3..], tab: bounds(corners) }
 }

@@ -3,8 +3,8 @@ import test_tabs { css }
 import ../design { Design }
 import ../hull { Hull, Point }
 import ../model { Model, Stock, Template }
-import ../outline { Spot }
 import ../paper { Paper }
+import ../svg_path { Spot }
 import ./downloads { PrintedRow, PrintedSheet, sheets_of }
 import ./drawings { bounds, number_in, snip }
 import ./page { open_workshop_with }
@@ -14,7 +14,7 @@ import ./page { open_workshop_with }
 pub fn butted(rows: [PrintedRow]) -> List<List<Spot>> {
   var pieces = List<List<Spot>>()
   for cut in rows.flat_map(row => row.cuts) {
-    part = snip(cut).piece
+    part = snip(cut).part
     expect part[0] == Spot { x: part[1].x, y: 0.0 }
     expect part[part.size - 1] == Spot { x: part[part.size - 2].x, y: 0.0 }
     side = part[1..part.size - 1]
@@ -53,7 +53,7 @@ fn expect_marks(rows: [PrintedRow], template: Template, model: Model) {
   expect rows.flat_map(row => row.end_marks).map(mark => mark[0].x)
     == ends.map(end => model.scale.to_mm(end.x).round_to(2))
   for row in rows {
-    parts = row.cuts.map(cut => bounds(snip(cut).piece))
+    parts = row.cuts.map(cut => bounds(snip(cut).part))
     for mark in row.middle_marks + row.end_marks {
       expect parts.any(part => part.left <= mark[0].x <= part.right)
     }
@@ -108,7 +108,7 @@ pub fn expect_fit_to_cut(design: Design, stock: Stock, chosen: Paper? = none) {
     expect_marks(own, template, model)
   }
 
-  stacked = rows.flat_map(row => row.cuts).flat_map(cut => snip(cut).piece)
+  stacked = rows.flat_map(row => row.cuts).flat_map(cut => snip(cut).part)
 
   // The drawing rounds each end to a hundredth.
   quoted =

@@ -1,4 +1,4 @@
-// Names each thing to cut, and finds the name a place inside the line that it's cut out along.
+// Labels each part, and finds the label a place inside the line that it's cut out along.
 // Lengths are at the boat's own size, as a Model's are, unless their names say otherwise.
 import ./hull { Hull, Point }
 import ./kit { Kit }
@@ -7,7 +7,7 @@ import ./model { Model, widest_point }
 pub const tab_length_mm = 10
 pub const tab_height_mm = 6
 
-// The size of a number's type, in tenths of a millimeter.
+// The size of a label's type, in tenths of a millimeter.
 pub type TypeTenths = Int where 25 <= it <= 45
 
 const smallest_type: TypeTenths = 25
@@ -21,41 +21,41 @@ const line_percent = 120
 
 const search_step_tenths = 2
 
-// A box for a number, which stands on a piece's straight edge.
-pub data Room { from: Int, to: Int, breadth: Int, type_tenths: TypeTenths }
+// A box for a label, which stands on a part's straight edge.
+pub data LabelBox { from: Int, to: Int, breadth: Int, type_tenths: TypeTenths }
 
-// A tab stands on the other side of that edge, and is snipped off as its piece is glued.
+// A tab stands on the other side of that edge, and is snipped off as its part is glued.
 pub data Tab { from: Int, to: Int }
 
-pub type Label = on_piece(Room) | on_tab(Tab)
+pub type LabelPlace = in_box(LabelBox) | on_tab(Tab)
 
-// One thing to cut out, which is a whole piece or a part of one. `name` is "7", or such as "7b".
-pub data Part { name: Text, outline: List<Point>, label: Label }
+// A label is the layer's number, such as "7", and may have a letter too, as in "7b".
+pub data LabeledPart { label: Text, outline: List<Point>, place: LabelPlace }
 
 // All that there is to cut for layer `number`, from the stern forward.
-pub fn parts_of(kit: Kit, number: Int) -> List<Part> {
+pub fn labeled_parts(kit: Kit, number: Int) -> List<LabeledPart> {
   require 1 <= number <= kit.layers.size
   claim result.map(part => part.outline) == kit.layers[number - 1].outlines()
-  claim every part in result { part.label.suits(part.name, part.outline, kit.model) }
+  claim every part in result { part.place.suits(part.label, part.outline, kit.model) }
   claim every index, part in result {
     if kit.layers[number - 1].joints().is_empty() {
-      part.name == "{number}"
+      part.label == "{number}"
     } else {
-      part.name == "{number}{letter(index)}"
+      part.label == "{number}{letter(index)}"
     }
   }
 
   layer = kit.layers[number - 1]
-  var parts = List<Part>()
+  var parts = List<LabeledPart>()
   for index, outline in layer.outlines() {
-    name = if layer.joints().is_empty() { "{number}" } else { lettered(number, index) }
-    parts.push(Part { name, outline, label: label_for(kit.model, number, name, outline) })
+    label = if layer.joints().is_empty() { "{number}" } else { lettered(number, index) }
+    parts.push(LabeledPart { label, outline, place: place_for(kit.model, number, label, outline) })
   }
 
   parts
 }
 
-// In a layer that has a joint, this names the part at `index` from the stern.
+// In a layer that has a joint, this labels the part at `index` from the stern.
 pub fn lettered(number: Int, index: Int) -> Text { "{number}{letter(index)}" }
 
 fn letter(index: Int) -> Char {
@@ -64,39 +64,39 @@ fn letter(index: Int) -> Char {
   Char(u8('a') + u8(index))
 }
 
-fn label_for(model: Model, number: Int, name: Str, piece: [Point]) -> Label {
-  claim result.suits(name, piece, model)
+fn place_for(model: Model, number: Int, label: Str, piece: [Point]) -> LabelPlace {
+  claim result.suits(label, piece, model)
 
   marks = model.red_marks(number)
   for size in type_sizes {
-    if find_room(model, name, piece, size, marks) is some(room) { return :on_piece(room) }
+    if find_box(model, label, piece, size, marks) is some(box) { return :in_box(box) }
   }
 
-  // A name that fits goes on its piece, even if a mark then has to cross it.
-  if find_room(model, name, piece, smallest_type, []) is some(room) { return :on_piece(room) }
+  // A label that fits goes on its piece, even if a mark then has to cross it.
+  if find_box(model, label, piece, smallest_type, []) is some(box) { return :in_box(box) }
   :on_tab(tab_for(model, piece))
 }
 
-pub fn Part.has_tab(self) -> Bool { @label is :on_tab(_) }
+pub fn LabeledPart.has_tab(self) -> Bool { @place is :on_tab(_) }
 
 // How far aft its cutting line goes.
-pub fn Part.aftmost(self) -> Int {
-  if @label is :on_tab(tab) { min(tab.from, @outline[0].x) } else { @outline[0].x }
+pub fn LabeledPart.aftmost(self) -> Int {
+  if @place is :on_tab(tab) { min(tab.from, @outline[0].x) } else { @outline[0].x }
 }
 
 // This starts at the favorite place, and tries farther and farther to either side. A hull
 // never widens toward an end, so a box is inside its piece if its corners are.
-fn find_room(model: Model, name: Str, piece: [Point], size: TypeTenths, marks: [Int]) -> Room? {
-  claim if result is some(room) {
-    room.is_inside(piece, model.hull) and room.can_hold(name, model)
+fn find_box(model: Model, label: Str, piece: [Point], size: TypeTenths, marks: [Int]) -> LabelBox? {
+  claim if result is some(box) {
+    box.is_inside(piece, model.hull) and box.can_hold(label, model)
   }
 
-  length_percent = name.size * character_percent + 2 * padding_percent
+  length_percent = label.size * character_percent + 2 * padding_percent
   length = model.scale.from_tenths_rounded_up((size * length_percent).ceil_div(100))
   least_breadth = model.scale.from_tenths_rounded_up((size * line_percent).ceil_div(100))
 
   // Stating this before the search keeps the proof short.
-  prove length * model.stock.length_cm * 1000 >= 6 * name.size * size * model.hull.length
+  prove length * model.stock.length_cm * 1000 >= 6 * label.size * size * model.hull.length
 
   (first, widest, last) = (piece[0], widest_point(piece), piece[piece.size - 1])
   if widest.y < least_breadth { return none }
@@ -108,14 +108,14 @@ fn find_room(model: Model, name: Str, piece: [Point], size: TypeTenths, marks: [
       to = from + length
       if from < first.x or to > last.x or marks.any(x => from < x < to) { continue }
       breadth = min(model.hull.half_breadth(from, first.z), model.hull.half_breadth(to, first.z))
-      if breadth >= least_breadth { return Room { from, to, breadth, type_tenths: size } }
+      if breadth >= least_breadth { return LabelBox { from, to, breadth, type_tenths: size } }
     }
   }
 
   none
 }
 
-// There's most room at the widest point, but that can be a square end, or beside the red mark
+// There's most space at the widest point, but that can be a square end, or beside the red mark
 // amidships. So this is an average that draws a label from there toward both ends, and toward the
 // stern twice as hard. The weights only choose where the search starts.
 fn favorite_place(aft: Int, widest: Int, fore: Int) -> Int { (4 * widest + 2 * aft + fore) / 7 }
@@ -137,15 +137,15 @@ fn tab_for(model: Model, piece: [Point]) -> Tab {
   Tab { from, to: from + length }
 }
 
-pub spec fn Label.suits(self, name: Str, piece: [Point], model: Model) -> Bool {
+pub spec fn LabelPlace.suits(self, label: Str, piece: [Point], model: Model) -> Bool {
   match self {
-    :on_piece(room) => room.is_inside(piece, model.hull) and room.can_hold(name, model)
+    :in_box(box) => box.is_inside(piece, model.hull) and box.can_hold(label, model)
     :on_tab(tab) => tab.suits(piece, model)
   }
 }
 
 // The box is between the piece's ends, and its two outer corners are in the hull.
-spec fn Room.is_inside(self, piece: [Point], hull: Hull) -> Bool {
+spec fn LabelBox.is_inside(self, piece: [Point], hull: Hull) -> Bool {
   piece.size > 0
     and piece[0].x <= @from < @to <= piece[piece.size - 1].x
     and hull.holds(Point { x: @from, y: @breadth, z: piece[0].z })
@@ -154,10 +154,10 @@ spec fn Room.is_inside(self, piece: [Point], hull: Hull) -> Bool {
 
 // On paper, a line of type is 1.2 times as high as its size, and a digit at most 0.6 times as wide.
 // A letter counts as a digit.
-spec fn Room.can_hold(self, name: Str, model: Model) -> Bool {
+spec fn LabelBox.can_hold(self, label: Str, model: Model) -> Bool {
   @breadth * model.stock.length_cm * 1000 >= 12 * @type_tenths * model.hull.length
     and (@to - @from) * model.stock.length_cm * 1000
-      >= 6 * name.size * @type_tenths * model.hull.length
+      >= 6 * label.size * @type_tenths * model.hull.length
 }
 
 // A tab is 8 to 11 mm long. It's joined along all of its own length or all of its piece's, and

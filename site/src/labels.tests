@@ -4,27 +4,29 @@ import ./model { Stock }
 import ./paper { Paper }
 import ./test_helpers/designs { extreme_designs }
 
-fn names(kit: Kit, number: Int) -> List<Text> { parts_of(kit, number).map(part => part.name) }
+fn labels_in(kit: Kit, number: Int) -> List<Text> {
+  labeled_parts(kit, number).map(part => part.label)
+}
 
 test "only a layer that has a joint is lettered" {
   model = Model(Hull(fleet.design_of(:cutter)), Stock { length_cm: 30, thickness_tenths: 30 })
   kit = Kit(model, :small)
-  expect names(kit, 8) == ["8"] and names(kit, 20) == ["20", "20"]
-  for number in 9..=19 { expect names(kit, number) == ["{number}a", "{number}b"] }
-  expect names(Kit(model, :large), 9) == ["9"]
+  expect labels_in(kit, 8) == ["8"] and labels_in(kit, 20) == ["20", "20"]
+  for number in 9..=19 { expect labels_in(kit, number) == ["{number}a", "{number}b"] }
+  expect labels_in(Kit(model, :large), 9) == ["9"]
 }
 
 // This measures in millimeters on the model.
 fn expect_sound_tabs(model: Model, paper: Paper) {
   kit = Kit(model, paper)
   for template in model.templates {
-    parts = parts_of(kit, template.number)
+    parts = labeled_parts(kit, template.number)
     var reaches = List<(F64, F64)>()
     for part in parts {
       piece = part.outline
       (first, last) = (model.scale.to_mm(piece[0].x), model.scale.to_mm(piece[piece.size - 1].x))
       breadth = model.scale.to_mm(widest_point(piece).y)
-      :on_tab(tab) = part.label else {
+      :on_tab(tab) = part.place else {
         expect breadth >= 2.5
         reaches.push((first, last))
         continue
@@ -43,7 +45,7 @@ fn expect_sound_tabs(model: Model, paper: Paper) {
   }
 }
 
-test "slivers have tabs and large pieces don't, and each tab is joined to its piece alone" (
+test "slivers have tabs and large parts don't, and each tab is joined to its part alone" (
   design: Design,
   stock: Stock,
   paper: Paper,
@@ -64,7 +66,7 @@ test "at 15 cm, each extreme boat has tabs just where they're needed, each joine
   }
 }
 
-test "no red mark crosses the number of a piece that has 20 by 10 mm" (
+test "no red mark crosses the label of a part that has 20 by 10 mm" (
   design: Design,
   stock: Stock,
   paper: Paper,
@@ -73,13 +75,13 @@ test "no red mark crosses the number of a piece that has 20 by 10 mm" (
   kit = Kit(model, paper)
   for index, template in model.templates {
     ends = model.templates.get(index + 1)?.square_ends() else []
-    for part in parts_of(kit, template.number) {
+    for part in labeled_parts(kit, template.number) {
       piece = part.outline
       length = model.scale.to_mm(piece[piece.size - 1].x - piece[0].x)
       if length < 20.0 or model.scale.to_mm(widest_point(piece).y) < 10.0 { continue }
-      :on_piece(room) = part.label else panic("a large piece has no tab")
-      expect not (room.from < model.hull.length / 2 < room.to)
-      expect not ends.any(end => room.from < end.x < room.to)
+      :in_box(box) = part.place else panic("a large piece has no tab")
+      expect not (box.from < model.hull.length / 2 < box.to)
+      expect not ends.any(end => box.from < end.x < box.to)
     }
   }
 }
