@@ -1,6 +1,7 @@
 // Looks at the cardboard model from an angle. Lengths are the model's millimeters.
 import ./hull { Point }
 import ./model { Model }
+import ./piece { Piece }
 import ./svg_path { Spot }
 
 pub const shades = 12
@@ -52,12 +53,12 @@ pub fn Camera.slab(self, model: Model, border: [Point]) -> Slab {
 
 // The line of a joint, which meets its piece's side at `corner`. It crosses the face that's in
 // sight, and goes on over the edge unless a broader stretch of the piece hides that.
-pub fn Camera.joint(self, model: Model, piece: [Point], corner: Point) -> Text {
+pub fn Camera.joint(self, model: Model, piece: Piece, corner: Point) -> Text {
   to_face = model.layer_height / 2 * if @tilt >= 0.0 { 1 } else { -1 }
   on_face = Point { ..corner, z: corner.z + to_face }
   var line: List<Point> = [Point { ..on_face, y: 0 }, on_face]
   across = @spot(model, corner).x
-  is_hidden = piece.any(
+  is_hidden = piece.side.any(
     point => point.y > corner.y and (point.x > corner.x) != (@spot(model, point).x > across)
   )
 

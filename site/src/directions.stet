@@ -11,7 +11,7 @@ pub fn steps_for(kit: Kit, rows: [Row], waterline: Waterline?) -> List<Text> {
   ]
 
   if kit.has_joints() { steps.push(butting_step(gaps_after(kit))) }
-  if rows.any(row => row.parts.any(part => part.has_tab())) {
+  if rows.any(row => row.parts.any(labeled => labeled.has_tab())) {
     steps.push(
       "Leave each grey tab on until you glue its piece. Then snip it off along the black dots."
     )
@@ -43,8 +43,8 @@ fn butting_step(gaps: [Text]) -> Text {
 fn gaps_after(kit: Kit) -> List<Text> {
   // Nobody is told to butt two parts that don't meet.
   claim every index, layer in kit.layers {
-    layer.joints().is_empty() or every at in 0..layer.outlines().size - 1 {
-      meets_next(layer.outlines(), at) or result.has(lettered(index + 1, at))
+    layer.joints().is_empty() or every at in 0..layer.parts().size - 1 {
+      meets_next(layer.parts(), at) or result.has(lettered(index + 1, at))
     }
   }
 
@@ -53,7 +53,7 @@ fn gaps_after(kit: Kit) -> List<Text> {
     any index, layer in kit.layers {
       layer.pieces.size == 2
         and not layer.joints().is_empty()
-        and label == lettered(index + 1, layer.pieces[0].outlines.size - 1)
+        and label == lettered(index + 1, layer.pieces[0].parts.size - 1)
     }
   }
 
@@ -61,7 +61,7 @@ fn gaps_after(kit: Kit) -> List<Text> {
   for index, layer in kit.layers {
     proof parts_meet(kit, index)
     if layer.pieces is [stern, _] and not layer.joints().is_empty() {
-      gaps.push(lettered(index + 1, stern.outlines.size - 1))
+      gaps.push(lettered(index + 1, stern.parts.size - 1))
     }
   }
 

@@ -1,8 +1,8 @@
 // Chooses where to cut across a piece that's too long for its paper. Lengths are at the boat's own
 // size, as a Model's are, unless their names say otherwise.
-import ./hull { Point }
 import ./model { Model }
 import ./paper { Paper }
+import ./piece { Piece }
 
 const shortest_part_mm = 40
 const stagger_mm = 20
@@ -18,7 +18,7 @@ pub fn joints_for(
   model: Model,
   paper: Paper,
   number: Int,
-  piece: [Point],
+  piece: Piece,
   below: [Int],
 ) -> List<Int> {
   claim divide_well(result, piece, model, paper)
@@ -26,7 +26,7 @@ pub fn joints_for(
     is_well_placed(x, model, number) and is_clear_of(x, below, model)
   }
 
-  (first, last) = (piece[0].x, piece[piece.size - 1].x)
+  (first, last) = (piece.aft_end().x, piece.fore_end().x)
   shortest = model.scale.from_mm_rounded_up(shortest_part_mm)
   longest = model.scale.from_mm_rounded_down(paper.longest_mm)
   if last - first <= longest { return [] }
@@ -81,14 +81,13 @@ fn is_sound(model: Model, number: Int, below: [Int], x: Int) -> Bool {
 fn reaches_across(model: Model, number: Int, x: Int) -> Bool {
   template = model.templates.get(number - 1) else return false
   reach = model.scale.from_mm_rounded_up(bridge_mm)
-  template.pieces.any(piece => piece[0].x <= x - reach and x + reach <= piece[piece.size - 1].x)
+  template.pieces.any(piece => piece.spans(x - reach) and piece.spans(x + reach))
 }
 
 // A piece that fits its paper has no joints. Any other has the fewest parts that average no more
 // than the usual length, and each is from 40 mm to the longest that fits.
-pub spec fn divide_well(joints: [Int], piece: [Point], model: Model, paper: Paper) -> Bool {
-  if piece.is_empty() { return false }
-  (first, last) = (piece[0].x, piece[piece.size - 1].x)
+pub spec fn divide_well(joints: [Int], piece: Piece, model: Model, paper: Paper) -> Bool {
+  (first, last) = (piece.first_x(), piece.last_x())
   if model.is_at_most(last - first, paper.longest_mm) { return joints.is_empty() }
   model.is_at_most(last - first, (joints.size + 1) * paper.usual_mm)
     and not model.is_at_most(last - first, joints.size * paper.usual_mm)
@@ -117,8 +116,6 @@ pub spec fn is_spanned(x: Int, model: Model, number: Int) -> Bool {
     and any piece in model.templates[number - 1].pieces { bridges(piece, x, model) }
 }
 
-pub spec fn bridges(outline: [Point], x: Int, model: Model) -> Bool {
-  outline.size > 0
-    and model.is_at_least(x - outline[0].x, 20)
-    and model.is_at_least(outline[outline.size - 1].x - x, 20)
+pub spec fn bridges(piece: Piece, x: Int, model: Model) -> Bool {
+  model.is_at_least(x - piece.first_x(), 20) and model.is_at_least(piece.last_x() - x, 20)
 }

@@ -3,12 +3,13 @@ import ./hull { Point }
 import ./joints { bridges, divide_well, is_clear_of, is_spanned, is_well_placed, joints_for }
 import ./model { Model, Template }
 import ./paper { Paper }
+import ./piece { Part, Piece }
 
-// One piece of a template, and the outlines of its parts from the stern forward. A piece that
+// One piece of a template, cut into parts from the stern forward. A piece that
 // stays whole has one part and no joints.
-pub data Piece { joints: List<Int>, outlines: List<List<Point>> }
+pub data CutPiece { joints: List<Int>, parts: List<Part> }
 
-pub data Layer { pieces: List<Piece> }
+pub data Layer { pieces: List<CutPiece> }
 
 // The layers are in the order of the model's templates.
 pub type Kit {
@@ -24,7 +25,7 @@ pub type Kit {
   claim every index, layer in @layers { layer.has_well_placed_joints(@model, index + 1) }
   // No joint is within 20 mm of one in the layer below, and so none is of one in the layer above.
   claim every index in 1..@layers.size {
-    @layers[index].is_staggered_from(@layers[index - 1].seams(), @model)
+    @layers[index].is_staggered_from(@layers[index - 1].spec_joints(), @model)
   }
 
 pub fn Kit.new(model: Model, paper: Paper) -> Kit {
@@ -45,7 +46,7 @@ fn cut_layer(model: Model, paper: Paper, template: Template, below: [Int]) -> La
 
   pieces = template.pieces.map(piece => {
     joints = joints_for(model, paper, template.number, piece, below)
-    Piece { joints, outlines: cut_across(piece, joints) }
+    CutPiece { joints, parts: cut_across(piece, joints) }
   })
 
   Layer { pieces }
@@ -54,77 +55,81 @@ fn cut_layer(model: Model, paper: Paper, template: Template, below: [Int]) -> La
 pub fn Kit.has_joints(self) -> Bool { @layers.any(layer => not layer.joints().is_empty()) }
 
 // A whole piece counts as a part.
-pub fn Kit.part_count(self) -> Int { @layers.sum(layer => layer.outlines().size) }
+pub fn Kit.part_count(self) -> Int { @layers.sum(layer => layer.parts().size) }
 
 pub fn Layer.joints(self) -> List<Int> {
-  claim result == @seams()
+  claim result == @spec_joints()
 
   @pieces.flat_map(piece => piece.joints)
 }
 
-pub fn Layer.outlines(self) -> List<List<Point>> { @pieces.flat_map(piece => piece.outlines) }
+pub fn Layer.parts(self) -> List<Part> { @pieces.flat_map(piece => piece.parts) }
 
-// The parts on either side of a joint both have the corner where it meets the outline.
-fn cut_across(piece: [Point], joints: [Int]) -> List<List<Point>> {
-  require not piece.is_empty()
-  proved require every at, x in joints { x > (joints.get(at - 1) else piece[0].x) }
-  claim butted(result) == piece
+// The parts on either side of a joint both have the corner where it meets the piece's side.
+fn cut_across(piece: Piece, joints: [Int]) -> List<Part> {
+  proved require every at, x in joints { x > (joints.get(at - 1) else piece.first_x()) }
+  claim butted(result) == piece.side
   claim meet_at(result, joints, piece)
 
-  var outlines = List<List<Point>>(), rest: List<Point> = piece
+  var parts = List<Part>(), rest: List<Point> = piece.side
   for done, x in joints {
-    invariant outlines.size == done and rest.size > 0 and rest.last() == piece.last()
-    invariant if done == 0 { rest == piece } else { outlines[0].first() == piece.first() }
-    invariant if done > 0 { joined(butted(outlines), rest) == piece }
-    invariant if done > 0 { meet(outlines[done - 1], rest, joints[done - 1], piece) }
-    invariant every k in 0..done - 1 { meet(outlines[k], outlines[k + 1], joints[k], piece) }
+    invariant parts.size == done and rest.size > 0 and rest.last() == piece.side.last()
+    invariant if done == 0 {
+      rest == piece.side
+    } else {
+      parts[0].side.first() == piece.side.first()
+    }
+
+    invariant if done > 0 { joined(butted(parts), rest) == piece.side }
+    invariant if done > 0 { meet(parts[done - 1].side, rest, joints[done - 1], piece) }
+    invariant every k in 0..done - 1 { meet(parts[k].side, parts[k + 1].side, joints[k], piece) }
 
     at = first_from(rest, x)
     corner = corner_at(piece, x)
-    outlines.push(rest[..at] + [corner])
+    parts.push(Part { side: rest[..at] + [corner] })
     rest = [corner] + rest[at..]
   }
 
-  outlines.push(rest)
-  outlines
+  parts.push(Part { side: rest })
+  parts
 }
 
-fn first_from(outline: [Point], x: Int) -> Int {
-  outline.find_where(point => point.x >= x) else panic("a joint is between its piece's ends")
+fn first_from(side: [Point], x: Int) -> Int {
+  side.find_where(point => point.x >= x) else panic("a joint is between its piece's ends")
 }
 
 // This is on the template's own line, which can be a hair off the hull that it was traced from.
-fn corner_at(piece: [Point], x: Int) -> Point {
+fn corner_at(piece: Piece, x: Int) -> Point {
   claim result.x == x and is_on_line(result, piece)
 
-  at = first_from(piece, x)
-  (aft, fore) = (piece[at - 1], piece[at])
+  at = first_from(piece.side, x)
+  (aft, fore) = (piece.side[at - 1], piece.side[at])
   Point { x, y: aft.y + (fore.y - aft.y) * (x - aft.x) / (fore.x - aft.x), z: aft.z }
 }
 
-spec fn Layer.is_cut_from(self, wholes: [List<Point>], model: Model, paper: Paper) -> Bool {
+spec fn Layer.is_cut_from(self, wholes: [Piece], model: Model, paper: Paper) -> Bool {
   @pieces.size == wholes.size and every at, piece in @pieces {
-    butted(piece.outlines) == wholes[at]
-      and meet_at(piece.outlines, piece.joints, wholes[at])
+    butted(piece.parts) == wholes[at].side
+      and meet_at(piece.parts, piece.joints, wholes[at])
       and divide_well(piece.joints, wholes[at], model, paper)
   }
 }
 
 // A proof can't count on `joints` to return, since it builds a list.
-spec fn Layer.seams(self) -> [Int] { @pieces.flat_map(piece => piece.joints) }
+spec fn Layer.spec_joints(self) -> [Int] { @pieces.flat_map(piece => piece.joints) }
 
 spec fn Layer.has_well_placed_joints(self, model: Model, number: Int) -> Bool {
-  every x in @seams() { is_well_placed(x, model, number) }
+  every x in @spec_joints() { is_well_placed(x, model, number) }
 }
 
 spec fn Layer.is_staggered_from(self, below: [Int], model: Model) -> Bool {
-  every x in @seams() { is_clear_of(x, below, model) }
+  every x in @spec_joints() { is_clear_of(x, below, model) }
 }
 
-// The outline that parts make end to end, without the corners where they meet.
-spec fn butted(parts: [List<Point>]) -> [Point] {
+// The side that parts make end to end, without the corners where they meet.
+spec fn butted(parts: [Part]) -> [Point] {
   last = parts.last() else return []
-  if parts.size == 1 { last } else { joined(butted(parts[..parts.size - 1]), last) }
+  if parts.size == 1 { last.side } else { joined(butted(parts[..parts.size - 1]), last.side) }
 }
 
 spec fn joined(aft: [Point], fore: [Point]) -> [Point] {
@@ -132,16 +137,15 @@ spec fn joined(aft: [Point], fore: [Point]) -> [Point] {
 }
 
 // The parts run from one end of the piece to the other, and each meets the next at a joint.
-spec fn meet_at(parts: [List<Point>], joints: [Int], piece: [Point]) -> Bool {
+spec fn meet_at(parts: [Part], joints: [Int], piece: Piece) -> Bool {
   parts.size == joints.size + 1
-    and (every part in parts { part.size > 0 })
-    and parts[0].first() == piece.first()
-    and parts[joints.size].last() == piece.last()
-    and every at, x in joints { meet(parts[at], parts[at + 1], x, piece) }
+    and parts[0].side.first() == piece.side.first()
+    and parts[joints.size].side.last() == piece.side.last()
+    and every at, x in joints { meet(parts[at].side, parts[at + 1].side, x, piece) }
 }
 
 // Two parts share a corner at `x`. It's on the piece's own line, so it doesn't change the shape.
-spec fn meet(aft: [Point], fore: [Point], x: Int, piece: [Point]) -> Bool {
+spec fn meet(aft: [Point], fore: [Point], x: Int, piece: Piece) -> Bool {
   aft.size >= 2
     and fore.size >= 2
     and aft[aft.size - 1] == fore[0]
@@ -151,8 +155,8 @@ spec fn meet(aft: [Point], fore: [Point], x: Int, piece: [Point]) -> Bool {
 }
 
 // It's within a micrometer of the straight line from one of the piece's points to the next.
-spec fn is_on_line(point: Point, piece: [Point]) -> Bool {
-  any at in 1..piece.size { is_between(point, piece[at - 1], piece[at]) }
+spec fn is_on_line(point: Point, piece: Piece) -> Bool {
+  any at in 1..piece.side.size { is_between(point, piece.side[at - 1], piece.side[at]) }
 }
 
 spec fn is_between(point: Point, aft: Point, fore: Point) -> Bool {
@@ -164,7 +168,7 @@ spec fn is_between(point: Point, aft: Point, fore: Point) -> Bool {
 
 // She has no weak seam: one unbroken part, just above or below, reaches 20 mm each side of a joint.
 pub proof fn every_joint_is_bridged(kit: Kit, index: Int, x: Int) {
-  require 0 <= index < kit.layers.size and kit.layers[index].seams().has(x)
+  require 0 <= index < kit.layers.size and kit.layers[index].spec_joints().has(x)
   claim kit.has_bridge(index - 1, x) or kit.has_bridge(index + 1, x)
 
   prove kit.layers[index].has_well_placed_joints(kit.model, index + 1)
@@ -173,14 +177,14 @@ pub proof fn every_joint_is_bridged(kit: Kit, index: Int, x: Int) {
     // The layer below reaches across the joint, and its own joints are 20 mm away.
     layer_bridges(kit, index - 1, x)
   } else {
-    prove kit.layers[index + 1].is_staggered_from(kit.layers[index].seams(), kit.model)
+    prove kit.layers[index + 1].is_staggered_from(kit.layers[index].spec_joints(), kit.model)
     layer_bridges(kit, index + 1, x)
   }
 }
 
 proof fn layer_bridges(kit: Kit, index: Int, x: Int) {
   require is_spanned(x, kit.model, index + 1)
-  require is_clear_of(x, kit.layers[index].seams(), kit.model)
+  require is_clear_of(x, kit.layers[index].spec_joints(), kit.model)
   claim kit.has_bridge(index, x)
 
   wholes = kit.model.templates[index].pieces
@@ -189,15 +193,15 @@ proof fn layer_bridges(kit: Kit, index: Int, x: Int) {
 }
 
 // If a piece reaches across `x` and has no joint near it, the part where `x` falls does too.
-proof fn piece_bridges(piece: Piece, whole: [Point], x: Int, model: Model) {
-  require meet_at(piece.outlines, piece.joints, whole)
+proof fn piece_bridges(piece: CutPiece, whole: Piece, x: Int, model: Model) {
+  require meet_at(piece.parts, piece.joints, whole)
   require bridges(whole, x, model) and is_clear_of(x, piece.joints, model)
-  claim any part in piece.outlines { bridges(part, x, model) }
+  claim any part in piece.parts { bridges(part, x, model) }
 
   at = piece.joints.find_where(joint => joint > x) else piece.joints.size
-  part = piece.outlines[at]
+  part = piece.parts[at]
   prove if at > 0 {
-    meet(piece.outlines[at - 1], part, piece.joints[at - 1], whole)
+    meet(piece.parts[at - 1].side, part.side, piece.joints[at - 1], whole)
   }
 }
 
@@ -206,61 +210,60 @@ pub proof fn parts_meet(kit: Kit, index: Int) {
   require 0 <= index < kit.layers.size
 
   spec layer = kit.layers[index]
-  claim every at in 0..layer.outlines().size - 1 {
-    meets_next(layer.outlines(), at)
-      or (layer.pieces.size == 2 and at == layer.pieces[0].outlines.size - 1)
+  claim every at in 0..layer.parts().size - 1 {
+    meets_next(layer.parts(), at)
+      or (layer.pieces.size == 2 and at == layer.pieces[0].parts.size - 1)
   }
 
   wholes = kit.model.templates[index].pieces
   prove layer.is_cut_from(wholes, kit.model, kit.paper)
   prove every nth, piece in layer.pieces {
-    every at in 0..piece.outlines.size - 1 { meets_next(piece.outlines, at) }
+    every at in 0..piece.parts.size - 1 { meets_next(piece.parts, at) }
   } by {
     piece_parts_meet(piece, wholes[nth])
   }
 
   if layer.pieces.size == 2 {
-    prove layer.outlines() == layer.pieces[0].outlines + layer.pieces[1].outlines
+    prove layer.parts() == layer.pieces[0].parts + layer.pieces[1].parts
   }
 }
 
-proof fn piece_parts_meet(piece: Piece, whole: [Point]) {
-  require meet_at(piece.outlines, piece.joints, whole)
-  claim every at in 0..piece.outlines.size - 1 { meets_next(piece.outlines, at) }
+proof fn piece_parts_meet(piece: CutPiece, whole: Piece) {
+  require meet_at(piece.parts, piece.joints, whole)
+  claim every at in 0..piece.parts.size - 1 { meets_next(piece.parts, at) }
 }
 
 // The part at `at` ends at the very corner where the next one starts.
-pub spec fn meets_next(parts: [List<Point>], at: Int) -> Bool {
-  0 <= at < parts.size - 1 and parts[at].size > 0 and parts[at].last() == parts[at + 1].first()
+pub spec fn meets_next(parts: [Part], at: Int) -> Bool {
+  0 <= at < parts.size - 1 and parts[at].side.last() == parts[at + 1].side.first()
 }
 
 // No part is longer than its paper allows.
 pub proof fn parts_are_short(kit: Kit, index: Int) {
   require 0 <= index < kit.layers.size
-  claim every outline in kit.layers[index].outlines() { kit.is_short(outline) }
+  claim every part in kit.layers[index].parts() { kit.is_short(part) }
 
   wholes = kit.model.templates[index].pieces
   prove kit.layers[index].is_cut_from(wholes, kit.model, kit.paper)
   prove every at, piece in kit.layers[index].pieces {
-    every outline in piece.outlines { kit.is_short(outline) }
+    every part in piece.parts { kit.is_short(part) }
   } by {
     piece_has_short_parts(kit, piece, wholes[at])
   }
 }
 
-proof fn piece_has_short_parts(kit: Kit, piece: Piece, whole: [Point]) {
-  require meet_at(piece.outlines, piece.joints, whole)
+proof fn piece_has_short_parts(kit: Kit, piece: CutPiece, whole: Piece) {
+  require meet_at(piece.parts, piece.joints, whole)
   require divide_well(piece.joints, whole, kit.model, kit.paper)
-  claim every outline in piece.outlines { kit.is_short(outline) }
+  claim every part in piece.parts { kit.is_short(part) }
 }
 
-pub spec fn Kit.is_short(self, outline: [Point]) -> Bool {
-  outline.size > 0
-    and @model.is_at_most(outline[outline.size - 1].x - outline[0].x, @paper.longest_mm)
+pub spec fn Kit.is_short(self, part: Part) -> Bool {
+  @model.is_at_most(part.last_x() - part.first_x(), @paper.longest_mm)
 }
 
 spec fn Kit.has_bridge(self, index: Int, x: Int) -> Bool {
   0 <= index < @layers.size and any piece in @layers[index].pieces {
-    any part in piece.outlines { bridges(part, x, @model) }
+    any part in piece.parts { bridges(part, x, @model) }
   }
 }

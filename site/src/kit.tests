@@ -5,14 +5,14 @@ import ./model { Stock }
 import ./test_helpers/designs { extreme_designs }
 
 // These measure in millimeters on the model.
-fn length_of(kit: Kit, outline: [Point]) -> F64 {
-  kit.model.scale.to_mm(outline[outline.size - 1].x - outline[0].x)
+fn length_of(kit: Kit, piece: Piece) -> F64 {
+  kit.model.scale.to_mm(piece.side[piece.side.size - 1].x - piece.side[0].x)
 }
 
-fn area_of(kit: Kit, outline: [Point]) -> F64 {
+fn area_of(kit: Kit, piece: Piece) -> F64 {
   var area = 0.0
-  for at in 1..outline.size {
-    (aft, fore) = (outline[at - 1], outline[at])
+  for at in 1..piece.side.size {
+    (aft, fore) = (piece.side[at - 1], piece.side[at])
     area += kit.model.scale.to_mm(fore.x - aft.x) * kit.model.scale.to_mm(aft.y + fore.y) / 2.0
   }
 
@@ -23,7 +23,7 @@ fn layer_length(kit: Kit, number: Int) -> F64 {
   length_of(kit, kit.model.templates[number - 1].pieces[0]).round_to(2)
 }
 
-fn part_counts(kit: Kit) -> List<Int> { kit.layers.map(layer => layer.outlines().size) }
+fn part_counts(kit: Kit) -> List<Int> { kit.layers.map(layer => layer.parts().size) }
 
 test "on small paper, the 30 cm cutter's layer of 236.0 mm is whole, and that of 240.3 mm is cut" {
   model = Model(Hull(fleet.design_of(:cutter)), Stock { length_cm: 30, thickness_tenths: 30 })
@@ -56,10 +56,10 @@ test "the 60 cm cutter's layer 30 has a whole stern piece, and a bow piece in tw
   )
   expect kit.model.templates[29].pieces.map(piece => length_of(kit, piece).round_to(2))
     == [35.51, 259.9]
-  expect kit.layers[29].pieces.map(piece => piece.outlines.size) == [1, 2]
+  expect kit.layers[29].pieces.map(piece => piece.parts.size) == [1, 2]
 }
 
-fn expect_parts_make(kit: Kit, parts: [List<Point>], whole: [Point]) {
+fn expect_parts_make(kit: Kit, parts: [Part], whole: Piece) {
   (longest, usual) = if kit.paper is :small { (240.0, 200.0) } else { (380.0, 340.0) }
   if length_of(kit, whole) <= longest {
     expect parts.size == 1 and parts[0] == whole
@@ -68,32 +68,35 @@ fn expect_parts_make(kit: Kit, parts: [List<Point>], whole: [Point]) {
 
   expect F64(parts.size) == (length_of(kit, whole) / usual).ceil()
   expect parts.all(part => 40.0 <= length_of(kit, part) <= longest)
-  var butted = copy parts[0]
+  var butted = copy parts[0].side
   for part in parts[1..] {
     corner = butted.pop()
-    expect corner == part[0]
-    butted.extend(part[1..])
+    expect corner == part.side[0]
+    butted.extend(part.side[1..])
   }
 
-  expect butted == whole
+  expect butted == whole.side
   expect parts.sum(part => area_of(kit, part)).is_near(area_of(kit, whole), 0.01)
 }
 
-// Joints are taken from the parts' outlines, since those are what's cut.
-fn seams_of(layer: Layer) -> List<Int> {
-  layer.pieces.flat_map(piece => piece.outlines[1..].map(part => part[0].x))
+// Joints are taken from the parts themselves, since those are what's cut.
+fn joints_of(layer: Layer) -> List<Int> {
+  layer.pieces.flat_map(piece => piece.parts[1..].map(part => part.side[0].x))
 }
 
 fn expect_strong_seam(kit: Kit, index: Int, x: Int) {
   model = kit.model
   neighbors = [index - 1, index + 1].filter(at => 0 <= at < kit.layers.size)
   for at in neighbors {
-    expect seams_of(kit.layers[at]).all(other => model.scale.to_mm(other - x).abs() >= 20.0)
+    expect joints_of(kit.layers[at]).all(other => model.scale.to_mm(other - x).abs() >= 20.0)
   }
 
   expect neighbors
-    .flat_map(at => kit.layers[at].outlines())
-    .any(part => model.scale.to_mm(min(x - part[0].x, part[part.size - 1].x - x)) >= 20.0)
+    .flat_map(at => kit.layers[at].parts())
+    .any(
+      part => model.scale.to_mm(min(x - part.side[0].x, part.side[part.side.size - 1].x - x))
+        >= 20.0
+    )
 
   ends = model.templates.get(index + 1)?.square_ends() else []
   expect model.scale.to_mm(model.hull.length / 2 - x).abs() >= 5.0
@@ -107,10 +110,10 @@ fn expect_sound(model: Model) {
       == model.templates.map(template => template.pieces.size)
     for index, layer in kit.layers {
       for at, piece in layer.pieces {
-        expect_parts_make(kit, piece.outlines, model.templates[index].pieces[at])
+        expect_parts_make(kit, piece.parts, model.templates[index].pieces[at])
       }
 
-      for x in seams_of(layer) { expect_strong_seam(kit, index, x) }
+      for x in joints_of(layer) { expect_strong_seam(kit, index, x) }
     }
   }
 }

@@ -2,7 +2,8 @@
 // Lengths are at the boat's own size, as a Model's are, unless their names say otherwise.
 import ./hull { Hull, Point }
 import ./kit { Kit }
-import ./model { Model, widest_point }
+import ./model { Model }
+import ./piece { Part }
 
 pub const tab_length_mm = 10
 pub const tab_height_mm = 6
@@ -30,26 +31,26 @@ pub data Tab { from: Int, to: Int }
 pub type LabelPlace = in_box(LabelBox) | on_tab(Tab)
 
 // A label is the layer's number, such as "7", and may have a letter too, as in "7b".
-pub data LabeledPart { label: Text, outline: List<Point>, place: LabelPlace }
+pub data LabeledPart { part: Part, label: Text, place: LabelPlace }
 
 // All that there is to cut for layer `number`, from the stern forward.
 pub fn labeled_parts(kit: Kit, number: Int) -> List<LabeledPart> {
   require 1 <= number <= kit.layers.size
-  claim result.map(part => part.outline) == kit.layers[number - 1].outlines()
-  claim every part in result { part.place.suits(part.label, part.outline, kit.model) }
-  claim every index, part in result {
+  claim result.map(labeled => labeled.part) == kit.layers[number - 1].parts()
+  claim every labeled in result { labeled.place.suits(labeled.label, labeled.part, kit.model) }
+  claim every index, labeled in result {
     if kit.layers[number - 1].joints().is_empty() {
-      part.label == "{number}"
+      labeled.label == "{number}"
     } else {
-      part.label == "{number}{letter(index)}"
+      labeled.label == "{number}{letter(index)}"
     }
   }
 
   layer = kit.layers[number - 1]
   var parts = List<LabeledPart>()
-  for index, outline in layer.outlines() {
+  for index, part in layer.parts() {
     label = if layer.joints().is_empty() { "{number}" } else { lettered(number, index) }
-    parts.push(LabeledPart { label, outline, place: place_for(kit.model, number, label, outline) })
+    parts.push(LabeledPart { part, label, place: place_for(kit.model, number, label, part) })
   }
 
   parts
@@ -64,31 +65,31 @@ fn letter(index: Int) -> Char {
   Char(u8('a') + u8(index))
 }
 
-fn place_for(model: Model, number: Int, label: Str, piece: [Point]) -> LabelPlace {
-  claim result.suits(label, piece, model)
+fn place_for(model: Model, number: Int, label: Str, part: Part) -> LabelPlace {
+  claim result.suits(label, part, model)
 
   marks = model.red_marks(number)
   for size in type_sizes {
-    if find_box(model, label, piece, size, marks) is some(box) { return :in_box(box) }
+    if find_box(model, label, part, size, marks) is some(box) { return :in_box(box) }
   }
 
-  // A label that fits goes on its piece, even if a mark then has to cross it.
-  if find_box(model, label, piece, smallest_type, []) is some(box) { return :in_box(box) }
-  :on_tab(tab_for(model, piece))
+  // A label that fits goes on its part, even if a mark then has to cross it.
+  if find_box(model, label, part, smallest_type, []) is some(box) { return :in_box(box) }
+  :on_tab(tab_for(model, part))
 }
 
 pub fn LabeledPart.has_tab(self) -> Bool { @place is :on_tab(_) }
 
 // How far aft its cutting line goes.
 pub fn LabeledPart.aftmost(self) -> Int {
-  if @place is :on_tab(tab) { min(tab.from, @outline[0].x) } else { @outline[0].x }
+  if @place is :on_tab(tab) { min(tab.from, @part.aft_end().x) } else { @part.aft_end().x }
 }
 
 // This starts at the favorite place, and tries farther and farther to either side. A hull
-// never widens toward an end, so a box is inside its piece if its corners are.
-fn find_box(model: Model, label: Str, piece: [Point], size: TypeTenths, marks: [Int]) -> LabelBox? {
+// never widens toward an end, so a box is inside its part if its corners are.
+fn find_box(model: Model, label: Str, part: Part, size: TypeTenths, marks: [Int]) -> LabelBox? {
   claim if result is some(box) {
-    box.is_inside(piece, model.hull) and box.can_hold(label, model)
+    box.is_inside(part, model.hull) and box.can_hold(label, model)
   }
 
   length_percent = label.size * character_percent + 2 * padding_percent
@@ -98,7 +99,7 @@ fn find_box(model: Model, label: Str, piece: [Point], size: TypeTenths, marks: [
   // Stating this before the search keeps the proof short.
   prove length * model.stock.length_cm * 1000 >= 6 * label.size * size * model.hull.length
 
-  (first, widest, last) = (piece[0], widest_point(piece), piece[piece.size - 1])
+  (first, widest, last) = (part.aft_end(), part.widest_point(), part.fore_end())
   if widest.y < least_breadth { return none }
 
   start = favorite_place(first.x, widest.x, last.x) - length / 2
@@ -120,12 +121,12 @@ fn find_box(model: Model, label: Str, piece: [Point], size: TypeTenths, marks: [
 // stern twice as hard. The weights only choose where the search starts.
 fn favorite_place(aft: Int, widest: Int, fore: Int) -> Int { (4 * widest + 2 * aft + fore) / 7 }
 
-// A tab is at the middle of its piece. If it's the longer of the two, it starts at the piece's tip
+// A tab is at the middle of its part. If it's the longer of the two, it starts at the part's tip
 // and juts out toward amidships, which keeps it on the sheet and leaves no sharp notch to cut.
-fn tab_for(model: Model, piece: [Point]) -> Tab {
-  claim result.suits(piece, model)
+fn tab_for(model: Model, part: Part) -> Tab {
+  claim result.suits(part, model)
 
-  (first, last) = (piece[0].x, piece[piece.size - 1].x)
+  (first, last) = (part.aft_end().x, part.fore_end().x)
   length = model.scale.from_mm_rounded_up(tab_length_mm)
   centered = (first + last - length) / 2
   from = if last < model.hull.length / 2 {
@@ -137,19 +138,18 @@ fn tab_for(model: Model, piece: [Point]) -> Tab {
   Tab { from, to: from + length }
 }
 
-pub spec fn LabelPlace.suits(self, label: Str, piece: [Point], model: Model) -> Bool {
+pub spec fn LabelPlace.suits(self, label: Str, part: Part, model: Model) -> Bool {
   match self {
-    :in_box(box) => box.is_inside(piece, model.hull) and box.can_hold(label, model)
-    :on_tab(tab) => tab.suits(piece, model)
+    :in_box(box) => box.is_inside(part, model.hull) and box.can_hold(label, model)
+    :on_tab(tab) => tab.suits(part, model)
   }
 }
 
-// The box is between the piece's ends, and its two outer corners are in the hull.
-spec fn LabelBox.is_inside(self, piece: [Point], hull: Hull) -> Bool {
-  piece.size > 0
-    and piece[0].x <= @from < @to <= piece[piece.size - 1].x
-    and hull.holds(Point { x: @from, y: @breadth, z: piece[0].z })
-    and hull.holds(Point { x: @to, y: @breadth, z: piece[0].z })
+// The box is between the part's ends, and its two outer corners are in the hull.
+spec fn LabelBox.is_inside(self, part: Part, hull: Hull) -> Bool {
+  part.first_x() <= @from < @to <= part.last_x()
+    and hull.holds(Point { x: @from, y: @breadth, z: part.side[0].z })
+    and hull.holds(Point { x: @to, y: @breadth, z: part.side[0].z })
 }
 
 // On paper, a line of type is 1.2 times as high as its size, and a digit at most 0.6 times as wide.
@@ -160,11 +160,10 @@ spec fn LabelBox.can_hold(self, label: Str, model: Model) -> Bool {
       >= 6 * label.size * @type_tenths * model.hull.length
 }
 
-// A tab is 8 to 11 mm long. It's joined along all of its own length or all of its piece's, and
-// passes neither end of the model unless its piece does.
-spec fn Tab.suits(self, piece: [Point], model: Model) -> Bool {
-  if piece.is_empty() { return false }
-  (first, last) = (piece[0].x, piece[piece.size - 1].x)
+// A tab is 8 to 11 mm long. It's joined along all of its own length or all of its part's, and
+// passes neither end of the model unless its part does.
+spec fn Tab.suits(self, part: Part, model: Model) -> Bool {
+  (first, last) = (part.first_x(), part.last_x())
   model.is_at_least(@to - @from, 8)
     and model.is_at_most(@to - @from, 11)
     and ((first <= @from and @to <= last) or (@from <= first and last <= @to))

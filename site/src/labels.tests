@@ -5,7 +5,7 @@ import ./paper { Paper }
 import ./test_helpers/designs { extreme_designs }
 
 fn labels_in(kit: Kit, number: Int) -> List<Text> {
-  labeled_parts(kit, number).map(part => part.label)
+  labeled_parts(kit, number).map(labeled => labeled.label)
 }
 
 test "only a layer that has a joint is lettered" {
@@ -22,11 +22,11 @@ fn expect_sound_tabs(model: Model, paper: Paper) {
   for template in model.templates {
     parts = labeled_parts(kit, template.number)
     var reaches = List<(F64, F64)>()
-    for part in parts {
-      piece = part.outline
-      (first, last) = (model.scale.to_mm(piece[0].x), model.scale.to_mm(piece[piece.size - 1].x))
-      breadth = model.scale.to_mm(widest_point(piece).y)
-      :on_tab(tab) = part.place else {
+    for labeled in parts {
+      side = labeled.part.side
+      (first, last) = (model.scale.to_mm(side[0].x), model.scale.to_mm(side[side.size - 1].x))
+      breadth = model.scale.to_mm(labeled.part.widest_point().y)
+      :on_tab(tab) = labeled.place else {
         expect breadth >= 2.5
         reaches.push((first, last))
         continue
@@ -39,7 +39,7 @@ fn expect_sound_tabs(model: Model, paper: Paper) {
       reaches.push((min(from, first), max(to, last)))
     }
 
-    if reaches is [stern, bow] and template.pieces.size == 2 and parts.any(part => part.has_tab()) {
+    if reaches is [stern, bow] and template.pieces.size == 2 and parts.any(it => it.has_tab()) {
       expect stern.1 + 3.0 <= bow.0
     }
   }
@@ -75,11 +75,11 @@ test "no red mark crosses the label of a part that has 20 by 10 mm" (
   kit = Kit(model, paper)
   for index, template in model.templates {
     ends = model.templates.get(index + 1)?.square_ends() else []
-    for part in labeled_parts(kit, template.number) {
-      piece = part.outline
-      length = model.scale.to_mm(piece[piece.size - 1].x - piece[0].x)
-      if length < 20.0 or model.scale.to_mm(widest_point(piece).y) < 10.0 { continue }
-      :in_box(box) = part.place else panic("a large piece has no tab")
+    for labeled in labeled_parts(kit, template.number) {
+      side = labeled.part.side
+      length = model.scale.to_mm(side[side.size - 1].x - side[0].x)
+      if length < 20.0 or model.scale.to_mm(labeled.part.widest_point().y) < 10.0 { continue }
+      :in_box(box) = labeled.place else panic("a large part has no tab")
       expect not (box.from < model.hull.length / 2 < box.to)
       expect not ends.any(end => box.from < end.x < box.to)
     }

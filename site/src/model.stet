@@ -1,5 +1,6 @@
 // A cardboard model of half the hull, as a stack of layers that each have one template.
 import ./hull { Hull, Point, millimeter }
+import ./piece { Piece }
 import ./scale { Scale }
 import ./tracing { is_outline }
 
@@ -36,7 +37,7 @@ pub fn Stock.length_mm(self) -> Int { @length_cm * 10 }
 
 // A template is the hull's outline halfway up its layer. Above the dip in the deck, it may have one
 // piece for the stern and another for the bow.
-pub data Template { key number: Int, pieces: List<List<Point>> }
+pub data Template { key number: Int, pieces: List<Piece> }
 
 // Its lengths are all at the boat's own size, and `scale` converts them.
 pub type Model {
@@ -66,13 +67,10 @@ pub type Model {
     template.pieces == if is_loose { whole[1..] } else { whole[..] }
   }
 
-spec fn rests_on_4_mm(piece: [Point], below: Template, scale: Scale) -> Bool {
+spec fn rests_on_4_mm(piece: Piece, below: Template, scale: Scale) -> Bool {
   any under in below.pieces {
-    piece.size > 0
-      and under.size > 0
-      and (min(piece[piece.size - 1].x, under[under.size - 1].x) - max(piece[0].x, under[0].x))
-          * scale.model_mm
-        >= 4 * scale.boat_length
+    shared = min(piece.last_x(), under.last_x()) - max(piece.first_x(), under.first_x())
+    shared * scale.model_mm >= 4 * scale.boat_length
   }
 }
 
@@ -116,8 +114,8 @@ fn Template.has_loose_stern(self, below: Template, scale: Scale) -> Bool {
 }
 
 // How much of their straight edges two pieces share. It's negative if there's a gap between them.
-fn overlap(a: [Point], b: [Point]) -> Int {
-  min(a[a.size - 1].x, b[b.size - 1].x) - max(a[0].x, b[0].x)
+fn overlap(a: Piece, b: Piece) -> Int {
+  min(a.fore_end().x, b.fore_end().x) - max(a.aft_end().x, b.aft_end().x)
 }
 
 // Whether a length on the boat comes to at least, or at most, so many millimeters on the model.
@@ -144,11 +142,11 @@ fn Model.ends(self) -> (Int, Int) {
   claim @has_point_at(result.0) and @has_point_at(result.1)
   claim every template in @templates {
     every piece in template.pieces {
-      every point in piece { result.0 <= point.x <= result.1 }
+      every point in piece.side { result.0 <= point.x <= result.1 }
     }
   }
 
-  points = @templates.flat_map(template => template.pieces).flat_map(piece => piece)
+  points = @templates.flat_map(template => template.pieces).flat_map(piece => piece.side)
   aftmost = points.min_by(point => point.x) else panic("a model has a piece")
   foremost = points.max_by(point => point.x) else panic("a model has a piece")
   (aftmost.x, foremost.x)
@@ -157,31 +155,23 @@ fn Model.ends(self) -> (Int, Int) {
 spec fn Model.has_point_at(self, x: Int) -> Bool {
   any template in @templates {
     any piece in template.pieces {
-      any point in piece { point.x == x }
+      any point in piece.side { point.x == x }
     }
   }
-}
-
-// The line that goes round a piece, from one end of its straight edge to the other.
-pub fn border(piece: [Point]) -> List<Point> {
-  [Point { ..piece[0], y: 0 }] + piece + [Point { ..piece[piece.size - 1], y: 0 }]
-}
-
-pub fn widest_point(piece: [Point]) -> Point {
-  piece.max_by(point => point.y) else panic("a piece has points")
 }
 
 // Where the deck cuts this template's pieces off square. The layer below is marked there.
 pub fn Template.square_ends(self) -> List<Point> {
   claim every piece in @pieces {
-    if piece[0].y > 0 { result.has(piece[0]) }
+    if piece.side[0].y > 0 { result.has(piece.side[0]) }
   }
 
   claim every piece in @pieces {
-    if piece[piece.size - 1].y > 0 { result.has(piece[piece.size - 1]) }
+    last = piece.side[piece.side.size - 1]
+    if last.y > 0 { result.has(last) }
   }
 
-  @pieces.flat_map(piece => [piece[0], piece[piece.size - 1]]).filter(point => point.y > 0)
+  @pieces.flat_map(piece => [piece.aft_end(), piece.fore_end()]).filter(point => point.y > 0)
 }
 
 // A layer is marked amidships, and where each square end of the layer above will stand.
@@ -197,7 +187,7 @@ pub fn Model.red_marks(self, number: Int) -> List<Int> {
 pub spec fn Model.has_red_mark(self, number: Int, x: Int) -> Bool {
   x == @hull.length / 2
     or (0 <= number < @templates.size and any piece in @templates[number].pieces {
-      piece.size > 0 and (is_square_at(piece[0], x) or is_square_at(piece[piece.size - 1], x))
+      is_square_at(piece.side[0], x) or is_square_at(piece.side[piece.side.size - 1], x)
     })
 }
 

@@ -1,7 +1,7 @@
 // Lays the templates out on sheets of paper, at their true size. Lengths are in millimeters.
 import ./kit { Kit, parts_are_short }
 import ./labels { LabeledPart, labeled_parts, tab_height_mm }
-import ./model { Model, widest_point }
+import ./model { Model }
 import ./paper { Paper, number_margin }
 
 pub const heading_height = 16
@@ -34,17 +34,20 @@ fn rows_of(kit: Kit, number: Int) -> List<Row> {
 
   parts = labeled_parts(kit, number)
   if kit.model.stock.length_mm() <= kit.paper.longest_mm {
-    prove every part in parts { fits_across(part, 0, kit) } by { part_fits_across(part, kit) }
+    prove every labeled in parts { fits_across(labeled, 0, kit) } by {
+      part_fits_across(labeled, kit)
+    }
+
     return [Row { number, start: 0, parts }]
   }
 
   proof parts_are_short(kit, number - 1)
-  prove every part in parts { kit.is_short(part.outline) }
-  prove every part in parts { fits_across(part, part.aftmost(), kit) } by {
-    part_fits_across(part, kit)
+  prove every labeled in parts { kit.is_short(labeled.part) }
+  prove every labeled in parts { fits_across(labeled, labeled.aftmost(), kit) } by {
+    part_fits_across(labeled, kit)
   }
 
-  parts.map(part => Row { number, start: part.aftmost(), parts: [part] })
+  parts.map(labeled => Row { number, start: labeled.aftmost(), parts: [labeled] })
 }
 
 // `sheet` counts from 1, and `top` is where a row begins on it.
@@ -80,19 +83,19 @@ pub fn sheet_count(places: [RowPlace]) -> Int { places.last()?.sheet else 0 }
 
 // How far down a row its straight edges lie. Its tabs stand above them.
 pub fn Row.headroom(self) -> Size {
-  claim every part in @parts {
-    if part.place is :on_tab(_) { result >= tab_height_mm }
+  claim every labeled in @parts {
+    if labeled.place is :on_tab(_) { result >= tab_height_mm }
   }
 
-  if @parts.any(part => part.has_tab()) { tab_height_mm } else { 0 }
+  if @parts.any(labeled => labeled.has_tab()) { tab_height_mm } else { 0 }
 }
 
 fn Row.breadth(self) -> Int {
-  claim every part in @parts {
-    every point in part.outline { point.y <= result }
+  claim every labeled in @parts {
+    every point in labeled.part.side { point.y <= result }
   }
 
-  @parts.map(part => widest_point(part.outline).y).max() else panic("a row has a part")
+  @parts.map(labeled => labeled.part.widest_point().y).max() else panic("a row has a part")
 }
 
 fn row_height(model: Model, row: Row) -> Size {
@@ -131,24 +134,23 @@ spec fn parts_up_to(kit: Kit, number: Int) -> [LabeledPart] {
 
 // A row's parts belong to the layer that it names, and fit across the sheet.
 spec fn Row.is_sound(self, kit: Kit) -> Bool {
-  1 <= @number <= kit.layers.size and every part in @parts {
-    labeled_parts(kit, @number).has(part) and fits_across(part, @start, kit)
+  1 <= @number <= kit.layers.size and every labeled in @parts {
+    labeled_parts(kit, @number).has(labeled) and fits_across(labeled, @start, kit)
   }
 }
 
-proof fn part_fits_across(part: LabeledPart, kit: Kit) {
-  require part.place.suits(part.label, part.outline, kit.model)
-  claim if kit.model.stock.length_cm * 10 <= kit.paper.longest_mm { fits_across(part, 0, kit) }
-  claim if kit.is_short(part.outline) { fits_across(part, part.aftmost(), kit) }
+proof fn part_fits_across(labeled: LabeledPart, kit: Kit) {
+  require labeled.place.suits(labeled.label, labeled.part, kit.model)
+  claim if kit.model.stock.length_cm * 10 <= kit.paper.longest_mm { fits_across(labeled, 0, kit) }
+  claim if kit.is_short(labeled.part) { fits_across(labeled, labeled.aftmost(), kit) }
 }
 
 // If a part lies along the hull, its ends and its tab are between the margin and the sheet's edge.
-spec fn fits_across(part: LabeledPart, start: Int, kit: Kit) -> Bool {
-  if part.outline.is_empty() { return false }
-  (first, last) = (part.outline[0].x, part.outline[part.outline.size - 1].x)
+spec fn fits_across(labeled: LabeledPart, start: Int, kit: Kit) -> Bool {
+  (first, last) = (labeled.part.first_x(), labeled.part.last_x())
   if not (0 <= first <= last <= kit.model.hull.length) { return true }
   is_across(first, last, start, kit)
-    and (if part.place is :on_tab(tab) { is_across(tab.from, tab.to, start, kit) })
+    and (if labeled.place is :on_tab(tab) { is_across(tab.from, tab.to, start, kit) })
 }
 
 spec fn is_across(from: Int, to: Int, start: Int, kit: Kit) -> Bool {
@@ -157,8 +159,8 @@ spec fn is_across(from: Int, to: Int, start: Int, kit: Kit) -> Bool {
 
 // The model is `stock.length_cm * 10` millimeters long, and this scales each breadth to match.
 spec fn fits_within(row: Row, model: Model, height: Int) -> Bool {
-  every part in row.parts {
-    every point in part.outline {
+  every labeled in row.parts {
+    every point in labeled.part.side {
       point.y * model.stock.length_cm * 10 <= height * model.hull.length
     }
   }

@@ -2,7 +2,7 @@
 import ./camera { Camera }
 import ./hull { Point }
 import ./kit { Kit }
-import ./model { Model, Template, border }
+import ./model { Model, Template }
 import ./svg_path
 
 const degrees_per_pixel = 0.25
@@ -102,7 +102,7 @@ view Layer(kit: Kit, template: Template, coat: Coat, camera: Camera) {
 
   <g class="layer" data-layer={template.number} stroke-width={F64(model.stock.length_cm) / 80.0}>
     for index, piece in template.pieces key index {
-      slab = camera.slab(model, border(piece))
+      slab = camera.slab(model, piece.border())
       <path
         d={slab.seam}
         fill="none"
@@ -124,10 +124,10 @@ view Layer(kit: Kit, template: Template, coat: Coat, camera: Camera) {
         fill={if camera.tilt >= 0.0 { coat.top } else { coat.underside }}
         stroke={coat.rim}
       />
-      for at, part in kit.layers[template.number - 1].pieces[index].outlines if at > 0 key at {
+      for at, part in kit.layers[template.number - 1].pieces[index].parts if at > 0 key at {
         <path
           class="joint"
-          d={camera.joint(model, piece, part[0])}
+          d={camera.joint(model, piece, part.aft_end())}
           fill="none"
           stroke={coat.joint}
         />

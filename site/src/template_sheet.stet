@@ -2,10 +2,11 @@
 import ./hull { Point }
 import ./kit { Kit }
 import ./labels { LabelPlace, LabeledPart, Tab, tab_height_mm }
-import ./model { Model, border }
+import ./model { Model }
 import ./paging { RowPlace, Row }
 import ./paint { Waterline }
 import ./paper { number_margin }
+import ./piece { Part }
 import ./printed_page { PrintedPage, ink }
 import ./scale { tenths_as_mm }
 import ./svg_path { Spot }
@@ -76,7 +77,7 @@ view RowShape(model: Model, row: Row) {
   >
     "{row.number}"
   </text>
-  for index, part in row.parts key index { <PartShape model={model} part={part}/> }
+  for index, labeled in row.parts key index { <PartShape model={model} labeled={labeled}/> }
   <g fill="none" stroke={mark_color} stroke-width="0.25">
     <path class="middle-mark" d={mark(model, row.parts, model.hull.length / 2)}/>
     if model.templates.get(row.number) is some(above) {
@@ -90,33 +91,32 @@ view RowShape(model: Model, row: Row) {
   </g>
 }
 
-view PartShape(model: Model, part: LabeledPart) {
+view PartShape(model: Model, labeled: LabeledPart) {
   <path
     class="piece"
     fill="#f8f0e0"
     stroke={ink}
     stroke-linejoin={pen_tip}
-    d={svg_path.closed(cutting_line(model, part.outline, part.place))}
+    d={svg_path.closed(cutting_line(model, labeled.part, labeled.place))}
     stroke-width={line_width}
   />
-  match part.place {
+  match labeled.place {
     :in_box(box) => <Label
-      text={part.label}
+      text={labeled.label}
       x={model.scale.to_mm(box.from + box.to) / 2.0}
       y={model.scale.to_mm(box.breadth) / 2.0}
       size={tenths_as_mm(box.type_tenths)}
     />
-    :on_tab(tab) => <LabeledTab model={model} tab={tab} label={part.label}/>
+    :on_tab(tab) => <LabeledTab model={model} tab={tab} label={labeled.label}/>
   }
 }
 
-// A piece and its tab are cut out as one, so this doesn't pass between them.
-fn cutting_line(model: Model, piece: [Point], place: LabelPlace) -> List<Spot> {
-  round_piece = border(piece).map(point => spot(model, point))
-  :on_tab(tab) = place else return round_piece
+// A part and its tab are cut out as one, so this doesn't pass between them.
+fn cutting_line(model: Model, part: Part, place: LabelPlace) -> List<Spot> {
+  round_part = part.border().map(point => spot(model, point))
+  :on_tab(tab) = place else return round_part
   (left, right, top) = (model.scale.to_mm(tab.from), model.scale.to_mm(tab.to), -F64(tab_height_mm))
-  round_piece
-    + [(right, 0.0), (right, top), (left, top), (left, 0.0)].map(((x, y)) => Spot { x, y })
+  round_part + [(right, 0.0), (right, top), (left, top), (left, 0.0)].map(((x, y)) => Spot { x, y })
 }
 
 // The line to snip along is of round dots, so that even in black and white it's unlike a red mark.
@@ -156,9 +156,8 @@ fn spot(model: Model, point: Point) -> Spot {
 
 // A line across the part that spans `x`, if one does.
 fn mark(model: Model, parts: [LabeledPart], x: Int) -> Text {
-  part = parts.first_where(it => it.outline[0].x <= x <= it.outline[it.outline.size - 1].x)
-    else return ""
-  z = part.outline[0].z
+  labeled = parts.first_where(it => it.part.spans(x)) else return ""
+  z = labeled.part.aft_end().z
   side = Point { x, y: model.hull.half_breadth(x, z), z }
   svg_path.open([spot(model, Point { ..side, y: 0 }), spot(model, side)])
 }

@@ -1,5 +1,6 @@
 // Finds points on a hull's skin, and follows curves along it.
 import ./hull { Hull, Point }
+import ./piece { Piece }
 
 // A curve is followed until the middle of each stretch is this near its chord, as a share of the
 // hull's length. That's a hundredth of a millimeter on A4. A tight S bend can stray several times
@@ -27,7 +28,7 @@ pub fn samples(hull: Hull, plane: Plane) -> List<Point> {
       bottom = underside(hull, x, 0)
       [bottom] + follow(hull, bottom.z, hull.deck_height(x), z => side(hull, x, z))
     }
-    :level(z) => level_pieces(hull, z).flat_map(piece => piece)
+    :level(z) => level_pieces(hull, z).flat_map(piece => piece.side)
     :buttock(y) => {
       follow(
         hull,
@@ -84,39 +85,43 @@ pub fn meeting_points(hull: Hull, first: Plane, second: Plane) -> List<Point> {
 
 // The hull's outline at one height, from aft forward. Where the deck dips below that height, the
 // stern and the bow are separate pieces.
-pub fn level_pieces(hull: Hull, z: Int) -> List<List<Point>> {
+pub fn level_pieces(hull: Hull, z: Int) -> List<Piece> {
   claim is_outline(result, hull, z) or (result.is_empty() and z > hull.depth())
 
   (stern, bow) = (end(hull, 0, z, -1), end(hull, 0, z, hull.length + 1))
   if z <= hull.depth() {
-    return [[stern] + along_side(hull, z, stern.x, bow.x) + [bow]]
+    return [Piece { side: [stern] + along_side(hull, z, stern.x, bow.x) + [bow] }]
   }
 
-  var pieces = List<List<Point>>()
+  var pieces = List<Piece>()
   if z <= hull.deck_height(stern.x) {
-    pieces.push([stern] + along_side(hull, z, stern.x, deck_falls_to(hull, z, stern.x)))
+    square_end = deck_falls_to(hull, z, stern.x)
+    pieces.push(Piece { side: [stern] + along_side(hull, z, stern.x, square_end) })
   }
 
   if z <= hull.deck_height(bow.x) {
-    pieces.push(along_side(hull, z, deck_falls_to(hull, z, bow.x), bow.x) + [bow])
+    square_end = deck_falls_to(hull, z, bow.x)
+    pieces.push(Piece { side: along_side(hull, z, square_end, bow.x) + [bow] })
   }
 
   pieces
 }
 
 // Below the dip in the deck an outline is one piece, from stern to bow. Above it there may be two.
-pub spec fn is_outline(pieces: [List<Point>], hull: Hull, z: Int) -> Bool {
+pub spec fn is_outline(pieces: [Piece], hull: Hull, z: Int) -> Bool {
   1 <= pieces.size <= 2
     and (every piece in pieces {
-      piece.size >= 3 and every point in piece { point.z == z }
+      piece.side.size >= 3 and every point in piece.side { point.z == z }
     })
-    and (if z <= hull.depth() { pieces.size == 1 and runs_from_stern_to_bow(pieces[0], hull) })
+    and (if z <= hull.depth() {
+      pieces.size == 1 and runs_from_stern_to_bow(pieces[0].side, hull)
+    })
 }
 
-spec fn runs_from_stern_to_bow(piece: [Point], hull: Hull) -> Bool {
-  piece.size >= 2
-    and (if hull.holds(Point { x: hull.widest_x(), y: 0, z: piece[0].z }) {
-      hull.has_on_stern(piece[0]) and hull.has_on_bow(piece[piece.size - 1])
+spec fn runs_from_stern_to_bow(points: [Point], hull: Hull) -> Bool {
+  points.size >= 2
+    and (if hull.holds(Point { x: hull.widest_x(), y: 0, z: points[0].z }) {
+      hull.has_on_stern(points[0]) and hull.has_on_bow(points[points.size - 1])
     })
 }
 

@@ -9,7 +9,7 @@ test "a level is whole below the deck, and splits where the deck dips under it" 
   stern_height = hull.deck_height(0)
   expect level_pieces(hull, hull.depth()).size == 1
   expect level_pieces(hull, stern_height - 1_000).size == 2
-  expect level_pieces(hull, stern_height + 1_000) is [bow] and bow[0].x > hull.length / 2
+  expect level_pieces(hull, stern_height + 1_000) is [bow] and bow.side[0].x > hull.length / 2
   expect level_pieces(hull, hull.height() + 1_000).is_empty()
 }
 

@@ -1,9 +1,10 @@
 // Measures the printed sheets against the model that they're for.
 import test_tabs { css }
 import ../design { Design }
-import ../hull { Hull, Point }
+import ../hull { Hull }
 import ../model { Model, Stock, Template }
 import ../paper { Paper }
+import ../piece { Piece }
 import ../svg_path { Spot }
 import ./downloads { PrintedRow, PrintedSheet, sheets_of }
 import ./drawings { bounds, number_in, snip }
@@ -30,13 +31,13 @@ pub fn butted(rows: [PrintedRow]) -> List<List<Spot>> {
   pieces
 }
 
-fn expect_true_size(rows: [PrintedRow], pieces: [List<Point>], model: Model) {
+fn expect_true_size(rows: [PrintedRow], pieces: [Piece], model: Model) {
   scale = F64(model.stock.length_cm * 10) / F64(model.hull.length)
   printed = butted(rows)
-  expect printed.map(spots => spots.size) == pieces.map(piece => piece.size)
-  for part, piece in pieces {
-    for index, point in piece {
-      spot = printed[part][index]
+  expect printed.map(spots => spots.size) == pieces.map(piece => piece.side.size)
+  for at, piece in pieces {
+    for index, point in piece.side {
+      spot = printed[at][index]
       expect spot.x.is_near(F64(point.x) * scale, 0.006)
         and spot.y.is_near(F64(point.y) * scale, 0.006)
     }
@@ -46,7 +47,8 @@ fn expect_true_size(rows: [PrintedRow], pieces: [List<Point>], model: Model) {
 // Each red mark is printed once, on the part where it falls.
 fn expect_marks(rows: [PrintedRow], template: Template, model: Model) {
   middle = model.hull.length / 2
-  middles = template.pieces.filter(piece => piece[0].x <= middle <= piece[piece.size - 1].x)
+  middles =
+    template.pieces.filter(piece => piece.side[0].x <= middle <= piece.side[piece.side.size - 1].x)
   ends = model.templates.get(template.number)?.square_ends() else []
   expect rows.flat_map(row => row.middle_marks).map(mark => mark[0].x)
     == middles.map(_ => F64(model.stock.length_cm * 5))
