@@ -74,12 +74,12 @@ fn is_sound(model: Model, number: Int, below: [Int], x: Int) -> Bool {
   stagger = model.scale.from_mm_rounded_up(stagger_mm)
   clearance = model.scale.from_mm_rounded_up(mark_clearance_mm)
   below.all(joint => (x - joint).abs() >= stagger)
-    and model.red_marks(number).all(mark => (x - mark).abs() >= clearance)
+    and model.red_marks(number).places().all(mark => (x - mark).abs() >= clearance)
     and (reaches_across(model, number - 1, x) or reaches_across(model, number + 1, x))
 }
 
 fn reaches_across(model: Model, number: Int, x: Int) -> Bool {
-  template = model.templates.get(number - 1) else return false
+  template = model.template(number) else return false
   reach = model.scale.from_mm_rounded_up(bridge_mm)
   template.pieces.any(piece => piece.spans(x - reach) and piece.spans(x + reach))
 }

@@ -68,7 +68,7 @@ fn letter(index: Int) -> Char {
 fn place_for(model: Model, number: Int, label: Str, part: Part) -> LabelPlace {
   claim result.suits(label, part, model)
 
-  marks = model.red_marks(number)
+  marks = model.red_marks(number).places()
   for size in type_sizes {
     if find_box(model, label, part, size, marks) is some(box) { return :in_box(box) }
   }

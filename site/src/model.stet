@@ -94,6 +94,9 @@ pub fn Model.new(hull: Hull, stock: Stock) -> Model {
   Model { hull, stock, scale, layer_height, templates }
 }
 
+// A layer's `number` always counts from 1 at the keel, and only an `index` into a list from 0.
+pub fn Model.template(self, number: Int) -> read Template? { @templates.get(number - 1) }
+
 fn cut(hull: Hull, number: Int, layer_height: Int) -> Template {
   require number > 0 and layer_height > 0
   claim result.number == number
@@ -174,19 +177,26 @@ pub fn Template.square_ends(self) -> List<Point> {
   @pieces.flat_map(piece => [piece.aft_end(), piece.fore_end()]).filter(point => point.y > 0)
 }
 
-// A layer is marked amidships, and where each square end of the layer above will stand.
-pub fn Model.red_marks(self, number: Int) -> List<Int> {
+// The places along the boat where a layer has a red line across it. The one amidships is solid, and
+// there's a dashed one where each square end of the layer above will stand.
+pub data RedMarks { middle: Int, square_ends: List<Int> }
+
+pub fn RedMarks.places(self) -> List<Int> { [@middle] + @square_ends }
+
+// These are the marks that are drawn, and that joints and labels keep clear of.
+pub fn Model.red_marks(self, number: Int) -> RedMarks {
   claim every x: Int {
-    if @has_red_mark(number, x) { result.has(x) }
+    if @has_red_mark(number, x) { x == result.middle or result.square_ends.has(x) }
   }
 
-  ends = @templates.get(number)?.square_ends() else []
-  [@hull.length / 2] + ends.map(end => end.x)
+  ends_above = @template(number + 1)?.square_ends() else []
+  RedMarks { middle: @hull.length / 2, square_ends: ends_above.map(end => end.x) }
 }
 
 pub spec fn Model.has_red_mark(self, number: Int, x: Int) -> Bool {
+  above = number + 1
   x == @hull.length / 2
-    or (0 <= number < @templates.size and any piece in @templates[number].pieces {
+    or (1 <= above <= @templates.size and any piece in @templates[above - 1].pieces {
       is_square_at(piece.side[0], x) or is_square_at(piece.side[piece.side.size - 1], x)
     })
 }

@@ -67,6 +67,8 @@ pub view TemplateSheet(
 }
 
 view RowShape(model: Model, row: Row) {
+  marks = model.red_marks(row.number)
+
   <text
     class="layer-number"
     x={model.scale.to_mm(row.start) - 4.0}
@@ -79,13 +81,11 @@ view RowShape(model: Model, row: Row) {
   </text>
   for index, labeled in row.parts key index { <PartShape model={model} labeled={labeled}/> }
   <g fill="none" stroke={mark_color} stroke-width="0.25">
-    <path class="middle-mark" d={mark(model, row.parts, model.hull.length / 2)}/>
-    if model.templates.get(row.number) is some(above) {
-      for end in above.square_ends() key end.x {
-        line = mark(model, row.parts, end.x)
-        if not line.is_empty() {
-          <path class="end-mark" d={line} stroke-dasharray="1.2 0.8"/>
-        }
+    <path class="middle-mark" d={mark(model, row.parts, marks.middle)}/>
+    for x in marks.square_ends {
+      line = mark(model, row.parts, x)
+      if not line.is_empty() {
+        <path class="end-mark" d={line} stroke-dasharray="1.2 0.8"/>
       }
     }
   </g>
