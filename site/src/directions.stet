@@ -42,26 +42,26 @@ fn butting_step(gaps: [Text]) -> Text {
 // The labels of the separate stern pieces that have a letter, from the keel up.
 fn gaps_after(kit: Kit) -> List<Text> {
   // Nobody is told to butt two parts that don't meet.
-  claim every index, layer in kit.layers {
+  claim every layer in kit.layers {
     layer.joints().is_empty() or every at in 0..layer.parts().size - 1 {
-      meets_next(layer.parts(), at) or result.has(lettered(index + 1, at))
+      meets_next(layer.parts(), at) or result.has(lettered(layer.number, at))
     }
   }
 
   // Nor to leave a gap anywhere but at the end of a stern piece.
   claim every label in result {
-    any index, layer in kit.layers {
+    any layer in kit.layers {
       layer.pieces.size == 2
         and not layer.joints().is_empty()
-        and label == lettered(index + 1, layer.pieces[0].parts.size - 1)
+        and label == lettered(layer.number, layer.pieces[0].parts.size - 1)
     }
   }
 
   var gaps = List<Text>()
-  for index, layer in kit.layers {
-    proof parts_meet(kit, index)
+  for layer in kit.layers {
+    proof parts_meet(kit, layer.number)
     if layer.pieces is [stern, _] and not layer.joints().is_empty() {
-      gaps.push(lettered(index + 1, stern.parts.size - 1))
+      gaps.push(lettered(layer.number, stern.parts.size - 1))
     }
   }
 

@@ -9,7 +9,8 @@ import ./piece { Part, Piece }
 // stays whole has one part and no joints.
 pub data CutPiece { joints: List<Int>, parts: List<Part> }
 
-pub data Layer { pieces: List<CutPiece> }
+// A layer has its template's number, which counts from 1 at the keel.
+pub data Layer { number: Int, pieces: List<CutPiece> }
 
 // The layers are in the order of the model's templates.
 pub type Kit {
@@ -17,12 +18,13 @@ pub type Kit {
   pub readonly paper: Paper,
   pub readonly layers: List<Layer>,
 }
-  // Each piece of each template is cut at its joints and nowhere else, into parts of a fit length.
   claim @layers.size == @model.templates.size
+  claim every index, layer in @layers { layer.number == index + 1 }
+  // Each piece of each template is cut at its joints and nowhere else, into parts of a fit length.
   claim every index, layer in @layers {
     layer.is_cut_from(@model.templates[index].pieces, @model, @paper)
   }
-  claim every index, layer in @layers { layer.has_well_placed_joints(@model, index + 1) }
+  claim every layer in @layers { layer.has_well_placed_joints(@model) }
   // No joint is within 20 mm of one in the layer below, and so none is of one in the layer above.
   claim every index in 1..@layers.size {
     @layers[index].is_staggered_from(@layers[index - 1].spec_joints(), @model)
@@ -40,8 +42,9 @@ pub fn Kit.new(model: Model, paper: Paper) -> Kit {
 }
 
 fn cut_layer(model: Model, paper: Paper, template: Template, below: [Int]) -> Layer {
+  claim result.number == template.number
   claim result.is_cut_from(template.pieces, model, paper)
-  claim result.has_well_placed_joints(model, template.number)
+  claim result.has_well_placed_joints(model)
   claim result.is_staggered_from(below, model)
 
   pieces = template.pieces.map(piece => {
@@ -49,7 +52,14 @@ fn cut_layer(model: Model, paper: Paper, template: Template, below: [Int]) -> La
     CutPiece { joints, parts: cut_across(piece, joints) }
   })
 
-  Layer { pieces }
+  Layer { number: template.number, pieces }
+}
+
+pub fn Kit.layer(self, number: Int) -> read Layer {
+  require 1 <= number <= @layers.size
+  claim result.number == number
+
+  @layers[number - 1]
 }
 
 pub fn Kit.has_joints(self) -> Bool { @layers.any(layer => not layer.joints().is_empty()) }
@@ -115,11 +125,11 @@ spec fn Layer.is_cut_from(self, wholes: [Piece], model: Model, paper: Paper) -> 
   }
 }
 
-// A proof can't count on `joints` to return, since it builds a list.
+// This is `joints` for claims, which can't count on that to return, since it builds a list.
 spec fn Layer.spec_joints(self) -> [Int] { @pieces.flat_map(piece => piece.joints) }
 
-spec fn Layer.has_well_placed_joints(self, model: Model, number: Int) -> Bool {
-  every x in @spec_joints() { is_well_placed(x, model, number) }
+spec fn Layer.has_well_placed_joints(self, model: Model) -> Bool {
+  every x in @spec_joints() { is_well_placed(x, model, @number) }
 }
 
 spec fn Layer.is_staggered_from(self, below: [Int], model: Model) -> Bool {
@@ -166,30 +176,37 @@ spec fn is_between(point: Point, aft: Point, fore: Point) -> Bool {
     and ((point.y - aft.y) * run - (point.x - aft.x) * rise).abs() < run
 }
 
+// The pieces of a layer's template, before they're cut.
+spec fn Kit.wholes(self, number: Int) -> [Piece] {
+  require 1 <= number <= @layers.size
+
+  @model.templates[number - 1].pieces
+}
+
 // She has no weak seam: one unbroken part, just above or below, reaches 20 mm each side of a joint.
-pub proof fn every_joint_is_bridged(kit: Kit, index: Int, x: Int) {
-  require 0 <= index < kit.layers.size and kit.layers[index].spec_joints().has(x)
-  claim kit.has_bridge(index - 1, x) or kit.has_bridge(index + 1, x)
+pub proof fn every_joint_is_bridged(kit: Kit, number: Int, x: Int) {
+  require 1 <= number <= kit.layers.size and kit.layer(number).spec_joints().has(x)
+  claim kit.has_bridge(number - 1, x) or kit.has_bridge(number + 1, x)
 
-  prove kit.layers[index].has_well_placed_joints(kit.model, index + 1)
+  prove kit.layer(number).has_well_placed_joints(kit.model)
 
-  if is_spanned(x, kit.model, index) {
+  if is_spanned(x, kit.model, number - 1) {
     // The layer below reaches across the joint, and its own joints are 20 mm away.
-    layer_bridges(kit, index - 1, x)
+    layer_bridges(kit, number - 1, x)
   } else {
-    prove kit.layers[index + 1].is_staggered_from(kit.layers[index].spec_joints(), kit.model)
-    layer_bridges(kit, index + 1, x)
+    prove kit.layer(number + 1).is_staggered_from(kit.layer(number).spec_joints(), kit.model)
+    layer_bridges(kit, number + 1, x)
   }
 }
 
-proof fn layer_bridges(kit: Kit, index: Int, x: Int) {
-  require is_spanned(x, kit.model, index + 1)
-  require is_clear_of(x, kit.layers[index].spec_joints(), kit.model)
-  claim kit.has_bridge(index, x)
+proof fn layer_bridges(kit: Kit, number: Int, x: Int) {
+  require is_spanned(x, kit.model, number)
+  require is_clear_of(x, kit.layer(number).spec_joints(), kit.model)
+  claim kit.has_bridge(number, x)
 
-  wholes = kit.model.templates[index].pieces
+  wholes = kit.wholes(number)
   at = wholes.find_where(whole => bridges(whole, x, kit.model)) else return
-  piece_bridges(kit.layers[index].pieces[at], wholes[at], x, kit.model)
+  piece_bridges(kit.layer(number).pieces[at], wholes[at], x, kit.model)
 }
 
 // If a piece reaches across `x` and has no joint near it, the part where `x` falls does too.
@@ -206,16 +223,16 @@ proof fn piece_bridges(piece: CutPiece, whole: Piece, x: Int, model: Model) {
 }
 
 // Each of a layer's parts meets the next, unless it ends a separate stern piece.
-pub proof fn parts_meet(kit: Kit, index: Int) {
-  require 0 <= index < kit.layers.size
+pub proof fn parts_meet(kit: Kit, number: Int) {
+  require 1 <= number <= kit.layers.size
 
-  spec layer = kit.layers[index]
+  spec layer = kit.layer(number)
   claim every at in 0..layer.parts().size - 1 {
     meets_next(layer.parts(), at)
       or (layer.pieces.size == 2 and at == layer.pieces[0].parts.size - 1)
   }
 
-  wholes = kit.model.templates[index].pieces
+  wholes = kit.wholes(number)
   prove layer.is_cut_from(wholes, kit.model, kit.paper)
   prove every nth, piece in layer.pieces {
     every at in 0..piece.parts.size - 1 { meets_next(piece.parts, at) }
@@ -239,13 +256,13 @@ pub spec fn meets_next(parts: [Part], at: Int) -> Bool {
 }
 
 // No part is longer than its paper allows.
-pub proof fn parts_are_short(kit: Kit, index: Int) {
-  require 0 <= index < kit.layers.size
-  claim every part in kit.layers[index].parts() { kit.is_short(part) }
+pub proof fn parts_are_short(kit: Kit, number: Int) {
+  require 1 <= number <= kit.layers.size
+  claim every part in kit.layer(number).parts() { kit.is_short(part) }
 
-  wholes = kit.model.templates[index].pieces
-  prove kit.layers[index].is_cut_from(wholes, kit.model, kit.paper)
-  prove every at, piece in kit.layers[index].pieces {
+  wholes = kit.wholes(number)
+  prove kit.layer(number).is_cut_from(wholes, kit.model, kit.paper)
+  prove every at, piece in kit.layer(number).pieces {
     every part in piece.parts { kit.is_short(part) }
   } by {
     piece_has_short_parts(kit, piece, wholes[at])
@@ -262,8 +279,8 @@ pub spec fn Kit.is_short(self, part: Part) -> Bool {
   @model.is_at_most(part.last_x() - part.first_x(), @paper.longest_mm)
 }
 
-spec fn Kit.has_bridge(self, index: Int, x: Int) -> Bool {
-  0 <= index < @layers.size and any piece in @layers[index].pieces {
+spec fn Kit.has_bridge(self, number: Int, x: Int) -> Bool {
+  1 <= number <= @layers.size and any piece in @layer(number).pieces {
     any part in piece.parts { bridges(part, x, @model) }
   }
 }

@@ -30,7 +30,7 @@ test "on small paper, the 30 cm cutter's layer of 236.0 mm is whole, and that of
   kit = Kit(model, :small)
   expect layer_length(kit, 8) == 236.03 and layer_length(kit, 9) == 240.33
   expect part_counts(kit) == List.filled(8, 1) + List.filled(12, 2) + List.filled(3, 1)
-  expect kit.layers[19].joints().is_empty()
+  expect kit.layer(20).joints().is_empty()
   expect Kit(model, :large).layers.all(layer => layer.joints().is_empty())
 }
 
@@ -56,7 +56,7 @@ test "the 60 cm cutter's layer 30 has a whole stern piece, and a bow piece in tw
   )
   expect kit.model.templates[29].pieces.map(piece => length_of(kit, piece).round_to(2))
     == [35.51, 259.9]
-  expect kit.layers[29].pieces.map(piece => piece.parts.size) == [1, 2]
+  expect kit.layer(30).pieces.map(piece => piece.parts.size) == [1, 2]
 }
 
 fn expect_parts_make(kit: Kit, parts: [Part], whole: Piece) {

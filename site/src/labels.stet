@@ -36,17 +36,17 @@ pub data LabeledPart { part: Part, label: Text, place: LabelPlace }
 // All that there is to cut for layer `number`, from the stern forward.
 pub fn labeled_parts(kit: Kit, number: Int) -> List<LabeledPart> {
   require 1 <= number <= kit.layers.size
-  claim result.map(labeled => labeled.part) == kit.layers[number - 1].parts()
+  claim result.map(labeled => labeled.part) == kit.layer(number).parts()
   claim every labeled in result { labeled.place.suits(labeled.label, labeled.part, kit.model) }
   claim every index, labeled in result {
-    if kit.layers[number - 1].joints().is_empty() {
+    if kit.layer(number).joints().is_empty() {
       labeled.label == "{number}"
     } else {
       labeled.label == "{number}{letter(index)}"
     }
   }
 
-  layer = kit.layers[number - 1]
+  layer = kit.layer(number)
   var parts = List<LabeledPart>()
   for index, part in layer.parts() {
     label = if layer.joints().is_empty() { "{number}" } else { lettered(number, index) }

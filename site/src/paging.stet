@@ -20,7 +20,7 @@ pub fn rows(kit: Kit) -> List<Row> {
   claim every row in result { row.is_sound(kit) }
 
   var all = List<Row>()
-  for index in 0..kit.layers.size { all.append(rows_of(kit, index + 1)) }
+  for number in 1..=kit.layers.size { all.append(rows_of(kit, number)) }
 
   all
 }
@@ -41,7 +41,7 @@ fn rows_of(kit: Kit, number: Int) -> List<Row> {
     return [Row { number, start: 0, parts }]
   }
 
-  proof parts_are_short(kit, number - 1)
+  proof parts_are_short(kit, number)
   prove every labeled in parts { kit.is_short(labeled.part) }
   prove every labeled in parts { fits_across(labeled, labeled.aftmost(), kit) } by {
     part_fits_across(labeled, kit)

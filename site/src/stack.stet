@@ -124,7 +124,7 @@ view Layer(kit: Kit, template: Template, coat: Coat, camera: Camera) {
         fill={if camera.tilt >= 0.0 { coat.top } else { coat.underside }}
         stroke={coat.rim}
       />
-      for at, part in kit.layers[template.number - 1].pieces[index].parts if at > 0 key at {
+      for at, part in kit.layer(template.number).pieces[index].parts if at > 0 key at {
         <path
           class="joint"
           d={camera.joint(model, piece, part.aft_end())}

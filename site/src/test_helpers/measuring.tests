@@ -49,7 +49,8 @@ fn expect_marks(rows: [PrintedRow], template: Template, model: Model) {
   middle = model.hull.length / 2
   middles =
     template.pieces.filter(piece => piece.side[0].x <= middle <= piece.side[piece.side.size - 1].x)
-  ends = model.templates.get(template.number)?.square_ends() else []
+  above = model.templates.first_where(it => it.number == template.number + 1)
+  ends = above?.square_ends() else []
   expect rows.flat_map(row => row.middle_marks).map(mark => mark[0].x)
     == middles.map(_ => F64(model.stock.length_cm * 5))
   expect rows.flat_map(row => row.end_marks).map(mark => mark[0].x)
