@@ -1,12 +1,11 @@
 // A model's templates, cut into parts that fit one paper. Lengths are at the boat's own size.
-import ./hull { Point }
+import ./cutting { butted, cut_across, meet, meet_at }
 import ./joints { bridges, divide_well, is_clear_of, is_spanned, is_well_placed, joints_for }
 import ./model { Model, Template }
 import ./paper { Paper }
 import ./piece { Part, Piece }
 
-// One piece of a template, cut into parts from the stern forward. A piece that
-// stays whole has one part and no joints.
+// A piece's joints and parts, from the stern forward. One that stays whole has just one part.
 pub data CutPiece { joints: List<Int>, parts: List<Part> }
 
 // A layer has its template's number, which counts from 1 at the keel.
@@ -75,48 +74,6 @@ pub fn Layer.joints(self) -> List<Int> {
 
 pub fn Layer.parts(self) -> List<Part> { @pieces.flat_map(piece => piece.parts) }
 
-// The parts on either side of a joint both have the corner where it meets the piece's side.
-fn cut_across(piece: Piece, joints: [Int]) -> List<Part> {
-  proved require every at, x in joints { x > (joints.get(at - 1) else piece.first_x()) }
-  claim butted(result) == piece.side
-  claim meet_at(result, joints, piece)
-
-  var parts = List<Part>(), rest: List<Point> = piece.side
-  for done, x in joints {
-    invariant parts.size == done and rest.size > 0 and rest.last() == piece.side.last()
-    invariant if done == 0 {
-      rest == piece.side
-    } else {
-      parts[0].side.first() == piece.side.first()
-    }
-
-    invariant if done > 0 { joined(butted(parts), rest) == piece.side }
-    invariant if done > 0 { meet(parts[done - 1].side, rest, joints[done - 1], piece) }
-    invariant every k in 0..done - 1 { meet(parts[k].side, parts[k + 1].side, joints[k], piece) }
-
-    at = first_from(rest, x)
-    corner = corner_at(piece, x)
-    parts.push(Part { side: rest[..at] + [corner] })
-    rest = [corner] + rest[at..]
-  }
-
-  parts.push(Part { side: rest })
-  parts
-}
-
-fn first_from(side: [Point], x: Int) -> Int {
-  side.find_where(point => point.x >= x) else panic("a joint is between its piece's ends")
-}
-
-// This is on the template's own line, which can be a hair off the hull that it was traced from.
-fn corner_at(piece: Piece, x: Int) -> Point {
-  claim result.x == x and is_on_line(result, piece)
-
-  at = first_from(piece.side, x)
-  (aft, fore) = (piece.side[at - 1], piece.side[at])
-  Point { x, y: aft.y + (fore.y - aft.y) * (x - aft.x) / (fore.x - aft.x), z: aft.z }
-}
-
 spec fn Layer.is_cut_from(self, wholes: [Piece], model: Model, paper: Paper) -> Bool {
   @pieces.size == wholes.size and every at, piece in @pieces {
     butted(piece.parts) == wholes[at].side
@@ -136,46 +93,6 @@ spec fn Layer.is_staggered_from(self, below: [Int], model: Model) -> Bool {
   every x in @spec_joints() { is_clear_of(x, below, model) }
 }
 
-// The side that parts make end to end, without the corners where they meet.
-spec fn butted(parts: [Part]) -> [Point] {
-  last = parts.last() else return []
-  if parts.size == 1 { last.side } else { joined(butted(parts[..parts.size - 1]), last.side) }
-}
-
-spec fn joined(aft: [Point], fore: [Point]) -> [Point] {
-  if aft.is_empty() or fore.is_empty() { [] } else { aft[..aft.size - 1] + fore[1..] }
-}
-
-// The parts run from one end of the piece to the other, and each meets the next at a joint.
-spec fn meet_at(parts: [Part], joints: [Int], piece: Piece) -> Bool {
-  parts.size == joints.size + 1
-    and parts[0].side.first() == piece.side.first()
-    and parts[joints.size].side.last() == piece.side.last()
-    and every at, x in joints { meet(parts[at].side, parts[at + 1].side, x, piece) }
-}
-
-// Two parts share a corner at `x`. It's on the piece's own line, so it doesn't change the shape.
-spec fn meet(aft: [Point], fore: [Point], x: Int, piece: Piece) -> Bool {
-  aft.size >= 2
-    and fore.size >= 2
-    and aft[aft.size - 1] == fore[0]
-    and aft[aft.size - 2].x < x <= fore[1].x
-    and fore[0].x == x
-    and is_on_line(fore[0], piece)
-}
-
-// It's within a micrometer of the straight line from one of the piece's points to the next.
-spec fn is_on_line(point: Point, piece: Piece) -> Bool {
-  any at in 1..piece.side.size { is_between(point, piece.side[at - 1], piece.side[at]) }
-}
-
-spec fn is_between(point: Point, aft: Point, fore: Point) -> Bool {
-  (run, rise) = (fore.x - aft.x, fore.y - aft.y)
-  aft.x < point.x <= fore.x
-    and point.z == aft.z
-    and ((point.y - aft.y) * run - (point.x - aft.x) * rise).abs() < run
-}
-
 // The pieces of a layer's template, before they're cut.
 spec fn Kit.wholes(self, number: Int) -> [Piece] {
   require 1 <= number <= @layers.size
@@ -183,7 +100,18 @@ spec fn Kit.wholes(self, number: Int) -> [Piece] {
   @model.templates[number - 1].pieces
 }
 
-// She has no weak seam: one unbroken part, just above or below, reaches 20 mm each side of a joint.
+// Three things follow from a Kit's claims. Each is proved for a layer, by a lemma about one piece.
+
+// 1. She has no weak seam.
+
+// One of this layer's parts reaches 20 mm to each side of `x`.
+spec fn Kit.has_bridge(self, number: Int, x: Int) -> Bool {
+  1 <= number <= @layers.size and any piece in @layer(number).pieces {
+    any part in piece.parts { bridges(part, x, @model) }
+  }
+}
+
+// One unbroken part, just above or below, reaches 20 mm each side of a joint.
 pub proof fn every_joint_is_bridged(kit: Kit, number: Int, x: Int) {
   require 1 <= number <= kit.layers.size and kit.layer(number).spec_joints().has(x)
   claim kit.has_bridge(number - 1, x) or kit.has_bridge(number + 1, x)
@@ -222,6 +150,13 @@ proof fn piece_bridges(piece: CutPiece, whole: Piece, x: Int, model: Model) {
   }
 }
 
+// 2. Parts meet.
+
+// The part at `at` ends at the very corner where the next one starts.
+pub spec fn meets_next(parts: [Part], at: Int) -> Bool {
+  0 <= at < parts.size - 1 and parts[at].side.last() == parts[at + 1].side.first()
+}
+
 // Each of a layer's parts meets the next, unless it ends a separate stern piece.
 pub proof fn parts_meet(kit: Kit, number: Int) {
   require 1 <= number <= kit.layers.size
@@ -250,12 +185,12 @@ proof fn piece_parts_meet(piece: CutPiece, whole: Piece) {
   claim every at in 0..piece.parts.size - 1 { meets_next(piece.parts, at) }
 }
 
-// The part at `at` ends at the very corner where the next one starts.
-pub spec fn meets_next(parts: [Part], at: Int) -> Bool {
-  0 <= at < parts.size - 1 and parts[at].side.last() == parts[at + 1].side.first()
+// 3. No part is longer than its paper allows.
+
+pub spec fn Kit.is_short(self, part: Part) -> Bool {
+  @model.is_at_most(part.last_x() - part.first_x(), @paper.longest_mm)
 }
 
-// No part is longer than its paper allows.
 pub proof fn parts_are_short(kit: Kit, number: Int) {
   require 1 <= number <= kit.layers.size
   claim every part in kit.layer(number).parts() { kit.is_short(part) }
@@ -273,14 +208,4 @@ proof fn piece_has_short_parts(kit: Kit, piece: CutPiece, whole: Piece) {
   require meet_at(piece.parts, piece.joints, whole)
   require divide_well(piece.joints, whole, kit.model, kit.paper)
   claim every part in piece.parts { kit.is_short(part) }
-}
-
-pub spec fn Kit.is_short(self, part: Part) -> Bool {
-  @model.is_at_most(part.last_x() - part.first_x(), @paper.longest_mm)
-}
-
-spec fn Kit.has_bridge(self, number: Int, x: Int) -> Bool {
-  1 <= number <= @layers.size and any piece in @layer(number).pieces {
-    any part in piece.parts { bridges(part, x, @model) }
-  }
 }
