@@ -53,7 +53,7 @@ pub fn joints_for(
   joints
 }
 
-// This tries each millimeter, farther and farther to either side of `wanted`.
+// This tries a step at a time, farther and farther to either side of `wanted`.
 fn nearest_sound(model: Model, number: Int, below: [Int], wanted: Int, from: Int, to: Int) -> Int {
   claim from <= result <= to
   claim is_well_placed(result, model, number) and is_clear_of(result, below, model)
@@ -71,14 +71,27 @@ fn nearest_sound(model: Model, number: Int, below: [Int], wanted: Int, from: Int
 // The layer above is laid afterward, and keeps its own joints clear of this one. So a neighbor
 // that reaches across a joint is unbroken there.
 fn is_sound(model: Model, number: Int, below: [Int], x: Int) -> Bool {
-  stagger = model.scale.from_mm_rounded_up(stagger_mm)
-  clearance = model.scale.from_mm_rounded_up(mark_clearance_mm)
-  below.all(joint => (x - joint).abs() >= stagger)
-    and model.red_marks(number).places().all(mark => (x - mark).abs() >= clearance)
+  claim if result {
+    is_well_placed(x, model, number) and is_clear_of(x, below, model)
+  }
+
+  keeps_away(model, x, below, stagger_mm)
+    and keeps_away(model, x, model.red_marks(number).places(), mark_clearance_mm)
     and (reaches_across(model, number - 1, x) or reaches_across(model, number + 1, x))
 }
 
+fn keeps_away(model: Model, x: Int, others: [Int], mm: Int) -> Bool {
+  claim if result {
+    every other in others { model.is_at_least((x - other).abs(), mm) }
+  }
+
+  least = model.scale.from_mm_rounded_up(mm)
+  others.all(other => (x - other).abs() >= least)
+}
+
 fn reaches_across(model: Model, number: Int, x: Int) -> Bool {
+  claim if result { is_spanned(x, model, number) }
+
   template = model.template(number) else return false
   reach = model.scale.from_mm_rounded_up(bridge_mm)
   template.pieces.any(piece => piece.spans(x - reach) and piece.spans(x + reach))

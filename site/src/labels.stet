@@ -96,8 +96,9 @@ fn find_box(model: Model, label: Str, part: Part, size: TypeTenths, marks: [Int]
   length = model.scale.from_tenths_rounded_up((size * length_percent).ceil_div(100))
   least_breadth = model.scale.from_tenths_rounded_up((size * line_percent).ceil_div(100))
 
-  // Stating this before the search keeps the proof short.
+  // Stating these before the search keeps the proof short.
   prove length * model.stock.length_cm * 1000 >= 6 * label.size * size * model.hull.length
+  prove least_breadth * model.stock.length_cm * 1000 >= 12 * size * model.hull.length
 
   (first, widest, last) = (part.aft_end(), part.widest_point(), part.fore_end())
   if widest.y < least_breadth { return none }

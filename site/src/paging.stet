@@ -26,7 +26,7 @@ pub fn rows(kit: Kit) -> List<Row> {
 }
 
 // If the model's length fits across the paper, a layer's pieces share a row, and lie as they do on
-// the boat. Otherwise each thing to cut has a row of its own.
+// the boat. Otherwise each part has a row of its own.
 fn rows_of(kit: Kit, number: Int) -> List<Row> {
   require 1 <= number <= kit.layers.size
   claim result.flat_map(row => row.parts) == labeled_parts(kit, number)
@@ -34,15 +34,10 @@ fn rows_of(kit: Kit, number: Int) -> List<Row> {
 
   parts = labeled_parts(kit, number)
   if kit.model.stock.length_mm() <= kit.paper.longest_mm {
-    prove every labeled in parts { fits_across(labeled, 0, kit) } by {
-      part_fits_across(labeled, kit)
-    }
-
     return [Row { number, start: 0, parts }]
   }
 
   proof parts_are_short(kit, number)
-  prove every labeled in parts { kit.is_short(labeled.part) }
   prove every labeled in parts { fits_across(labeled, labeled.aftmost(), kit) } by {
     part_fits_across(labeled, kit)
   }

@@ -23,15 +23,25 @@ pub fn waterline_on(model: Model, plan: Plan) -> Waterline? {
   claim if result is some(found) { 0 <= found.bottom_layers <= model.templates.size }
 
   :afloat(draft_mm) = plan.flotation else return none
-
-  // A layer's middle is compared with the draft at twice their heights, which makes it whole
-  // tenths. The draft is a whole number too, so rounding the middle up never changes the answer.
-  // The model's own `layer_height` is rounded down, and would wet a middle that's just dry.
   draft = draft_mm * millimeter
-  first_dry = model.templates.find_where(template => {
-    twice_middle_tenths = (2 * template.number - 1) * model.stock.thickness_tenths
-    model.scale.from_tenths_rounded_up(twice_middle_tenths) > 2 * draft
-  })
+
+  // At twice its height, a layer's middle is a whole number of tenths, so rounding the draft down
+  // changes no answer. The model's own `layer_height` would wet a middle that's just dry.
+  twice_draft_tenths = model.scale.to_tenths_rounded_down(2 * draft)
+  thickness = model.stock.thickness_tenths
+  first_dry = model.templates.find_where(it => (2 * it.number - 1) * thickness > twice_draft_tenths)
+
+  // The layers below the first dry one are all wet, and the rest are all dry.
+  prove every number in 1..=model.templates.size {
+    (foot, top) = ((number - 1) * thickness, number * thickness)
+    (number <= (first_dry else model.templates.size)) == (foot + top <= twice_draft_tenths)
+  }
+
+  // This is why the rounding changes no answer.
+  prove every tenths: Int {
+    (tenths <= twice_draft_tenths)
+      == (tenths * model.hull.length <= 2 * draft * model.stock.length_cm * 100)
+  }
 
   Waterline {
     height_mm: model.scale.to_nearest_mm(draft),

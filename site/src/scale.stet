@@ -17,6 +17,10 @@ pub fn Scale.to_mm_rounded_up(self, length: Int) -> Int {
   (length * @model_mm).ceil_div(@boat_length)
 }
 
+pub fn Scale.to_tenths_rounded_down(self, length: Int) -> Int {
+  length * @model_mm * 10 / @boat_length
+}
+
 // A half goes up.
 pub fn Scale.to_nearest_mm(self, length: Int) -> Int {
   (2 * length * @model_mm + @boat_length) / (2 * @boat_length)

@@ -91,6 +91,7 @@ view RowShape(model: Model, row: Row) {
   </g>
 }
 
+// The classes here and in LabeledTab are saved in downloads, so they keep their older words.
 view PartShape(model: Model, labeled: LabeledPart) {
   <path
     class="piece"
